@@ -1,0 +1,79 @@
+// Someone's dividing line between lemons and melons. It's all in whole numbers, so the side that a
+// fruit is on never depends on rounding, and is the same on a friend's device.
+import json { Json }
+import ./fruit { Feature, Fruit, Label, top_level }
+
+// Moving all four features one level the same way across a line changes a fruit's lean by this
+// much.
+pub const step = 100
+
+// A feature's share of the decision, in percent. It's negative for someone to whom more of the
+// feature means lemon.
+pub type Weight = Int where -100 <= it <= 100
+
+pub data Weights { shape: Weight, size: Weight, color: Weight, rind: Weight }
+  where shape.abs() + size.abs() + color.abs() + rind.abs() == 100
+
+pub Weights is Json
+
+pub const even_weights = Weights { shape: 25, size: 25, color: 25, rind: 25 }
+
+pub fn Weights.weight(self, feature: Feature) -> Weight {
+  match feature {
+    :shape => @shape
+    :size => @size
+    :color => @color
+    :rind => @rind
+  }
+}
+
+pub fn Weights.score(self, fruit: Fruit) -> Int {
+  @shape * fruit.shape + @size * fruit.size + @color * fruit.color + @rind * fruit.rind
+}
+
+// Changes a fruit as little as it can to give it this score, to within a step. If no fruit scores
+// that much or that little, it stops at one that comes closest.
+pub fn Weights.slide(self, from: Fruit, score: Int) -> Fruit {
+  // This is far enough to take even a feature whose weight is 1 from one end to the other.
+  var low = -top_level * step, high = top_level * step
+  while low < high {
+    middle = (low + high).floor_div(2)
+    if @score(@pushed(from, middle)) < score { low = middle + 1 } else { high = middle }
+  }
+
+  @pushed(from, low)
+}
+
+// Pushes a fruit straight toward melon, or toward lemon if the force is negative.
+fn Weights.pushed(self, from: Fruit, force: Int) -> Fruit {
+  var moved = from
+  for feature in Feature.all {
+    level = from.level(feature) + force * @weight(feature) / step
+    moved.set(feature, level.clamp(0, top_level))
+  }
+
+  moved
+}
+
+// A line is given by its tilt and by one fruit that's exactly on it. So every line has such a
+// fruit.
+pub data Line { weights: Weights, pivot: Fruit }
+pub Line is Json
+
+// This is positive on the melon side and negative on the lemon side.
+pub fn Line.lean(self, fruit: Fruit) -> Int { @weights.score(fruit) - @weights.score(@pivot) }
+
+pub fn Line.distance(self, fruit: Fruit) -> Int { @lean(fruit).abs() }
+
+// What the line's owner would call a fruit, or none if it's right on the line.
+pub fn Line.label(self, fruit: Fruit) -> Label? {
+  lean = @lean(fruit)
+  if lean > 0 { :melon } else if lean < 0 { :lemon } else { none }
+}
+
+pub fn Line.most_ambiguous(self) -> Fruit {
+  claim @label(result) is none
+  claim every other: Fruit { @distance(result) <= @distance(other) }
+
+  @pivot
+}

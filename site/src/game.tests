@@ -1,0 +1,92 @@
+import ./fruit { Feature }
+import ./line { Weights }
+import ./players { play }
+
+fn after_calls(count: Int) -> Game {
+  var played = Game(1)
+  for turn in 0..count {
+    played.answer(turn, if turn % 3 == 0 { :lemon } else { :melon })
+  }
+
+  played
+}
+
+test "any forty answers make a game of 36 different fruit, four repeats and ten guesses" (
+  seed: u32,
+  answers: u64,
+) {
+  played = play(seed, (_, turn) => ((answers >> turn) & 1) == 1)
+  expect played.calls.size == 40
+  expect Set.of(played.calls.map(call => call.question.fruit)).size == 36
+  expect played.calls.count(call => call.question.guess is not none) == 10
+}
+
+test "an answer that's meant for another turn is ignored" {
+  var played = after_calls(5)
+  expect not played.answer(4, :lemon) and not played.answer(6, :lemon)
+  expect played == after_calls(5)
+}
+
+test "a call that's taken back brings its fruit back" {
+  var played = after_calls(12)
+  played.take_back()
+  expect played == after_calls(11)
+}
+
+test "nothing is taken back at the start, or once the first guess is sealed" {
+  for count in [0, 30, 31, 40] {
+    var played = after_calls(count)
+    played.take_back()
+    expect played == after_calls(count)
+  }
+}
+
+test "a game is saved and read back with its sealed guess" {
+  expect json.try_decode<Game>(json.encode(after_calls(33))) == some(after_calls(33))
+}
+
+const private_lines = [
+  Line {
+    weights: Weights { shape: 10, size: 50, color: 30, rind: 10 },
+    pivot: Fruit { shape: 50, size: 40, color: 45, rind: 50 },
+  },
+  Line {
+    weights: Weights { shape: 0, size: 0, color: 0, rind: 100 },
+    pivot: Fruit { shape: 50, size: 50, color: 50, rind: 30 },
+  },
+  Line {
+    weights: Weights { shape: -40, size: 0, color: -35, rind: 25 },
+    pivot: Fruit { shape: 60, size: 50, color: 60, rind: 45 },
+  },
+]
+
+test "a steady player's line is found, and most of their calls are guessed" {
+  for truth in private_lines {
+    var hits = 0, weight_error = 0
+    for seed in 0..20 {
+      played = play(u32(seed), (fruit, _) => truth.lean(fruit) > 0)
+      found = estimate(played.calls)
+      hits += played.calls.count(call => call.question.guess == some(call.answer))
+      weight_error += Feature.all.sum(
+        it => (found.weights.weight(it) - truth.weights.weight(it)).abs()
+      )
+      expect truth.distance(found.most_ambiguous()) < 8 * line.step
+    }
+
+    // That's 19 guesses in 20, and shares that are at most six points out on average.
+    expect hits >= 190
+    expect weight_error <= 20 * 4 * 6
+  }
+}
+
+test "a player who wavers near their line is still guessed far better than by chance" {
+  var rng = random.new(3), hits = 0
+  for seed in 0..30 {
+    truth = private_lines[seed % 3]
+    wobbles = List.filled_by(40, _ => rng.normal() * 800.0)
+    played = play(u32(seed), (fruit, turn) => F64(truth.lean(fruit)) + wobbles[turn] > 0.0)
+    hits += played.calls.count(call => call.question.guess == some(call.answer))
+  }
+
+  expect hits >= 240
+}

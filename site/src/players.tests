@@ -1,0 +1,13 @@
+// Imaginary players, for other tests to use.
+import ./fruit { Fruit, Label }
+import ./game { Game }
+
+// Plays a whole game. The rule is given the turn as well as the fruit.
+pub fn play(seed: u32, is_melon: fn(Fruit, Int) -> Bool) -> Game {
+  var played = Game(seed)
+  loop {
+    question = played.waiting else return played
+    turn = played.calls.size
+    played.answer(turn, if is_melon(question.fruit, turn) { Label.melon } else { Label.lemon })
+  }
+}

@@ -55,6 +55,8 @@ p { margin: 0; }
 
 button.large { height: auto; padding: 0.75rem 2rem; border-radius: 2rem; font-size: 1.1rem; white-space: normal; }
 
+@keyframes appear { from { opacity: 0; translate: 0 0.75rem; } }
+
 @media (prefers-reduced-motion: reduce) {
   *, ::before, ::after { animation-duration: 0s !important; transition-duration: 0s !important; }
 }

@@ -1,5 +1,7 @@
 import site
+import ./counter { Counter }
 import ./picture
+import ./sorting
 import ./welcome { Welcome }
 
 const config = site.Config { base: "./" }
@@ -9,6 +11,14 @@ view Page() {
   <div class="shop light">
     <picture.Paints/>
     <div class="awning"></div>
-    <main><Welcome><button class="primary large">"Start sorting"</button></Welcome></main>
+    <main>
+      if sorting.current is some(game) {
+        <Counter game={game}/>
+      } else {
+        <Welcome>
+          <button class="primary large" on.click={sorting.start()}>"Start sorting"</button>
+        </Welcome>
+      }
+    </main>
   </div>
 }

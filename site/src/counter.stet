@@ -1,0 +1,109 @@
+// The screen where fruit is sorted.
+import icons { Icon }
+import ./bin { Bin }
+import ./fruit { Label }
+import ./game { Game }
+import ./scale { Scale }
+import ./schedule { Round, round_of, turn_count }
+import ./sorting
+
+table instruction(round: Round) -> Str {
+  :opening => "Lemon or melon? Go with your first thought."
+  :doubts  => "Still lemon or melon. The calls get closer as you go."
+  :guesses => "The grocer has already guessed. Call it as you see it."
+}
+
+pub view Counter(game: Game) {
+  live turn = game.calls.size
+  live round = sorting.finished_round else round_of(@turn)
+
+  <section class="counter" id="counter" tabindex="-1" autofocus>
+    <header>
+      <h1>{@round.title}</h1>
+      <p>{instruction(@round)}</p>
+      <Progress turn={@turn}/>
+    </header>
+    <div class="middle">
+      if sorting.finished_round is some(finished) {
+        <Interval finished={finished}/>
+      } else if game.waiting is some(question) {
+        <Scale fruit={question.fruit} turn={@turn} leaving={sorting.in_flight}/>
+      }
+    </div>
+    for label in Label.all {
+      <div class="side {label.name}">
+        <Bin
+          label={label}
+          fruits={game.calls.filter(call => call.answer == label).map(call => call.question.fruit)}
+          disabled={sorting.finished_round is not none}
+          on.click={sorting.call(@turn, label)}
+        />
+      </div>
+    }
+    <footer>
+      <span class="count" role="status">
+        if sorting.finished_round is none {
+          "Fruit {@turn + 1} of {turn_count}"
+        } else {
+          "{@turn} of {turn_count} sorted"
+        }
+      </span>
+      <button
+        class="ghost small"
+        disabled={not game.can_take_back()}
+        on.click={sorting.take_back()}
+      >
+        <Icon name={icons.undo_2}/>"Take that back"
+      </button>
+    </footer>
+  </section>
+}
+
+view Progress(turn: Int) {
+  <div class="progress" aria-hidden="true">
+    for round in Round.all {
+      <span>
+        for pip in round.start..round.end { <i class.done={pip < turn}></i> }
+      </span>
+    }
+  </div>
+}
+
+// The grocer's slate, which stands in for the scale between rounds.
+view Interval(finished: Round) {
+  <div class="slate">
+    match finished {
+      :opening => {
+        <h2>"That was the easy part."</h2>
+        <p>
+          "The grocer has a rough idea of your line, and has gone to find fruit that’s close to it."
+        </p>
+        <Onward>"Bring them out"</Onward>
+      }
+      :doubts => {
+        <h2>"“I think I know you now.”"</h2>
+        <p>
+          "Ten to go. Before you see each one, the grocer seals a guess at your call. Nothing can be taken back."
+        </p>
+        <Onward>"Try me"</Onward>
+      }
+      :guesses => {
+        <h2>"All sorted."</h2>
+        <Onward>"Show my fruit"</Onward>
+      }
+    }
+  </div>
+}
+
+view Onward(children: view()) {
+  <button
+    class="large"
+    autofocus
+    on.click={
+      sorting.carry_on()
+      Window.focus("counter")
+    }
+  >
+    children()
+  </button>
+}

@@ -1,0 +1,89 @@
+import test_tabs { css, open_tab, wait }
+import ./visits { saved_game, sort, start_sorting, turn_shown }
+import ./words
+
+with test_tabs
+
+test "the fruit on the scale is the one that gets the label, and it lands in that crate" {
+  tab = start_sorting()
+  var shown = List<Text>()
+  for label in ["Melon", "Lemon", "Melon"] {
+    shown.push(tab.attribute(css(".specimen svg"), "aria-label") else "")
+    tab.click(label)
+    wait(400ms)
+  }
+
+  calls = saved_game(tab).calls
+  expect calls.map(call => words.describe(call.question.fruit)) == shown
+  expect shown[0] == "tiny, pointed, yellow and dimpled"
+  expect calls.map(call => call.answer) == [Label.melon, Label.lemon, Label.melon]
+  expect tab.count(css(".bin.lemon .skin")) == 1 and tab.count(css(".bin.melon .skin")) == 2
+  expect turn_shown(tab) == "Fruit 4 of 40" and tab.count(css(".progress .done")) == 3
+}
+
+test "a double click labels only one fruit" {
+  tab = start_sorting()
+  tab.double_click("Lemon")
+  wait(1s)
+  expect turn_shown(tab) == "Fruit 2 of 40"
+}
+
+test "a slip can be taken back, and the same fruit returns" {
+  tab = start_sorting()
+  expect tab.is_disabled("Take that back")
+  sort(tab, 10, fruit => fruit.size > 50)
+  before = saved_game(tab)
+  tab.click("Lemon")
+  tab.click("Take that back")
+  expect saved_game(tab) == before and turn_shown(tab) == "Fruit 11 of 40"
+}
+
+test "no fruit can be labeled between rounds, and taking a call back goes back a round" {
+  tab = start_sorting()
+  sort(tab, 8, fruit => fruit.size > 50)
+  expect tab.is_focused("Bring them out") and tab.is_disabled("Lemon") and tab.is_disabled("Melon")
+  expect tab.count(css(".specimen")) == 0 and turn_shown(tab) == "8 of 40 sorted"
+  tab.click("Take that back")
+  expect tab.is_visible("The morning delivery") and turn_shown(tab) == "Fruit 8 of 40"
+  sort(tab, 1, _ => true)
+  tab.click("Bring them out")
+  expect tab.is_visible("The doubtful cases") and turn_shown(tab) == "Fruit 9 of 40"
+}
+
+test "a reload carries on with the same fruit" {
+  tab = start_sorting()
+  sort(tab, 11, fruit => fruit.color > 50)
+  outline = tab.attribute(css(".specimen .skin"), "d")
+  tab.reload()
+  expect turn_shown(tab) == "Fruit 12 of 40"
+  expect tab.attribute(css(".specimen .skin"), "d") == outline
+}
+
+test "two tabs share one game, and calls made in both at once each go to the fruit on show" {
+  first = start_sorting()
+  second = open_tab("/")
+  first.click("Lemon")
+  second.click("Melon")
+  wait(1s)
+  expect saved_game(first).calls.map(call => call.answer) == [Label.lemon, Label.melon]
+  expect turn_shown(first) == "Fruit 3 of 40" and turn_shown(second) == "Fruit 3 of 40"
+}
+
+test "the game goes on when the browser can't save it" {
+  tab = start_sorting()
+  tab.set_storage_full(true)
+  for _ in 0..3 {
+    tab.click("Lemon")
+    wait(400ms)
+  }
+
+  expect turn_shown(tab) == "Fruit 4 of 40"
+}
+
+test "a saved game that has been damaged gives a fresh start" {
+  tab = open_tab("/")
+  tab.store(:local, "lemon-melon.game", `{"game":{"seed":1,"calls":[],"waiting":null}}`)
+  tab.reload()
+  tab.click("Start sorting")
+  expect turn_shown(tab) == "Fruit 1 of 40"
+}

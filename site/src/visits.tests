@@ -1,0 +1,31 @@
+// Steps that the page tests share.
+import json { Json }
+import test_tabs { BrowserTab, css, open_tab, wait }
+import ./fruit { Fruit }
+import ./game { Game }
+
+data Saved { game: Game }
+Saved is Json
+
+pub fn saved_game(tab: BrowserTab) -> Game {
+  text = tab.stored(:local, "lemon-melon.game") else panic("no game is saved")
+  (json.try_decode<Saved>(text) else panic("the saved game can't be read")).game
+}
+
+pub fn start_sorting() -> BrowserTab {
+  tab = open_tab("/")
+  tab.click("Start sorting")
+  tab
+}
+
+pub fn turn_shown(tab: BrowserTab) -> Text { tab.texts(css(".count")).join("") }
+
+// Makes some calls by a rule, going past any slate that comes before one.
+pub fn sort(tab: BrowserTab, count: Int, is_melon: fn(Fruit) -> Bool) {
+  for _ in 0..count {
+    if tab.count(css(".slate")) > 0 { tab.click(css(".slate button")) }
+    question = saved_game(tab).waiting else panic("the game is over")
+    tab.click(if is_melon(question.fruit) { "Melon" } else { "Lemon" })
+    wait(400ms)
+  }
+}

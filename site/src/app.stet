@@ -1,5 +1,6 @@
 import site
 import ./counter { Counter }
+import ./keys
 import ./picture
 import ./sorting
 import ./welcome { Welcome }
@@ -8,7 +9,7 @@ const config = site.Config { base: "./" }
 
 view Page() {
   // The page is always light, so that two friends judge color against the same ground.
-  <div class="shop light">
+  <div class="shop light" on.keydown={keys.press(event)}>
     <picture.Paints/>
     <div class="awning"></div>
     <main>

@@ -1,5 +1,5 @@
 .bin { position: relative; display: block; width: 100%; padding: 0; background: none; transition: translate 0.12s, opacity 0.2s; }
-.bin:enabled:hover, .bin.beckoning { translate: 0 -0.3rem; }
+.bin:enabled:hover { translate: 0 -0.3rem; }
 .bin:disabled { opacity: 0.6; }
 .bin > svg { display: block; width: 100%; height: auto; overflow: visible; }
 

@@ -8,7 +8,7 @@ import ./schedule { Round, round_of, turn_count }
 import ./sorting
 
 table instruction(round: Round) -> Str {
-  :opening => "Lemon or melon? Go with your first thought."
+  :opening => "Lemon or melon? Pick a crate, swipe the fruit or use the arrow keys."
   :doubts  => "Still lemon or melon. The calls get closer as you go."
   :guesses => "The grocer has already guessed. Call it as you see it."
 }
@@ -27,7 +27,12 @@ pub view Counter(game: Game) {
       if sorting.finished_round is some(finished) {
         <Interval finished={finished}/>
       } else if game.waiting is some(question) {
-        <Scale fruit={question.fruit} turn={@turn} leaving={sorting.in_flight}/>
+        <Scale
+          fruit={question.fruit}
+          turn={@turn}
+          leaving={sorting.in_flight}
+          on.swipe={sorting.call(@turn, value)}
+        />
       }
     </div>
     for label in Label.all {

@@ -1,4 +1,4 @@
-import test_tabs { css, open_tab, wait }
+import test_tabs { BrowserTab, css, open_tab, wait }
 import ./visits { saved_game, sort, start_sorting, turn_shown }
 import ./words
 
@@ -86,4 +86,63 @@ test "a saved game that has been damaged gives a fresh start" {
   tab.reload()
   tab.click("Start sorting")
   expect turn_shown(tab) == "Fruit 1 of 40"
+}
+
+fn answers(tab: BrowserTab) -> Text {
+  saved_game(tab).calls.map(call => call.answer.name).join(" ")
+}
+
+test "the arrows and the initials label fruit, and Backspace takes a call back" {
+  tab = start_sorting()
+  for key in ["left", "right", "m", "l", "l", "backspace"] {
+    tab.press(key)
+    wait(400ms)
+  }
+
+  expect answers(tab) == "lemon melon melon lemon"
+}
+
+test "a key that's held down labels one fruit" {
+  tab = start_sorting()
+  tab.key_down("right")
+  wait(1s)
+  tab.key_repeat("right")
+  wait(1s)
+  tab.key_up("right")
+  expect answers(tab) == "melon"
+}
+
+test "the keys label nothing while the slate is up" {
+  tab = start_sorting()
+  sort(tab, 8, _ => true)
+  tab.press("left")
+  expect saved_game(tab).calls.size == 8
+}
+
+fn drag_by(tab: BrowserTab, pixels: F64) {
+  tab.point_at(css(".specimen"), 150.0, 150.0)
+  tab.pointer_down()
+  tab.point_at(css(".specimen"), 150.0 + pixels, 150.0)
+}
+
+test "a swipe labels the fruit as its tag says, and a short one does nothing" {
+  tab = start_sorting()
+  for (pixels, tag) in [(-90.0, "Lemon"), (30.0, ""), (90.0, "Melon")] {
+    wait(400ms)
+    drag_by(tab, pixels)
+    expect tab.texts(css(".specimen .tag")).join("") == tag
+    tab.pointer_up()
+  }
+
+  expect answers(tab) == "lemon melon"
+}
+
+test "a swipe that a key interrupts doesn't label the next fruit" {
+  tab = start_sorting()
+  wait(400ms)
+  drag_by(tab, 90.0)
+  tab.press("left")
+  wait(400ms)
+  tab.pointer_up()
+  expect answers(tab) == "lemon"
 }

@@ -4,8 +4,13 @@
 .machine text { font: 700 10px var(--font-sans); text-anchor: middle; }
 .needle { transform-origin: 130px 60px; transition: rotate 0.5s cubic-bezier(0.3, 1.6, 0.5, 1); }
 
-.specimen { animation: land 0.3s cubic-bezier(0.4, 0, 0.6, 1.3); }
+.specimen { cursor: grab; touch-action: pan-y; user-select: none; animation: land 0.3s cubic-bezier(0.4, 0, 0.6, 1.3); }
 @keyframes land { from { opacity: 0; transform: translateY(-22%); } }
+
+.specimen.held { cursor: grabbing; }
+.carried { position: relative; }
+.specimen:not(.held) .carried { transition: translate 0.2s, rotate 0.2s; }
+.carried .tag { position: absolute; bottom: 14%; left: 50%; translate: -50%; font-size: 1.3rem; }
 
 .leaving { position: absolute; inset: 0; pointer-events: none; animation: leave 0.3s ease-in forwards; }
 .to-lemon { --way: -1; }

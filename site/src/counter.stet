@@ -1,11 +1,13 @@
 // The screen where fruit is sorted.
 import icons { Icon }
 import ./bin { Bin }
+import ./envelopes { Envelopes }
 import ./fruit { Label }
 import ./game { Game }
 import ./scale { Scale }
 import ./schedule { Round, round_of, turn_count }
 import ./sorting
+import ./tally
 
 table instruction(round: Round) -> Str {
   :opening => "Lemon or melon? Pick a crate, swipe the fruit or use the arrow keys."
@@ -20,12 +22,12 @@ pub view Counter(game: Game) {
   <section class="counter" id="counter" tabindex="-1" autofocus>
     <header>
       <h1>{@round.title}</h1>
-      <p>{instruction(@round)}</p>
-      <Progress turn={@turn}/>
+      <p class="news" role="status">{envelopes.latest_news(game) else instruction(@round)}</p>
+      if @round == :guesses { <Envelopes game={game}/> } else { <Progress turn={@turn}/> }
     </header>
     <div class="middle">
       if sorting.finished_round is some(finished) {
-        <Interval finished={finished}/>
+        <Interval finished={finished} game={game}/>
       } else if game.waiting is some(question) {
         <Scale
           fruit={question.fruit}
@@ -75,7 +77,7 @@ view Progress(turn: Int) {
 }
 
 // The grocer's slate, which stands in for the scale between rounds.
-view Interval(finished: Round) {
+view Interval(finished: Round, game: Game) {
   <div class="slate">
     match finished {
       :opening => {
@@ -94,6 +96,9 @@ view Interval(finished: Round) {
       }
       :guesses => {
         <h2>"All sorted."</h2>
+        <p>
+          "The grocer had {tally.count_guesses(game).summary()}, and has one more fruit to show you."
+        </p>
         <Onward>"Show my fruit"</Onward>
       }
     }

@@ -1,0 +1,39 @@
+import test_tabs { css, wait }
+import ./fruit { Label }
+import ./visits { saved_game, sort, start_sorting }
+
+with test_tabs
+
+test "each envelope opens on the guess that was saved before the call, as a hit or a miss" {
+  tab = start_sorting()
+  sort(tab, 30, fruit => fruit.size > 50)
+  tab.click("Try me")
+
+  var expected = List<Text>()
+  for i in 0..10 {
+    expect tab.count(css(".sealed")) == 1 and tab.texts(css(".sealed")) == [""]
+    guess = saved_game(tab).waiting?.guess else panic("no guess is sealed")
+    other = if guess == :lemon { Label.melon } else { Label.lemon }
+    (answer, outcome) = if i is 0 | 4 | 9 { (other, "Miss") } else { (guess, "Hit") }
+    tab.click(answer.title)
+    wait(400ms)
+
+    expected.push("{guess.name} {outcome}")
+    expect tab.texts(css(".opened")) == expected
+    expect tab.texts(css(".news"))
+      == ["{outcome}! The grocer guessed {guess.name}, and you said {answer.name}."]
+  }
+
+  expect tab.is_visible("The grocer had 7 hits and 3 misses, and has one more fruit to show you.")
+}
+
+test "neither a reload nor taking back gets another guess" {
+  tab = start_sorting()
+  sort(tab, 32, fruit => fruit.rind > 40)
+  before = saved_game(tab)
+  expect tab.is_disabled("Take that back")
+  tab.press("backspace")
+  tab.reload()
+  expect saved_game(tab) == before
+  expect tab.count(css(".opened")) == 2 and tab.count(css(".unwritten")) == 7
+}

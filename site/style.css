@@ -22,10 +22,11 @@
 
 body { background: var(--paper); }
 h1, h2, h3 { margin: 0; font-family: var(--font-heading); font-weight: 700; letter-spacing: -0.01em; text-wrap: balance; }
+h2 { font-size: 1.65rem; }
 p { margin: 0; }
 
-.shop { min-height: 100dvh; background: var(--paper); overflow-x: clip; outline: none; }
-.shop > main { max-width: 66rem; margin: 0 auto; padding: 1rem 1rem 3rem; }
+.shop { min-height: 100dvh; background: var(--paper); overflow-x: clip; }
+.shop > main { max-width: 66rem; margin: 0 auto; padding: 1rem 1rem 3rem; outline: none; }
 
 .awning {
   --stripe: clamp(2rem, 5vw, 3.6rem);

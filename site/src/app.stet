@@ -2,6 +2,7 @@ import site
 import ./counter { Counter }
 import ./keys
 import ./picture
+import ./results { Results }
 import ./sorting
 import ./welcome { Welcome }
 
@@ -12,9 +13,13 @@ view Page() {
   <div class="shop light" on.keydown={keys.press(event)}>
     <picture.Paints/>
     <div class="awning"></div>
-    <main>
-      if sorting.current is some(game) {
-        <Counter game={game}/>
+    <main id="main" tabindex="-1">
+      if sorting.current is some(played) {
+        if sorting.own_line is some(line) and sorting.finished_round is none {
+          <Results played={played} line={line}/>
+        } else {
+          <Counter game={played}/>
+        }
       } else {
         <Welcome>
           <button class="primary large" on.click={sorting.start()}>"Start sorting"</button>

@@ -3,7 +3,6 @@
   grid-template: "head head head" auto "lemon middle melon" auto "top top top" auto / 1fr 1.6fr 1fr;
   align-items: end;
   gap: 0 1rem;
-  outline: none;
 }
 
 header { grid-area: head; display: grid; justify-items: center; gap: 0.4rem; margin-bottom: 0.75rem; text-align: center; }

@@ -19,7 +19,7 @@ pub view Counter(game: Game) {
   live turn = game.calls.size
   live round = sorting.finished_round else round_of(@turn)
 
-  <section class="counter" id="counter" tabindex="-1" autofocus>
+  <section class="counter">
     <header>
       <h1>{@round.title}</h1>
       <p class="news" role="status">{envelopes.latest_news(game) else instruction(@round)}</p>
@@ -111,7 +111,7 @@ view Onward(children: view()) {
     autofocus
     on.click={
       sorting.carry_on()
-      Window.focus("counter")
+      Window.focus("main")
     }
   >
     children()

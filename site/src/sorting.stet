@@ -11,6 +11,13 @@ Saved is Json
 live saved = storage.slot("lemon-melon.game", Saved {}, on.outside_change: carry_on())
 pub live current = @saved.value.game
 
+// The player's line is kept from them until they've finished, so that it can't steer their calls.
+pub live own_line = if @current is some(played) and played.waiting is none {
+  some(game.estimate(played.calls))
+} else {
+  none
+}
+
 // The round that has just ended, until the player is ready for what follows it.
 pub var finished_round: Round? = none
 

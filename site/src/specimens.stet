@@ -57,3 +57,27 @@ fn freshest(line: Line, side: Int, reach: Size, seen: [Fruit], edit rng: Rng) ->
 }
 
 fn any_fruit(edit rng: Rng) -> Fruit { grow(0b0000, 0, top_level, edit rng) }
+
+// The sixteen fruit that have every feature at one end or the other.
+pub fn corners() -> List<Fruit> {
+  var rng = random.new(0)
+  List.filled_by(16, turned => grow(turned, 0, 0, edit rng))
+}
+
+// Two fruit that differ by less than this are hard to tell apart.
+const lookalike = 12 * 12
+
+// Picks up to `most` of the candidates, each as unlike the earlier ones and the `shown` as it can
+// be.
+pub fn varied(candidates: [Fruit], shown: [Fruit], most: Size) -> List<Fruit> {
+  claim every fruit in result { candidates.has(fruit) }
+
+  var picked = List<Fruit>()
+  while picked.size < most {
+    next = candidates.max_by(fruit => min(fruit.novelty(shown), fruit.novelty(picked))) else break
+    if min(next.novelty(shown), next.novelty(picked)) < lookalike { break }
+    picked.push(next)
+  }
+
+  picked
+}

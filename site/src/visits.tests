@@ -29,3 +29,11 @@ pub fn sort(tab: BrowserTab, count: Int, is_melon: fn(Fruit) -> Bool) {
     wait(400ms)
   }
 }
+
+// Opens the page on a game that's been played already.
+pub fn open_with(game: Game) -> BrowserTab {
+  tab = open_tab("/")
+  tab.store(:local, "lemon-melon.game", json.encode(Saved { game }))
+  tab.reload()
+  tab
+}

@@ -1,0 +1,68 @@
+import test_tabs { BrowserTab, css, wait }
+import ./players { play }
+import ./visits { open_with, sort, start_sorting }
+
+with test_tabs
+
+fn pictured(tab: BrowserTab, within: Str) -> Text {
+  tab.attribute(css("{within} .picture"), "aria-label") else ""
+}
+
+test "someone who sorts by size from start to finish is told so, and gets a fruit of that size" {
+  tab = start_sorting()
+  sort(tab, 40, fruit => fruit.size >= 70)
+  tab.click("Show my fruit")
+  expect tab.texts(css(".sway h2")) == ["You go by size"]
+  expect pictured(tab, ".prize").starts_with("largish, ")
+  expect tab.texts(css(".repeats h2")) == ["You held to 4 of 4 calls"]
+  expect tab.count(css(".cousins li")) == 4
+
+  tab.reload()
+  expect tab.is_visible("Your most ambiguous fruit")
+}
+
+test "the shares are the line's, largest first, each with its direction" {
+  played = play(3, (fruit, _) => 2 * (100 - fruit.color) + fruit.rind > 150)
+  tab = open_with(played)
+  weights = game.estimate(played.calls).weights
+  expect tab.texts(css(".sway li"))[..2]
+    == ["Color {-weights.color}% yellow says melon", "Rind {weights.rind}% striped says melon"]
+  expect tab.texts(css(".sway li small"))[2..] == ["hardly matters", "hardly matters"]
+  expect (tab.attribute(css(".sway li:first-child i"), "style") else "").contains(
+    "width: {-weights.color}%"
+  )
+}
+
+test "the guesses and the repeats are listed as they went" {
+  // This player says lemon until the very last call, so the grocer guesses lemon every time.
+  tab = open_with(play(3, (_, turn) => turn == 39))
+  expect tab.texts(css(".guesses h2")) == ["The grocer had 9 hits and 1 miss"]
+  expect tab.texts(css(".guesses li")) == List<Text>.filled(9, "Lemon Hit") + ["Melon Miss"]
+
+  wavering = open_with(play(3, (_, turn) => turn is 4 | 9 | 20))
+  expect wavering.texts(css(".repeats h2")) == ["You held to 3 of 4 calls"]
+  expect wavering.texts(css(".repeats li"))[..3]
+    == ["Melon and then Lemon", "Melon and then Melon", "Lemon and then Lemon"]
+}
+
+test "someone to whom everything is a lemon has a line too" {
+  tab = open_with(play(3, (_, _) => false))
+  expect pictured(tab, ".prize") == "huge, round, deep green and boldly striped"
+  expect tab.has_text(css(".prize"), "they were all lemons") and tab.count(css(".sway")) == 0
+}
+
+test "no way of sorting is called wrong" {
+  games = [
+    play(1, (fruit, _) => fruit.size + fruit.color < 100),
+    play(2, (_, turn) => turn % 2 == 0),
+    play(3, (_, _) => true),
+  ]
+
+  for played in games {
+    screen = open_with(played).screen().lower_ascii()
+    expect screen.contains("your most ambiguous fruit")
+    for word in ["wrong", "correct", "mistake", "error", "accura", "score", "should"] {
+      expect not screen.contains(word)
+    }
+  }
+}

@@ -17,6 +17,8 @@
   --wood: #d5a565;
   --wood-dark: #a5743c;
   --wax: #b23a2c;
+  --plum: #7a3a8f;
+  --disputed: #ead3f0;
   --slate: #26352e;
 }
 
@@ -38,6 +40,8 @@ p { margin: 0; }
     linear-gradient(#000 0 0) 0 0 / 100% 50% no-repeat,
     radial-gradient(closest-side, #000 97%, transparent) 0 0 / var(--stripe) 100%;
 }
+
+.part { display: flex; flex-direction: column; justify-content: space-between; gap: 1rem; padding-top: 1.25rem; border-top: 1px solid var(--rule); }
 
 .paints { position: absolute; width: 0; height: 0; }
 .picture { display: block; width: 100%; overflow: visible; }

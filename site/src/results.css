@@ -17,7 +17,6 @@
 @keyframes waver { from { rotate: -3deg; } to { rotate: 3deg; } }
 
 .pair { display: grid; grid-template-columns: repeat(auto-fit, minmax(min(100%, 22rem), 1fr)); gap: 2.5rem 3rem; }
-.pair > section { display: flex; flex-direction: column; justify-content: space-between; gap: 1rem; padding-top: 1.25rem; border-top: 1px solid var(--rule); }
 
 ul { margin: 0; padding: 0; list-style: none; }
 li { margin: 0; }

@@ -1,4 +1,5 @@
 // The last screen, which shows what the player's calls add up to.
+import ./explorer { Explorer }
 import ./fruit { Feature, Fruit, Label }
 import ./game { Call, Game }
 import ./line { Line, Weights }
@@ -19,6 +20,13 @@ pub view Results(played: Game, line: Line) {
         <Cousins fruits={portrait.cousins(line)}/>
       </div>
     }
+    <section class="part">
+      <h2>"Walk along your line"</h2>
+      <p class="muted">
+        "The map shows two features at a time. Turn one of the other two, and watch your line move."
+      </p>
+      <Explorer own={line} start={line.most_ambiguous()}/>
+    </section>
     <div class="pair">
       <Guesses played={played}/>
       <Repeats repeats={portrait.repeats(played.calls)}/>
@@ -51,7 +59,7 @@ view Prize(fruit: Fruit, only_label: Label?) {
 view Sway(line: Line, calls: List<Call>) {
   live matched = portrait.matched(line, calls)
 
-  <section class="sway">
+  <section class="part sway">
     <h2>{portrait.headline(line.weights)}</h2>
     <ul>
       for feature in portrait.ranked(line.weights) {
@@ -66,7 +74,7 @@ view Sway(line: Line, calls: List<Call>) {
 }
 
 // A share this small is as likely to be chance, so no direction is given for it.
-const faint_share = 8
+const faint_share = 10
 
 view Share(feature: Feature, weight: Int) {
   <li>
@@ -85,7 +93,7 @@ view Share(feature: Feature, weight: Int) {
 
 view Cousins(fruits: List<Fruit>) {
   if fruits.is_empty() { return }
-  <section class="cousins">
+  <section class="part cousins">
     <h2>"Just as doubtful"</h2>
     <ul class="fruits">
       for i, fruit in fruits key i { <li><Picture fruit={fruit}/></li> }
@@ -97,7 +105,7 @@ view Cousins(fruits: List<Fruit>) {
 }
 
 view Guesses(played: Game) {
-  <section class="guesses">
+  <section class="part guesses">
     <h2>"The grocer had {tally.count_guesses(played).summary()}"</h2>
     <ul class="fruits five">
       for i, call in played.calls[first_guess..] key i {
@@ -114,7 +122,7 @@ view Guesses(played: Game) {
 }
 
 view Repeats(repeats: List<portrait.Repeat>) {
-  <section class="repeats">
+  <section class="part repeats">
     <h2>"You held to {repeats.count(it => it.is_steady())} of {repeats.size} calls"</h2>
     <ul class="fruits">
       for i, repeat in repeats key i {

@@ -1,0 +1,81 @@
+// A fruit to turn by hand, beside a map of where it lies.
+import ./chart { Chart }
+import ./fruit { Feature, Fruit, Label, Level }
+import ./line { Line }
+import ./picture { Picture }
+import ./portrait
+import ./slice { Slice }
+import ./words
+
+pub view Explorer(own: Line, start: Fruit) {
+  var fruit = start
+  var across = portrait.ranked(own.weights)[0]
+  var up = portrait.ranked(own.weights)[1]
+
+  // Choosing the feature that the other axis has swaps the two.
+  fn set_axes(new_across: Feature, new_up: Feature) {
+    (@across, @up) = if new_across == new_up { (@up, @across) } else { (new_across, new_up) }
+  }
+
+  <div class="explorer">
+    <div class="stack">
+      <Chart
+        slice={Slice { through: @fruit, across: @across, up: @up }}
+        own={own}
+        other={none}
+        on.pick={@fruit = value}
+      />
+      <div class="axes">
+        <Axis title="Across" feature={@across} on.choose={set_axes(value, @up)}/>
+        <Axis title="Up" feature={@up} on.choose={set_axes(@across, value)}/>
+      </div>
+    </div>
+    <div class="bench">
+      <Picture fruit={@fruit}/>
+      <div class="verdicts" role="status"><Verdict who="You" label={own.label(@fruit)}/></div>
+      for feature in Feature.all {
+        <Slider
+          feature={feature}
+          level={@fruit.level(feature)}
+          on.slide={@fruit.set(feature, value)}
+        />
+      }
+      <button class="ghost small" disabled={@fruit == start} on.click={@fruit = start}>
+        "Put it back"
+      </button>
+    </div>
+  </div>
+}
+
+view Axis(title: Str, feature: Feature, on.choose: Feature) {
+  <label>
+    {title}
+    <select value={feature} on.change={on.choose(value)}>
+      for choice in Feature.all { <option value={choice.name}>{choice.title}</option> }
+    </select>
+  </label>
+}
+
+view Slider(feature: Feature, level: Level, on.slide: Level) {
+  <div class="slider">
+    <small>{feature.low}</small>
+    <input
+      type="range"
+      min="0"
+      max="100"
+      aria-label={feature.title}
+      aria-valuetext="{level}, {words.grade(feature, level)}"
+      value={level}
+      on.input={on.slide(value)}
+    />
+    <small>{feature.high}</small>
+  </div>
+}
+
+view Verdict(who: Str, label: Label?) {
+  if label is some(said) {
+    <span class="tag {said.name}">"{who}: {said.name}"</span>
+  } else {
+    <span class="tag">"{who}: on the line"</span>
+  }
+}

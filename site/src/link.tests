@@ -1,0 +1,32 @@
+const zoe = Sorter {
+  name: "Zoë 🍋",
+  line: Line {
+    weights: Weights { shape: 10, size: -20, color: 65, rind: 5 },
+    pivot: Fruit { shape: 0, size: 45, color: 100, rind: 50 },
+  },
+}
+
+// Links that people have already sent depend on this exact code.
+expect encode(zoe) == "blClaQAtZDIJWm_DqyDwn42L"
+
+test "a link is found among other words" {
+  expect find_in("Try this (https://example.com/fruit/#line={encode(zoe)}). Bye!") == some(zoe)
+  expect find_in("https://example.com/fruit/") is none
+}
+
+test "a link that's cut short anywhere is refused" {
+  code = encode(zoe)
+  for size in 0..code.size { expect decode(code.first_bytes(size)) is none }
+}
+
+test "a code that has been tampered with is refused, or is some other valid line" (
+  at: u8,
+  byte: u8,
+) {
+  var bytes = to_bytes(zoe)
+  bytes[Int(at) % bytes.size] = byte
+  if from_bytes(bytes) is some(sorter) { expect to_bytes(sorter) == bytes }
+}
+
+expect tidy_name("  Ada ") == "Ada"
+expect tidy_name("é".repeat(50)) == "é".repeat(36)

@@ -1,8 +1,8 @@
 import site
 import ./counter { Counter }
+import ./ending { Ending }
 import ./keys
 import ./picture
-import ./results { Results }
 import ./sorting
 import ./welcome { Welcome }
 
@@ -16,7 +16,7 @@ view Page() {
     <main id="main" tabindex="-1">
       if sorting.current is some(played) {
         if sorting.own_line is some(line) and sorting.finished_round is none {
-          <Results played={played} line={line}/>
+          <Ending played={played} own={line}/>
         } else {
           <Counter game={played}/>
         }

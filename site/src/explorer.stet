@@ -2,15 +2,15 @@
 import ./chart { Chart }
 import ./fruit { Feature, Fruit, Label, Level }
 import ./line { Line }
+import ./link { Sorter }
 import ./picture { Picture }
-import ./portrait
 import ./slice { Slice }
 import ./words
 
-pub view Explorer(own: Line, start: Fruit) {
+pub view Explorer(own: Line, rival: Sorter?, start: Fruit) {
   var fruit = start
-  var across = portrait.ranked(own.weights)[0]
-  var up = portrait.ranked(own.weights)[1]
+  var across = telling_features(own, rival?.line else own)[0]
+  var up = telling_features(own, rival?.line else own)[1]
 
   // Choosing the feature that the other axis has swaps the two.
   fn set_axes(new_across: Feature, new_up: Feature) {
@@ -22,7 +22,7 @@ pub view Explorer(own: Line, start: Fruit) {
       <Chart
         slice={Slice { through: @fruit, across: @across, up: @up }}
         own={own}
-        other={none}
+        other={rival?.line}
         on.pick={@fruit = value}
       />
       <div class="axes">
@@ -32,7 +32,12 @@ pub view Explorer(own: Line, start: Fruit) {
     </div>
     <div class="bench">
       <Picture fruit={@fruit}/>
-      <div class="verdicts" role="status"><Verdict who="You" label={own.label(@fruit)}/></div>
+      <div class="verdicts" role="status">
+        <Verdict who="You" label={own.label(@fruit)}/>
+        if rival is some(other) {
+          <Verdict who={other.title()} label={other.line.label(@fruit)}/>
+        }
+      </div>
       for feature in Feature.all {
         <Slider
           feature={feature}
@@ -45,6 +50,11 @@ pub view Explorer(own: Line, start: Fruit) {
       </button>
     </div>
   </div>
+}
+
+// The features in order of how much they count for whoever cares more.
+fn telling_features(a: Line, b: Line) -> List<Feature> {
+  Feature.all.sorted_by(it => -max(a.weights.weight(it).abs(), b.weights.weight(it).abs()))
 }
 
 view Axis(title: Str, feature: Feature, on.choose: Feature) {

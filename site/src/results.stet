@@ -25,7 +25,7 @@ pub view Results(played: Game, line: Line) {
       <p class="muted">
         "The map shows two features at a time. Turn one of the other two, and watch your line move."
       </p>
-      <Explorer own={line} start={line.most_ambiguous()}/>
+      <Explorer own={line} rival={none} start={line.most_ambiguous()}/>
     </section>
     <div class="pair">
       <Guesses played={played}/>

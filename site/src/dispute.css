@@ -1,0 +1,38 @@
+.dispute { display: grid; gap: 0.75rem; text-align: center; }
+h1 { font-size: clamp(1.7rem, 4vw, 2.6rem); line-height: 1.1; overflow-wrap: anywhere; }
+
+.crate {
+  display: grid;
+  grid-template-columns: repeat(auto-fit, minmax(min(100%, 19rem), 1fr));
+  gap: 1rem;
+  margin-top: 0.5rem;
+  padding: 1rem;
+  border: 2px solid var(--wood-dark);
+  border-radius: 0.5rem;
+  background: repeating-linear-gradient(var(--wood) 0 2.6rem, #b98848 0 2.7rem);
+  box-shadow: 0 0.5rem 0 var(--wood-dark), 0 1rem 1.5rem #5a3d0f40;
+}
+
+.compartment { display: grid; grid-template-rows: 1fr auto; gap: 0.8rem; min-width: 0; }
+
+.straw {
+  display: grid;
+  place-content: center;
+  min-height: 7rem;
+  margin: 0;
+  padding: 0.75rem 0.5rem 1.25rem;
+  border-radius: 0.2rem;
+  background:
+    repeating-linear-gradient(28deg, transparent 0 11px, #d9bd7c55 0 12px, transparent 0 29px),
+    repeating-linear-gradient(-41deg, transparent 0 7px, #fff8 0 8px, transparent 0 19px),
+    repeating-linear-gradient(104deg, transparent 0 23px, #c9a85f44 0 24px, transparent 0 41px),
+    #f3e4ba;
+  box-shadow: inset 0 0.3rem 1rem #5a3d0f90;
+  font: italic 1.15rem var(--font-heading);
+}
+
+ul.straw { grid-template-columns: repeat(3, 1fr); gap: 0.5rem 0; list-style: none; }
+li { margin: 0; filter: drop-shadow(0 3px 2px #5a3d0f70); }
+
+.labels { display: flex; flex-wrap: wrap; justify-content: center; gap: 0.5rem; }
+.labels .tag { font-size: 1.05rem; white-space: normal; overflow-wrap: anywhere; }

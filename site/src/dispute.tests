@@ -1,0 +1,40 @@
+import test_tabs { BrowserTab, css }
+import ./players { play }
+import ./visits { open_with }
+
+with test_tabs
+
+fn pictures_in(tab: BrowserTab, side: Str) -> List<Text> {
+  List.filled_by(tab.count(css("{side} li")), i => {
+    tab.attribute(css("{side} li:nth-child({i + 1}) svg"), "aria-label") else ""
+  })
+}
+
+test "someone who goes by color disputes the huge yellow fruit and the tiny green with the porter" {
+  tab = open_with(play(3, (fruit, _) => fruit.color > 50))
+  tab.click("Compare with a friend")
+  tab.click("The porter")
+  expect tab.texts(css(".my-lemons .tag")) == ["You: lemon", "The porter: melon"]
+  expect tab.texts(css(".my-melons .tag")) == ["You: melon", "The porter: lemon"]
+
+  (lemons, melons) = (pictures_in(tab, ".my-lemons"), pictures_in(tab, ".my-melons"))
+  expect lemons.size == 6 and lemons.all(it => it.starts_with("huge") and it.contains("yellow"))
+  expect melons.size == 6 and melons.all(it => it.contains(" green and"))
+  expect melons.all(it => it.starts_with("tiny") or it.starts_with("smallish"))
+
+  tab.type("Size", "100")
+  tab.type("Color", "0")
+  expect tab.texts(css(".verdicts .tag")) == ["You: lemon", "The porter: melon"]
+  expect tab.attribute(css("polyline.other"), "points") == some("55.0,100.0 55.0,0.0")
+}
+
+test "the share in dispute is counted over the whole stock" {
+  tab = open_with(play(3, (_, _) => false))
+  tab.click("Compare with a friend")
+  tab.click("The porter")
+
+  // The porter's melons are five sizes of eleven, less the one fruit that's on this player's line.
+  expect tab.texts(css("h1")) == ["The porter and you would dispute 45% of the stock"]
+  expect tab.has_text(css(".dispute"), "opposite labels to 6,654 of the 14,641 fruit")
+  expect tab.texts(css(".my-melons .straw")) == ["Nothing but straw on this side."]
+}

@@ -1,4 +1,5 @@
 import site
+import widgets/toasts
 import ./counter { Counter }
 import ./ending { Ending }
 import ./keys
@@ -21,10 +22,9 @@ view Page() {
           <Counter game={played}/>
         }
       } else {
-        <Welcome>
-          <button class="primary large" on.click={sorting.start()}>"Start sorting"</button>
-        </Welcome>
+        <Welcome/>
       }
     </main>
+    <toasts.ToastList/>
   </div>
 }

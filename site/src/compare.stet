@@ -1,28 +1,42 @@
 // The tab where the player picks someone to compare lines with.
 import ./dispute { BothLines, Dispute }
+import ./friends
+import ./invite { Invite }
 import ./line { Line }
 import ./link { Sorter }
-import ./picture { Picture }
 import ./regulars { regulars }
 
 pub view Compare(own: Line) {
-  var rival = regulars[0]
-
-  <div class="compare">
-    <div class="people" role="group" aria-label="Compare with">
-      <span class="muted">"Made-up regulars"</span>
-      for i, regular in regulars key i {
-        <Person sorter={regular} is_chosen={regular == @rival} on.click={@rival = regular}/>
-      }
+  // Until there's a friend, finding one comes before the crate.
+  <div class="compare" class.alone={friends.all.is_empty()}>
+    <div class="people">
+      if not friends.all.is_empty() { <People title="Friends" sorters={friends.all}/> }
+      <People title="Made-up regulars" sorters={regulars}/>
     </div>
-    <Dispute own={own} rival={@rival}/>
-    <BothLines own={own} rival={@rival}/>
+    <Dispute own={own} rival={friends.rival}/>
+    <div class="invitation"><Invite own={own}/></div>
+    <BothLines own={own} rival={friends.rival}/>
+    if friends.all.has(friends.rival) {
+      <button class="ghost small forget" on.click={friends.forget(friends.rival)}>
+        "Forget {friends.rival.title()}"
+      </button>
+    }
   </div>
 }
 
-view Person(sorter: Sorter, is_chosen: Bool, ...button) {
-  <button class="person" aria-label={sorter.title()} aria-pressed={is_chosen} ...>
-    <Picture fruit={sorter.line.most_ambiguous()}/>
-    {sorter.title()}
-  </button>
+view People(title: Str, sorters: List<Sorter>) {
+  <div role="group" aria-label={title}>
+    <span class="muted">{title}</span>
+    for i, sorter in sorters key i {
+      // Someone who has sorted twice, or two people who share a name, are told apart by a number.
+      namesakes = sorters[i + 1..].count(other => other.title() == sorter.title())
+      <button
+        class="person"
+        aria-pressed={sorter == friends.rival}
+        on.click={friends.choose(sorter)}
+      >
+        if namesakes == 0 { {sorter.title()} } else { "{sorter.title()} {namesakes + 1}" }
+      </button>
+    }
+  </div>
 }

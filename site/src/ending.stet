@@ -1,6 +1,7 @@
 // The last screen, with a tab for the player's own results and one for comparing.
 import widgets/tabs
 import ./compare { Compare }
+import ./friends
 import ./game { Game }
 import ./line { Line }
 import ./results { Results }
@@ -11,7 +12,7 @@ table Part | title: Str {
 }
 
 pub view Ending(played: Game, own: Line) {
-  var part = Part.own
+  live part = if friends.is_comparing { Part.friends } else { Part.own }
 
   <div class="ending">
     <header>
@@ -21,16 +22,33 @@ pub view Ending(played: Game, own: Line) {
         aria-label="Results"
         items={Part.all}
         selected={@part}
-        on.select={@part = value}
+        on.select={friends.set_comparing(value == :friends)}
       >
         view label(item) { {item.title} }
       </tabs.Tabs>
     </header>
     <tabs.Panel id="parts">
       match @part {
-        :own => <Results played={played} line={own}/>
+        :own => <Results played={played} line={own}><ToCrate/></Results>
         :friends => <Compare own={own}/>
       }
     </tabs.Panel>
   </div>
+}
+
+view ToCrate() {
+  <button
+    class="primary large"
+    on.click={
+      if friends.all.first() is some(friend) { friends.choose(friend) }
+      friends.set_comparing(true)
+      Window.focus("main")
+    }
+  >
+    if friends.all.first() is some(friend) {
+      "Open your crate with {friend.title()}"
+    } else {
+      "Start an argument"
+    }
+  </button>
 }

@@ -20,7 +20,7 @@ pub data Sorter { name: Name, line: Line }
 pub Sorter is Json
 
 pub fn Sorter.title(self) -> Text {
-  if @name.is_blank() { "Your friend" } else { @name }
+  if @name.is_blank() { "Somebody" } else { @name }
 }
 
 pub fn encode(sorter: Sorter) -> Text { codec.base64_url(to_bytes(sorter)) }

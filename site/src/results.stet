@@ -9,11 +9,11 @@ import ./schedule { first_guess }
 import ./tally
 import ./words
 
-pub view Results(played: Game, line: Line) {
+pub view Results(played: Game, line: Line, children: view()) {
   live only_label = portrait.only_label(played.calls)
 
   <div class="results">
-    <Prize fruit={line.most_ambiguous()} only_label={@only_label}/>
+    <Prize fruit={line.most_ambiguous()} only_label={@only_label}>children()</Prize>
     if @only_label is none {
       <div class="pair">
         <Sway line={line} calls={played.calls}/>
@@ -34,7 +34,7 @@ pub view Results(played: Game, line: Line) {
   </div>
 }
 
-view Prize(fruit: Fruit, only_label: Label?) {
+view Prize(fruit: Fruit, only_label: Label?, children: view()) {
   <section class="prize">
     <div class="plinth">
       <Picture fruit={fruit}/>
@@ -52,6 +52,7 @@ view Prize(fruit: Fruit, only_label: Label?) {
           "It sits exactly on the line that the grocer drew from your calls. A touch one way and you’d say lemon, a touch the other and you’d say melon."
         }
       </p>
+      <div class="row">children()</div>
     </div>
   </section>
 }

@@ -22,6 +22,8 @@ h1 .melon { color: var(--melon); }
 .shelf .tag { align-self: center; rotate: -3deg; }
 .shelf > :nth-child(even) .tag { rotate: 3deg; }
 
+.invitation { padding: 0.6rem 1.2rem; border-radius: var(--radius); background: var(--disputed); overflow-wrap: anywhere; }
+
 .steps {
   display: grid;
   grid-template-columns: repeat(auto-fit, minmax(13rem, 1fr));

@@ -1,15 +1,23 @@
 // The first screen: a shelf of fruit that won't stay one thing.
+import ./friends
 import ./fruit { Fruit, Level, blend }
 import ./picture { Picture }
+import ./sorting
 
-pub view Welcome(children: view()) {
+pub view Welcome() {
   <section class="welcome">
     <h1>"When " <em class="lemon">"Lemon"</em> " Becomes " <em class="melon">"Melon"</em></h1>
     <p class="lead">
       "The grocer’s lemons have begun turning into melons, and somebody still has to label them."
     </p>
     <Shelf/>
-    children()
+    if friends.all.first() is some(friend) {
+      <p class="invitation">
+        <b>"{friend.title()} has drawn a line."</b>
+        " Find yours, and see a crate of the fruit that you two would dispute."
+      </p>
+    }
+    <button class="primary large" on.click={sorting.start()}>"Start sorting"</button>
     <ol class="steps">
       <li><b>"Call them"</b>"Forty quick calls, in about two minutes. There’s no answer key."</li>
       <li><b>"Be guessed"</b>"The grocer learns your line, and seals a guess at your last ten."</li>

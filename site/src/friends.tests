@@ -1,0 +1,104 @@
+import test_tabs { BrowserTab, css, open_tab, role }
+import ./fruit { blend }
+import ./line { Weights }
+import ./players { play }
+import ./visits { open_with, sort, turn_shown }
+
+with test_tabs
+
+fn by_rind(name: Str, from: fruit.Level) -> Text {
+  line = Line { weights: Weights { shape: 0, size: 0, color: 0, rind: 100 }, pivot: blend(from) }
+  "/#line={link.encode(Sorter { name: link.tidy_name(name), line })}"
+}
+
+fn open_finished() -> BrowserTab {
+  tab = open_with(play(3, (fruit, _) => fruit.color > 50))
+  tab.click(role(:tab, "Compare with a friend"))
+  tab
+}
+
+// The path and the fragment of the link that the page copies.
+fn copy_link(tab: BrowserTab, name: Str) -> Text {
+  tab.type("Your name", name)
+  tab.click("Copy my link")
+  (_, code) = (tab.copied() else "").cut('#')
+  "/#{code else panic("the link has no code")}"
+}
+
+fn friends_listed(tab: BrowserTab) -> List<Text> { tab.texts(css("[aria-label=Friends] button")) }
+
+fn crate_in(tab: BrowserTab, side: Str) -> List<Text?> {
+  List.filled_by(6, i => tab.attribute(css("{side} li:nth-child({i + 1}) .skin"), "d"))
+}
+
+test "two friends swap links, and each sees the same crate from their own side" {
+  ada = open_finished()
+  ben = open_tab(copy_link(ada, " Ada "), browser: "phone")
+  expect ben.has_text(css(".invitation"), "Ada has drawn a line")
+    and not ben.address().contains("line=")
+  ben.click("Start sorting")
+  sort(ben, 40, fruit => fruit.size > 50)
+  ben.click("Show my fruit")
+  ben.click("Open your crate with Ada")
+
+  ada.type("A friend’s link", "here you go https://fruit.test{copy_link(ben, "Ben")} !")
+  ada.click("Compare")
+  expect ada.texts(css(".my-lemons .tag")) == ["You: lemon", "Ben: melon"]
+  expect ben.texts(css("h1")) == ada.texts(css("h1")).map(it => it.replace("Ben", "Ada"))
+  expect crate_in(ada, ".my-lemons") == crate_in(ben, ".my-melons")
+  expect crate_in(ada, ".my-melons") == crate_in(ben, ".my-lemons")
+}
+
+test "a link that's opened after finishing goes straight to the crate, and is kept once" {
+  tab = open_finished()
+  for address in [by_rind("Cy", 30), by_rind("Di", 30), by_rind("Cy", 30), by_rind("Cy", 70)] {
+    tab.click("Your fruit")
+    tab.visit(address)
+    expect tab.count(css(".crate")) == 1
+  }
+
+  expect friends_listed(tab) == ["Cy 2", "Cy", "Di"]
+  tab.click("Di")
+  expect tab.texts(css(".my-lemons .tag")) == ["You: lemon", "Di: melon"]
+}
+
+test "a link that's opened in the middle of a game waits for its end" {
+  tab = open_tab("/")
+  tab.click("Start sorting")
+  sort(tab, 3, _ => true)
+  tab.visit(by_rind("Cy", 30))
+  expect turn_shown(tab) == "Fruit 4 of 40"
+  sort(tab, 37, fruit => fruit.size > 50)
+  tab.click("Show my fruit")
+  expect tab.is_visible("Your most ambiguous fruit") and tab.is_visible("Open your crate with Cy")
+}
+
+test "a damaged link, or the player's own, is explained and adds nobody" {
+  tab = open_finished()
+  for (text, reply) in [("hello", "no line in it"), (copy_link(tab, "Ada"), "your own link")] {
+    tab.type("A friend’s link", text)
+    tab.click("Compare")
+    expect tab.has_text(css(".invite [role=alert]"), reply)
+  }
+
+  tab.visit(by_rind("Cy", 30).first_bytes(15))
+  expect tab.has_text(css(".toasts"), "cut short") and friends_listed(tab).is_empty()
+}
+
+test "a friend whose line is the player's has an empty crate" {
+  tab = open_finished()
+  twin = copy_link(tab, "")
+  tab.type("Your name", "Ada")
+  tab.visit(twin)
+  expect tab.texts(css("h1")) == ["Somebody and you have nothing to dispute"]
+  expect tab.count(css(".crate .picture")) == 0
+}
+
+test "a friend can be forgotten, and brought back" {
+  tab = open_finished()
+  tab.visit(by_rind("Cy", 30))
+  tab.click("Forget Cy")
+  expect friends_listed(tab).is_empty() and tab.has_text(css("h1"), "The painter")
+  tab.click("Undo")
+  expect friends_listed(tab) == ["Cy"] and tab.has_text(css("h1"), "Cy and you")
+}

@@ -1,0 +1,76 @@
+// The ways to get a friend's line: send them yours, or paste the one that they've sent back.
+import icons { Icon }
+import widgets/toasts
+import ./friends
+import ./line { Line }
+import ./link
+
+pub view Invite(own: Line) {
+  <section class="invite">
+    <Send own={own}/>
+    <Paste/>
+  </section>
+}
+
+view Send(own: Line) {
+  var typed = friends.name
+
+  action copy_link() {
+    skip if running
+
+    if await Clipboard.write(friends.link_to(own)) {
+      toasts.show("Your link is copied.", kind: :success)
+    } else {
+      toasts.show(
+        "This browser wouldn’t copy it. Here it is to copy by hand: {friends.link_to(own)}",
+        duration: 0s,
+      )
+    }
+  }
+
+  <form on.submit={copy_link()}>
+    <h2>"Send your line"</h2>
+    <p class="muted">
+      "Your friend sorts their own fruit, and then sees your crate. The link holds only your name and your line."
+    </p>
+    <div class="entry">
+      <input
+        aria-label="Your name"
+        placeholder="Your name"
+        autocomplete="given-name"
+        maxlength={link.max_name_length}
+        value={edit @typed}
+        on.input={friends.set_name(value)}
+      />
+      <button class="primary"><Icon name={icons.link}/>"Copy my link"</button>
+    </div>
+  </form>
+}
+
+view Paste() {
+  var pasted = ""
+  var problem: Text? = none
+
+  fn open() {
+    @problem = friends.receive(@pasted)
+    if @problem is none {
+      @pasted = ""
+      Window.scroll_to("main")
+    }
+  }
+
+  <form on.submit={open()}>
+    <h2>"Got theirs?"</h2>
+    <p class="muted">"Open the link that they send you in this browser, or paste it here."</p>
+    <div class="entry">
+      <input
+        aria-label="A friend’s link"
+        placeholder="A friend’s link"
+        value={edit @pasted}
+        on.input={@problem = none}
+      />
+      <button disabled={@pasted.is_blank()}>"Compare"</button>
+    </div>
+    if @problem is some(text) { <p role="alert">{text}</p> }
+  </form>
+}

@@ -1,4 +1,5 @@
 import site
+import widgets/dialog
 import widgets/toasts
 import ./counter { Counter }
 import ./ending { Ending }
@@ -9,9 +10,12 @@ import ./welcome { Welcome }
 
 const config = site.Config { base: "./" }
 
+// A game is never thrown away unless the player has said yes.
+claim before sorting.discard() { dialog.confirm returned true }
+
 view Page() {
   // The page is always light, so that two friends judge color against the same ground.
-  <div class="shop light" on.keydown={keys.press(event)}>
+  <div id="shop" class="shop light" on.keydown={keys.press(event)}>
     <picture.Paints/>
     <div class="awning"></div>
     <main id="main" tabindex="-1">
@@ -25,6 +29,7 @@ view Page() {
         <Welcome/>
       }
     </main>
+    <dialog.ConfirmDialog/>
     <toasts.ToastList/>
   </div>
 }

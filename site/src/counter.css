@@ -24,13 +24,12 @@ footer {
   flex-wrap: wrap;
   align-items: center;
   justify-content: space-between;
-  gap: 0 1rem;
   padding: 0.5rem 0.25rem 0;
   border-top: 1rem solid var(--wood-dark);
   color: var(--muted-foreground);
 }
 
-.count { font-variant-numeric: tabular-nums; }
+.count { flex: 1; white-space: nowrap; font-variant-numeric: tabular-nums; }
 
 .slate {
   display: grid;

@@ -2,6 +2,7 @@
 import icons { Icon }
 import ./bin { Bin }
 import ./envelopes { Envelopes }
+import ./fresh_start
 import ./fruit { Label }
 import ./game { Game }
 import ./scale { Scale }
@@ -62,6 +63,7 @@ pub view Counter(game: Game) {
       >
         <Icon name={icons.undo_2}/>"Take that back"
       </button>
+      <button class="ghost small" on.click={fresh_start.start_over()}>"Start over"</button>
     </footer>
   </section>
 }

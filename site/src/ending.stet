@@ -1,6 +1,7 @@
 // The last screen, with a tab for the player's own results and one for comparing.
 import widgets/tabs
 import ./compare { Compare }
+import ./fresh_start
 import ./friends
 import ./game { Game }
 import ./line { Line }
@@ -29,7 +30,10 @@ pub view Ending(played: Game, own: Line) {
     </header>
     <tabs.Panel id="parts">
       match @part {
-        :own => <Results played={played} line={own}><ToCrate/></Results>
+        :own => <Results played={played} line={own}>
+          <ToCrate/>
+          <button class="ghost" on.click={fresh_start.start_over()}>"Start over"</button>
+        </Results>
         :friends => <Compare own={own}/>
       }
     </tabs.Panel>

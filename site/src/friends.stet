@@ -62,6 +62,12 @@ fn remember(sorter: Sorter) {
   @chosen = none
 }
 
+// Files the player among the friends, and leaves the name blank for whoever is next.
+pub fn step_aside(own: Line) {
+  remember(Sorter { name: @name, line: own })
+  set_name("")
+}
+
 pub action forget(sorter: Sorter) {
   overlap if running
 

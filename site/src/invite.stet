@@ -1,6 +1,7 @@
-// The ways to get a friend's line: send them yours, or paste the one that they've sent back.
+// The ways to get a friend's line: send them yours, paste theirs, or let them play here.
 import icons { Icon }
 import widgets/toasts
+import ./fresh_start
 import ./friends
 import ./line { Line }
 import ./link
@@ -9,6 +10,13 @@ pub view Invite(own: Line) {
   <section class="invite">
     <Send own={own}/>
     <Paste/>
+    <div>
+      <h2>"Side by side?"</h2>
+      <p class="muted">
+        "Give your name, and let them take a turn here. No peeking at each other’s calls."
+      </p>
+      <button on.click={fresh_start.hand_over()}>"Pass this device"</button>
+    </div>
   </section>
 }
 
@@ -55,7 +63,7 @@ view Paste() {
     @problem = friends.receive(@pasted)
     if @problem is none {
       @pasted = ""
-      Window.scroll_to("main")
+      Window.scroll_to("shop")
     }
   }
 

@@ -29,6 +29,11 @@ pub fn start() {
   carry_on()
 }
 
+pub fn discard() {
+  @saved.set(Saved {})
+  carry_on()
+}
+
 pub fn carry_on() { @finished_round = none }
 
 // No call is taken while the next fruit is landing, or a double click would label it unseen.

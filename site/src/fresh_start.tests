@@ -1,0 +1,46 @@
+import test_tabs { css }
+import ./players { play }
+import ./visits { open_with, saved_game, sort, start_sorting, turn_shown }
+
+with test_tabs
+
+test "starting over asks first, and the keys label nothing while it asks" {
+  tab = start_sorting()
+  sort(tab, 5, _ => true)
+  first_game = saved_game(tab)
+  tab.click("Start over")
+  tab.press("left")
+  tab.press("escape")
+  expect saved_game(tab) == first_game
+
+  tab.click("Start over")
+  tab.click("Clear my calls")
+  tab.click("Start sorting")
+  sort(tab, 5, _ => true)
+  expect turn_shown(tab) == "Fruit 6 of 40" and saved_game(tab).calls != first_game.calls
+}
+
+test "two friends take turns on one device, and the second sees their crate" {
+  tab = open_with(play(3, (fruit, _) => fruit.color > 50))
+  tab.click("Start an argument")
+  tab.type("Your name", "Ada")
+  tab.click("Pass this device")
+  tab.click("Pass it on")
+  expect tab.has_text(css(".invitation"), "Ada has drawn a line")
+
+  tab.click("Start sorting")
+  sort(tab, 40, fruit => fruit.color < 50)
+  tab.click("Show my fruit")
+  tab.click("Open your crate with Ada")
+  expect tab.value("Your name") == ""
+  expect tab.texts(css(".my-lemons .tag")) == ["You: lemon", "Ada: melon"]
+  expect (tab.attribute(css(".my-lemons li:first-child svg"), "aria-label") else "").contains(
+    "deep green"
+  )
+}
+
+test "no run of clicks, keys and reloads breaks a game in progress or its results" {
+  set_time_limit(180s)
+  start_sorting().run_random_steps(60)
+  open_with(play(3, (fruit, _) => fruit.color > 50)).run_random_steps(60)
+}

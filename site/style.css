@@ -61,7 +61,7 @@ p { margin: 0; }
 .tag.lemon { border-color: #d9b511; background: var(--lemon); color: #2b2300; }
 .tag.melon { border-color: #174a2b; background: var(--melon); color: #fff; }
 
-button.large { height: auto; padding: 0.75rem 2rem; border-radius: 2rem; font-size: 1.1rem; white-space: normal; }
+button.large { max-width: 100%; height: auto; overflow-wrap: anywhere; padding: 0.75rem 2rem; border-radius: 2rem; font-size: 1.1rem; white-space: normal; }
 
 @keyframes appear { from { opacity: 0; translate: 0 0.75rem; } }
 

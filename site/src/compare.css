@@ -1,5 +1,4 @@
 .compare { display: grid; grid-template-columns: minmax(0, 1fr); gap: 2rem; }
-.alone .invitation { order: -1; }
 
 .people, .people > div { display: flex; flex-wrap: wrap; align-items: center; justify-content: center; gap: 0.5rem; }
 .people { column-gap: 2rem; margin-bottom: -0.75rem; }
@@ -7,3 +6,4 @@
 .person[aria-pressed="true"] { border-color: var(--plum); background: var(--disputed); }
 
 .forget { justify-self: center; }
+.person, .forget { max-width: 100%; height: auto; min-height: 2rem; white-space: normal; overflow-wrap: anywhere; }

@@ -7,14 +7,15 @@ import ./link { Sorter }
 import ./regulars { regulars }
 
 pub view Compare(own: Line) {
-  // Until there's a friend, finding one comes before the crate.
-  <div class="compare" class.alone={friends.all.is_empty()}>
+  <div class="compare">
+    // Until there's a friend, finding one comes before the crate.
+    if friends.all.is_empty() { <Invite own={own}/> }
     <div class="people">
       if not friends.all.is_empty() { <People title="Friends" sorters={friends.all}/> }
       <People title="Made-up regulars" sorters={regulars}/>
     </div>
     <Dispute own={own} rival={friends.rival}/>
-    <div class="invitation"><Invite own={own}/></div>
+    if not friends.all.is_empty() { <Invite own={own}/> }
     <BothLines own={own} rival={friends.rival}/>
     if friends.all.has(friends.rival) {
       <button class="ghost small forget" on.click={friends.forget(friends.rival)}>

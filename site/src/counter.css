@@ -49,5 +49,7 @@ footer {
 
 @media (max-width: 44rem) {
   .counter { grid-template: "head head" auto "middle middle" auto "lemon melon" auto "top top" auto / 1fr 1fr; }
+  .side { margin-top: -1rem; }
+  .news { font-size: 0.9rem; }
   .middle { min-height: calc(40.5dvh + 0.6rem); border-bottom: 0.6rem solid var(--wood-dark); }
 }

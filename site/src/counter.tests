@@ -1,4 +1,5 @@
 import test_tabs { BrowserTab, css, open_tab, wait }
+import ./players
 import ./visits { saved_game, sort, start_sorting, turn_shown }
 import ./words
 
@@ -145,4 +146,11 @@ test "a swipe that a key interrupts doesn't label the next fruit" {
   wait(400ms)
   tab.pointer_up()
   expect answers(tab) == "lemon"
+}
+
+test "on a small phone the fruit and both crates are in view, even under the envelopes" {
+  tab = visits.open_with(players.play_up_to(33))
+  tab.resize(360, 660)
+  crate = tab.bounding_box("Melon")
+  expect crate.y + crate.height <= 660.0 and not tab.overflows_horizontally(css("html"))
 }

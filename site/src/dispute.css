@@ -6,14 +6,14 @@ h1 { font-size: clamp(1.7rem, 4vw, 2.6rem); line-height: 1.1; overflow-wrap: any
   grid-template-columns: repeat(auto-fit, minmax(min(100%, 19rem), 1fr));
   gap: 1rem;
   margin-top: 0.5rem;
-  padding: 1rem;
+  padding: 0.7rem 1rem 1rem;
   border: 2px solid var(--wood-dark);
   border-radius: 0.5rem;
-  background: repeating-linear-gradient(var(--wood) 0 2.6rem, #b98848 0 2.7rem);
+  background: repeating-linear-gradient(var(--wood) 0 3.6rem, #b98848 0 3.7rem);
   box-shadow: 0 0.5rem 0 var(--wood-dark), 0 1rem 1.5rem #5a3d0f40;
 }
 
-.compartment { display: grid; grid-template-rows: 1fr auto; gap: 0.8rem; min-width: 0; }
+.compartment { display: grid; grid-template-rows: auto 1fr; gap: 0.7rem; min-width: 0; }
 
 .straw {
   display: grid;

@@ -32,6 +32,10 @@ pub view Dispute(own: Line, rival: Sorter) {
 
 view Side(packed: Compartment, mine: Label, theirs: Label, name: Str) {
   <div class="compartment my-{mine.name}s">
+    <p class="labels">
+      <span class="tag {mine.name}">"You: {mine.name}"</span>
+      <span class="tag {theirs.name}">"{name}: {theirs.name}"</span>
+    </p>
     if packed.fruits.is_empty() {
       <p class="straw">"Nothing but straw on this side."</p>
     } else {
@@ -39,10 +43,6 @@ view Side(packed: Compartment, mine: Label, theirs: Label, name: Str) {
         for i, fruit in packed.fruits key i { <li><Picture fruit={fruit}/></li> }
       </ul>
     }
-    <p class="labels">
-      <span class="tag {mine.name}">"You: {mine.name}"</span>
-      <span class="tag {theirs.name}">"{name}: {theirs.name}"</span>
-    </p>
   </div>
 }
 

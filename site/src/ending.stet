@@ -47,6 +47,7 @@ view ToCrate() {
       if friends.all.first() is some(friend) { friends.choose(friend) }
       friends.set_comparing(true)
       Window.focus("main")
+      Window.scroll_to("shop")
     }
   >
     if friends.all.first() is some(friend) {

@@ -37,5 +37,5 @@ pub fn latest_news(game: Game) -> Text? {
   call = try game.calls.last()
   guess = try call.question.guess
   outcome = try tally.outcome(call)
-  "{outcome.title}! The grocer guessed {guess.name}, and you said {call.answer.name}."
+  "{outcome.title}! On that last one, the grocer guessed {guess.name} and you said {call.answer.name}."
 }

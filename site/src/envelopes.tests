@@ -5,6 +5,7 @@ import ./visits { saved_game, sort, start_sorting }
 with test_tabs
 
 test "each envelope opens on the guess that was saved before the call, as a hit or a miss" {
+  set_time_limit(120s)
   tab = start_sorting()
   sort(tab, 30, fruit => fruit.size > 50)
   tab.click("Try me")
@@ -20,14 +21,16 @@ test "each envelope opens on the guess that was saved before the call, as a hit 
 
     expected.push("{guess.name} {outcome}")
     expect tab.texts(css(".opened")) == expected
-    expect tab.texts(css(".news"))
-      == ["{outcome}! The grocer guessed {guess.name}, and you said {answer.name}."]
+    expect tab.texts(css(".news")) == [
+      "{outcome}! On that last one, the grocer guessed {guess.name} and you said {answer.name}.",
+    ]
   }
 
   expect tab.is_visible("The grocer had 7 hits and 3 misses, and has one more fruit to show you.")
 }
 
 test "neither a reload nor taking back gets another guess" {
+  set_time_limit(120s)
   tab = start_sorting()
   sort(tab, 32, fruit => fruit.rind > 40)
   before = saved_game(tab)

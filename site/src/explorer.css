@@ -6,7 +6,7 @@
 .bench { display: grid; justify-items: center; gap: 0.6rem; }
 .bench > :global(.picture) { width: min(60%, 18rem); }
 .verdicts { display: flex; flex-wrap: wrap; justify-content: center; gap: 0.5rem; margin-bottom: 0.5rem; }
-.verdicts .tag { font-size: 1.1rem; }
+.verdicts .tag { font-size: 1.1rem; white-space: normal; overflow-wrap: anywhere; }
 
 .slider { display: grid; grid-template-columns: 3.6rem 1fr 3.6rem; align-items: center; gap: 0.6rem; width: min(100%, 26rem); }
 .slider small { font: italic 1rem var(--font-heading); }

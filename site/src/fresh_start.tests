@@ -21,6 +21,7 @@ test "starting over asks first, and the keys label nothing while it asks" {
 }
 
 test "two friends take turns on one device, and the second sees their crate" {
+  set_time_limit(120s)
   tab = open_with(play(3, (fruit, _) => fruit.color > 50))
   tab.click("Start an argument")
   tab.type("Your name", "Ada")

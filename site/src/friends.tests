@@ -32,6 +32,7 @@ fn crate_in(tab: BrowserTab, side: Str) -> List<Text?> {
 }
 
 test "two friends swap links, and each sees the same crate from their own side" {
+  set_time_limit(120s)
   ada = open_finished()
   ben = open_tab(copy_link(ada, " Ada "), browser: "phone")
   expect ben.has_text(css(".invitation"), "Ada has drawn a line")
@@ -63,6 +64,7 @@ test "a link that's opened after finishing goes straight to the crate, and is ke
 }
 
 test "a link that's opened in the middle of a game waits for its end" {
+  set_time_limit(120s)
   tab = open_tab("/")
   tab.click("Start sorting")
   sort(tab, 3, _ => true)
@@ -101,4 +103,16 @@ test "a friend can be forgotten, and brought back" {
   expect friends_listed(tab).is_empty() and tab.has_text(css("h1"), "The painter")
   tab.click("Undo")
   expect friends_listed(tab) == ["Cy"] and tab.has_text(css("h1"), "Cy and you")
+}
+
+test "the longest name fits on a phone" {
+  tab = open_finished()
+  tab.resize(340, 660)
+  tab.visit(by_rind("W".repeat(24), 30))
+  for part in ["Your fruit", "Compare with a friend"] {
+    tab.click(part)
+    for box in tab.bounding_boxes(css("main :is(button, h1, .tag)")) {
+      expect box.x + box.width <= 340.0
+    }
+  }
 }

@@ -1,15 +1,6 @@
 import ./fruit { Feature }
 import ./line { Weights }
-import ./players { play }
-
-fn after_calls(count: Int) -> Game {
-  var played = Game(1)
-  for turn in 0..count {
-    played.answer(turn, if turn % 3 == 0 { :lemon } else { :melon })
-  }
-
-  played
-}
+import ./players { play, play_up_to }
 
 test "any forty answers make a game of 36 different fruit, four repeats and ten guesses" (
   seed: u32,
@@ -22,27 +13,27 @@ test "any forty answers make a game of 36 different fruit, four repeats and ten 
 }
 
 test "an answer that's meant for another turn is ignored" {
-  var played = after_calls(5)
+  var played = play_up_to(5)
   expect not played.answer(4, :lemon) and not played.answer(6, :lemon)
-  expect played == after_calls(5)
+  expect played == play_up_to(5)
 }
 
 test "a call that's taken back brings its fruit back" {
-  var played = after_calls(12)
+  var played = play_up_to(12)
   played.take_back()
-  expect played == after_calls(11)
+  expect played == play_up_to(11)
 }
 
 test "nothing is taken back at the start, or once the first guess is sealed" {
   for count in [0, 30, 31, 40] {
-    var played = after_calls(count)
+    var played = play_up_to(count)
     played.take_back()
-    expect played == after_calls(count)
+    expect played == play_up_to(count)
   }
 }
 
 test "a game is saved and read back with its sealed guess" {
-  expect json.try_decode<Game>(json.encode(after_calls(33))) == some(after_calls(33))
+  expect json.try_decode<Game>(json.encode(play_up_to(33))) == some(play_up_to(33))
 }
 
 const private_lines = [

@@ -26,6 +26,8 @@ view Send(own: Line) {
   action copy_link() {
     skip if running
 
+    // Another tab may have changed the name since it was typed here.
+    friends.set_name(@typed)
     if await Clipboard.write(friends.link_to(own)) {
       toasts.show("Your link is copied.", kind: :success)
     } else {
@@ -39,7 +41,7 @@ view Send(own: Line) {
   <form on.submit={copy_link()}>
     <h2>"Send your line"</h2>
     <p class="muted">
-      "Your friend sorts their own fruit, and then sees your crate. The link holds only your name and your line."
+      "They sort their own fruit, and then see the crate. The link holds just your name and line."
     </p>
     <div class="entry">
       <input

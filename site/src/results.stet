@@ -49,7 +49,7 @@ view Prize(fruit: Fruit, only_label: Label?, children: view()) {
         if only_label is some(label) {
           "To you they were all {label.name}s. That’s a line too: it runs along the very end of the stall, and this is as near as any fruit gets to crossing it."
         } else {
-          "It sits exactly on the line that the grocer drew from your calls. A touch one way and you’d say lemon, a touch the other and you’d say melon."
+          "It sits exactly on the line that the grocer drew from your calls. A touch one way and the grocer would bet on lemon, a touch the other and it would be melon."
         }
       </p>
       <div class="row">children()</div>

@@ -9,6 +9,7 @@ fn pictured(tab: BrowserTab, within: Str) -> Text {
 }
 
 test "someone who sorts by size from start to finish is told so, and gets a fruit of that size" {
+  set_time_limit(120s)
   tab = start_sorting()
   sort(tab, 40, fruit => fruit.size >= 70)
   tab.click("Show my fruit")

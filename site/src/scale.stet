@@ -11,7 +11,7 @@ const swipe_length = 60.0
 
 pub view Scale(fruit: Fruit, turn: Int, leaving: Call?, on.swipe: Label) {
   <div class="scale">
-    <div class="pan">
+    <div class="pan" aria-live="polite">
       if leaving is some(call) {
         <div class="leaving to-{call.answer.name}" aria-hidden="true">
           <Picture fruit={call.question.fruit}/>

@@ -154,3 +154,11 @@ test "on a small phone the fruit and both crates are in view, even under the env
   crate = tab.bounding_box("Melon")
   expect crate.y + crate.height <= 660.0 and not tab.overflows_horizontally(css("html"))
 }
+
+test "the scale draws and weighs the fruit that's waiting" {
+  played = players.play_up_to(17)
+  tab = visits.open_with(played)
+  fruit = played.waiting?.fruit else panic("the game is over")
+  expect visits.shows(tab, ".specimen", fruit)
+  expect tab.texts(css(".machine text")) == ["{words.grams(fruit).with_commas()} g"]
+}

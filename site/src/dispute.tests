@@ -36,5 +36,9 @@ test "the share in dispute is counted over the whole stock" {
   // The porter's melons are five sizes of eleven, less the one fruit that's on this player's line.
   expect tab.texts(css("h1")) == ["The porter and you would dispute 45% of the stock"]
   expect tab.has_text(css(".dispute"), "opposite labels to 6,654 of the 14,641 fruit")
+
+  // The player's line just touches the top right corner, and so both of its ends are there.
+  expect tab.attribute(css("polygon.disputed[points*=',']"), "points")
+    == some("55.0,100.0 100.0,100.0 100.0,0.0 100.0,0.0 55.0,0.0")
   expect tab.texts(css(".my-melons .straw")) == ["Nothing but straw on this side."]
 }

@@ -50,3 +50,13 @@ test "a press on the map moves the fruit there, and the pointer leaves it once i
   tab.point_at(map, 5.0, 5.0)
   expect tab.value("Size") == "80" and tab.value("Color") == "70"
 }
+
+test "turning a feature that isn't on the map redraws the map's fruit, and moves the line" {
+  tab = open_with(play(3, (fruit, _) => 2 * fruit.size + 2 * fruit.color + fruit.rind > 250))
+  tab.type("Rind", "0")
+  dimpled = tab.attribute(css("polyline.own"), "points")
+  expect tab.count(css(".chart .stripes[opacity='0']")) == 36
+  tab.type("Rind", "100")
+  expect tab.count(css(".chart .stripes[opacity='1']")) == 36
+  expect tab.attribute(css("polyline.own"), "points") != dimpled
+}

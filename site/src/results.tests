@@ -1,6 +1,6 @@
-import test_tabs { BrowserTab, css, wait }
+import test_tabs { BrowserTab, css }
 import ./players { play }
-import ./visits { open_with, sort, start_sorting }
+import ./visits { open_with, shows, sort, start_sorting }
 
 with test_tabs
 
@@ -66,4 +66,25 @@ test "no way of sorting is called wrong" {
       expect not screen.contains(word)
     }
   }
+}
+
+test "each picture is of the fruit that its caption is about" {
+  played = play(3, (fruit, _) => fruit.size + fruit.rind > 120)
+  tab = open_with(played)
+  line = game.estimate(played.calls)
+  expect shows(tab, ".prize", line.pivot)
+  expect tab.has_text(css(".prize .lead"), "weighs {words.grams(line.pivot)} g.")
+  for i in 0..10 {
+    expect shows(tab, ".guesses li:nth-child({i + 1})", played.calls[30 + i].question.fruit)
+  }
+
+  for i, turn in [4, 9, 13, 18] {
+    expect shows(tab, ".repeats li:nth-child({i + 1})", played.calls[turn].question.fruit)
+  }
+}
+
+test "the calls that the line matches are counted" {
+  // This player's only melon comes back as a repeat and is a lemon, which no line can match twice.
+  tab = open_with(play(3, (_, turn) => turn == 4))
+  expect tab.has_text(css(".sway"), "matches 39 of your 40 calls, and the rest is subtler")
 }

@@ -161,4 +161,7 @@ test "the scale draws and weighs the fruit that's waiting" {
   fruit = played.waiting?.fruit else panic("the game is over")
   expect visits.shows(tab, ".specimen", fruit)
   expect tab.texts(css(".machine text")) == ["{words.grams(fruit).with_commas()} g"]
+  expect (tab.attribute(css(".needle"), "style") else "").contains(
+    "rotate: {2 * fruit.size - 100}deg"
+  )
 }

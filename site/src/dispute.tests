@@ -42,3 +42,13 @@ test "the share in dispute is counted over the whole stock" {
     == some("55.0,100.0 100.0,100.0 100.0,0.0 100.0,0.0 55.0,0.0")
   expect tab.texts(css(".my-melons .straw")) == ["Nothing but straw on this side."]
 }
+
+test "disputes are counted whichever way round they go" {
+  tab = open_with(play(3, (_, _) => true))
+  tab.click("Compare with a friend")
+  tab.click("The porter")
+
+  // The porter's lemons are six sizes of eleven, less the one fruit that's on this player's line.
+  expect tab.has_text(css(".dispute"), "opposite labels to 7,985 of the 14,641 fruit")
+  expect tab.texts(css(".my-lemons .straw")) == ["Nothing but straw on this side."]
+}

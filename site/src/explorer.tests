@@ -1,6 +1,7 @@
 import test_tabs { BrowserTab, css }
 import ./game
 import ./players { play }
+import ./sketch
 import ./visits { open_with }
 
 with test_tabs
@@ -59,4 +60,13 @@ test "turning a feature that isn't on the map redraws the map's fruit, and moves
   tab.type("Rind", "100")
   expect tab.count(css(".chart .stripes[opacity='1']")) == 36
   expect tab.attribute(css("polyline.own"), "points") != dimpled
+}
+
+test "the map's fruit and its ring are where the axes say" {
+  tab = open_with(by_size_and_color())
+  for feature in ["Shape", "Color", "Rind"] { tab.type(feature, "20") }
+  expect tab.attribute(css(".ring"), "cy") == some("80")
+  bottom_right = Fruit { shape: 20, size: 92, color: 8, rind: 20 }
+  expect tab.attribute(css(".chart g[transform^='translate(92 92)'] .skin"), "d")
+    == some(sketch.body_of(bottom_right).outline())
 }

@@ -78,6 +78,10 @@ test "each picture is of the fruit that its caption is about" {
     expect shows(tab, ".guesses li:nth-child({i + 1})", played.calls[30 + i].question.fruit)
   }
 
+  for i, cousin in portrait.cousins(line) {
+    expect shows(tab, ".cousins li:nth-child({i + 1})", cousin)
+  }
+
   for i, turn in [4, 9, 13, 18] {
     expect shows(tab, ".repeats li:nth-child({i + 1})", played.calls[turn].question.fruit)
   }

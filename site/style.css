@@ -63,6 +63,9 @@ p { margin: 0; }
 
 button.large { max-width: 100%; height: auto; overflow-wrap: anywhere; padding: 0.75rem 2rem; border-radius: 2rem; font-size: 1.1rem; white-space: normal; }
 
+dialog h2 { margin-bottom: 0.5rem; }
+.toast { overflow-wrap: anywhere; }
+
 @keyframes appear { from { opacity: 0; translate: 0 0.75rem; } }
 
 @media (prefers-reduced-motion: reduce) {

@@ -25,7 +25,10 @@ pub var finished_round: Round? = none
 pub var in_flight: Call? = none
 
 pub fn start() {
-  @saved.set(Saved { game: Game(u32(Random.below(1 << 32))) })
+  seed = u32(Random.below(1 << 32))
+
+  // Another tab may have just started a game, and then this one joins it.
+  @saved.change(it => if it.game is none { it.game = Game(seed) })
   carry_on()
 }
 

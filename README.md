@@ -18,7 +18,7 @@ It's written in Stet, whose pages are experimental and have been tried mostly in
 
 ## Its rules
 
-The proofs are about the rules' code, for calls that return. What the screens draw from it is only tested.
+The proofs are about the rules' code, for calls that return. They share its formula for how far a fruit is from a line, which is only tested, and so is all that the screens draw.
 
 | Rule | Proved | Only tested |
 |-|-|-|

@@ -1,7 +1,7 @@
 // Someone's dividing line between lemons and melons. It's all in whole numbers, so the side that a
 // fruit is on never depends on rounding, and is the same on a friend's device.
 import json { Json }
-import ./fruit { Feature, Fruit, Label, top_level }
+import ./fruit { Feature, Fruit, Label, Level, top_level }
 
 // Moving all four features one level the same way across a line changes a fruit's lean by this
 // much.
@@ -61,12 +61,42 @@ pub data Line { weights: Weights, pivot: Fruit }
 pub Line is Json
 
 // This is positive on the melon side and negative on the lemon side.
-pub fn Line.lean(self, fruit: Fruit) -> Int { @weights.score(fruit) - @weights.score(@pivot) }
+pub fn Line.lean(self, fruit: Fruit) -> Int {
+  // Other claims measure by this function, so its own claim calls nothing that it calls.
+  claim result
+    == @weights.shape * (fruit.shape - @pivot.shape)
+      + @weights.size * (fruit.size - @pivot.size)
+      + @weights.color * (fruit.color - @pivot.color)
+      + @weights.rind * (fruit.rind - @pivot.rind)
 
-pub fn Line.distance(self, fruit: Fruit) -> Int { @lean(fruit).abs() }
+  @weights.score(fruit) - @weights.score(@pivot)
+}
+
+pub fn Line.distance(self, fruit: Fruit) -> Int {
+  claim result == max(@lean(fruit), -@lean(fruit))
+
+  @lean(fruit).abs()
+}
+
+// This is what "within 12 of the line" means: a lean of 1,200 is what 12 levels in each of the four
+// features add up to, on any line.
+pub proof fn a_level_is_100_of_lean(line: Line, from: Fruit, to: Fruit, levels: Level) {
+  require is_toward_melon(line.weights.shape, to.shape - from.shape, levels)
+  require is_toward_melon(line.weights.size, to.size - from.size, levels)
+  require is_toward_melon(line.weights.color, to.color - from.color, levels)
+  require is_toward_melon(line.weights.rind, to.rind - from.rind, levels)
+  claim line.lean(to) - line.lean(from) == 100 * levels and step == 100
+}
+
+spec fn is_toward_melon(weight: Int, change: Int, levels: Int) -> Bool {
+  change == if weight < 0 { -levels } else { levels }
+}
 
 // What the line's owner would call a fruit, or none if it's right on the line.
 pub fn Line.label(self, fruit: Fruit) -> Label? {
+  claim (result == some(Label.melon)) == (@lean(fruit) > 0)
+  claim (result == some(Label.lemon)) == (@lean(fruit) < 0)
+
   lean = @lean(fruit)
   if lean > 0 { :melon } else if lean < 0 { :lemon } else { none }
 }

@@ -86,6 +86,7 @@ spec fn is_fair(question: Question, calls: [Call]) -> Bool {
 
   lean = estimate(calls).lean(question.fruit)
   lean.abs() <= reach(turn)
+    and (question.guess is none or lean.abs() <= 1200)
     and (question.guess != some(Label.lemon) or lean <= 0)
     and (question.guess != some(Label.melon) or lean > 0)
 }

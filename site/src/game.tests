@@ -12,6 +12,15 @@ test "any forty answers make a game of 36 different fruit, four repeats and ten 
   expect played.calls.count(call => call.question.guess is not none) == 10
 }
 
+test "the guessed fruit are from 5 to 12 levels from the line, so they're neither easy nor a toss" {
+  for seed in 0..5 {
+    calls = play(u32(seed), (fruit, _) => fruit.size + fruit.color > 100).calls
+    for turn in 30..40 {
+      expect 500 <= estimate(calls[..turn]).distance(calls[turn].question.fruit) <= 1200
+    }
+  }
+}
+
 test "an answer that's meant for another turn is ignored" {
   var played = play_up_to(5)
   expect not played.answer(4, :lemon) and not played.answer(6, :lemon)

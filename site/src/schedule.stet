@@ -29,6 +29,7 @@ pub table repeated_turn(turn: Int) -> Int? {
 pub fn reach(turn: Int) -> Int {
   require first_doubt <= turn < turn_count
   claim 2 * step <= result <= 20 * step
+  claim if turn >= first_guess { result == 12 * step }
 
   if turn < first_guess { 20 * step - (turn - first_doubt) * 85 } else { 12 * step }
 }
@@ -36,4 +37,35 @@ pub fn reach(turn: Int) -> Int {
 pub proof fn doubts_close_in(earlier: Int, later: Int) {
   require first_doubt <= earlier < later < first_guess
   claim reach(later) < reach(earlier)
+}
+
+pub proof fn guesses_stand_back_from_the_last_doubts(turn: Int) {
+  require first_guess <= turn < turn_count
+  claim reach(first_guess - 1) < reach(turn)
+}
+
+// The other claims use these names, so here they're held to the numbers that a player is promised.
+pub proof fn eight_fruit_open_and_ten_of_forty_are_guessed() {
+  claim first_doubt == 8 and turn_count == 40 and turn_count - first_guess == 10
+}
+
+pub proof fn rounds_follow_the_schedule(turn: Int) {
+  require 0 <= turn < turn_count
+  claim round_of(turn).start <= turn < round_of(turn).end
+  claim (round_of(turn) == :opening) == (turn < 8) and (round_of(turn) == :guesses) == (turn >= 30)
+}
+
+const repeat_count = List.filled_by(turn_count, turn => turn).count(
+  turn => repeated_turn(turn) is not none
+)
+
+// A repeat is never guessed at, and brings back a fruit that was seen once, at least 11 turns ago.
+pub proof fn four_fruit_come_back(turn: Int, other: Int) {
+  claim repeat_count == 4
+  claim if repeated_turn(turn) is some(earlier) {
+    8 <= turn < 30
+      and 0 <= earlier <= turn - 11
+      and repeated_turn(earlier) is none
+      and (other == turn or repeated_turn(other) != some(earlier))
+  }
 }

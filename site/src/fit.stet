@@ -9,8 +9,10 @@ const middle_level = 50
 // would drive them up forever.
 const restraint = 0.06
 
-// How many times each coefficient is improved. They've stopped changing visibly well before this.
-const sweeps = 150
+// The coefficients are improved until none moves by this much. That takes longest for someone who
+// has hardly used one label.
+const settled = 0.00001
+const max_sweeps = 1000
 
 pub data Example { fruit: Fruit, label: Label }
 
@@ -18,6 +20,15 @@ pub data Example { fruit: Fruit, label: Label }
 type Terms = [F64; 5]
 
 pub fn fit(examples: [Example]) -> Line {
+  // Someone who has given only one label is never said to give the other.
+  claim every label: Label {
+    if not examples.is_empty() and examples.all(example => example.label == label) {
+      every fruit: Fruit {
+        result.label(fruit) is none or result.label(fruit) == some(label)
+      }
+    }
+  }
+
   // If everything got the same label, no feature has been seen to matter, and the line is at the
   // far end of the stall.
   if examples.all(example => example.label == :lemon) {
@@ -43,7 +54,8 @@ fn regress(examples: [Example]) -> Terms {
   rows = examples.map(example => terms(example.fruit))
   var coefficients: Terms = [0.0; 5]
   var log_odds = List.filled(rows.size, 0.0)
-  for _ in 0..sweeps {
+  for _ in 0..max_sweeps {
+    var is_settled = true
     for term in 0..coefficients.size {
       var slope = -restraint * coefficients[term], curvature = restraint
       for i, row in rows {
@@ -51,9 +63,13 @@ fn regress(examples: [Example]) -> Terms {
         curvature += row[term] * row[term] / 4.0
       }
 
-      coefficients[term] += slope / curvature
-      for i, row in rows { log_odds[i] += slope / curvature * row[term] }
+      change = slope / curvature
+      coefficients[term] += change
+      for i, row in rows { log_odds[i] += change * row[term] }
+      if change.abs() >= settled { is_settled = false }
     }
+
+    if is_settled { break }
   }
 
   coefficients

@@ -74,8 +74,16 @@ pub fn Game.take_back(edit self) {
   @waiting = call.question
 }
 
-pub fn estimate(calls: [Call]) -> Line {
-  fit.fit(calls.map(call => fit.Example { fruit: call.question.fruit, label: call.answer }))
+pub fn estimate(calls: [Call]) -> Line { fit.fit(examples(calls)) }
+
+// The fit is given every call, with the player's own label and never the grocer's guess.
+fn examples(calls: [Call]) -> List<fit.Example> {
+  claim result.size == calls.size
+  claim every turn, call in calls {
+    result[turn].fruit == call.question.fruit and result[turn].label == call.answer
+  }
+
+  calls.map(call => fit.Example { fruit: call.question.fruit, label: call.answer })
 }
 
 // What the brief asks of the question that follows these calls.
@@ -84,7 +92,7 @@ spec fn is_fair(question: Question, calls: [Call]) -> Bool {
   if turn < first_doubt { return true }
   if repeated_turn(turn) is some(earlier) { return question.fruit == calls[earlier].question.fruit }
 
-  lean = estimate(calls).lean(question.fruit)
+  lean = fit.fit(examples(calls)).lean(question.fruit)
   lean.abs() <= reach(turn)
     and (question.guess is none or lean.abs() <= 1200)
     and (question.guess != some(Label.lemon) or lean <= 0)

@@ -1,5 +1,6 @@
-import ./fruit { Feature }
+import ./fruit { Feature, blend }
 import ./line { Weights }
+import ./plain_fit { plain_fit }
 import ./players { play, play_up_to }
 
 test "any forty answers make a game of 36 different fruit, four repeats and ten guesses" (
@@ -89,4 +90,42 @@ test "a player who wavers near their line is still guessed far better than by ch
   }
 
   expect hits >= 240
+}
+
+// Whole percents and whole levels account for up to one of each.
+fn expect_plain_fit_agrees(played: Game) {
+  for turn in 8..=40 {
+    earlier = played.calls[..turn]
+    if earlier.all(call => call.answer == earlier[0].answer) { continue }
+    (found, plain) = (estimate(earlier), plain_fit(earlier))
+    for i, feature in Feature.all {
+      expect (F64(found.weights.weight(feature)) - plain.shares[i]).abs() < 1.1
+    }
+
+    expect (F64(found.lean(blend(50))) / 100.0 - plain.middle).abs() < 1.1
+    if played.calls.get(turn) is some(call) and call.question.guess is some(guess) {
+      expect (guess == :melon) == (plain.levels(call.question.fruit) > 0.0)
+    }
+  }
+}
+
+test "each line and guess is a plain fit's to all the earlier calls, for a steady player" {
+  for seed, truth in private_lines {
+    expect_plain_fit_agrees(play(u32(seed), (fruit, _) => truth.lean(fruit) > 0))
+  }
+}
+
+// These are the slowest fits to settle. With a fixed 150 sweeps, a share could be five points out.
+test "each line and guess is a plain fit's to all the earlier calls, after one odd call" {
+  for odd in [0, 1, 5, 12, 24] {
+    expect_plain_fit_agrees(play(0, (_, turn) => turn == odd))
+    expect_plain_fit_agrees(play(1, (_, turn) => turn != odd))
+  }
+}
+
+test "each line and guess is a plain fit's to all the earlier calls, for any answers" (
+  seed: u32,
+  answers: u64,
+) {
+  expect_plain_fit_agrees(play(seed, (_, turn) => ((answers >> turn) & 1) == 1))
 }

@@ -55,9 +55,8 @@ pub proof fn rounds_follow_the_schedule(turn: Int) {
   claim (round_of(turn) == :opening) == (turn < 8) and (round_of(turn) == :guesses) == (turn >= 30)
 }
 
-const repeat_count = List.filled_by(turn_count, turn => turn).count(
-  turn => repeated_turn(turn) is not none
-)
+const repeat_count =
+  List.filled_by(turn_count, turn => turn).count(turn => repeated_turn(turn) is not none)
 
 // A repeat is never guessed at, and brings back a fruit that was seen once, at least 11 turns ago.
 pub proof fn four_fruit_come_back(turn: Int, other: Int) {

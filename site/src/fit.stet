@@ -29,6 +29,13 @@ pub fn fit(examples: [Example]) -> Line {
     }
   }
 
+  // No fruit on the line is nearer to half turned than the final one, but for rounding.
+  claim every other: Fruit {
+    if result.lean(other) == 0 {
+      off_half_turned(result.most_ambiguous()) <= off_half_turned(other) + 4
+    }
+  }
+
   // If everything got the same label, no feature has been seen to matter, and the line is at the
   // far end of the stall.
   if examples.all(example => example.label == :lemon) {
@@ -40,6 +47,14 @@ pub fn fit(examples: [Example]) -> Line {
   }
 
   as_line(regress(examples))
+}
+
+// The square of a fruit's distance from the one that has 50 in every feature.
+spec fn off_half_turned(fruit: Fruit) -> Int {
+  (fruit.shape - 50) * (fruit.shape - 50)
+    + (fruit.size - 50) * (fruit.size - 50)
+    + (fruit.color - 50) * (fruit.color - 50)
+    + (fruit.rind - 50) * (fruit.rind - 50)
 }
 
 fn terms(fruit: Fruit) -> Terms {

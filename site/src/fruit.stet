@@ -48,6 +48,12 @@ pub fn Fruit.set(edit self, feature: Feature, level: Level) {
 
 // How unlike two fruit look, as the square of the distance between them.
 pub fn Fruit.difference(self, other: Fruit) -> Int {
+  claim result
+    == (@shape - other.shape) * (@shape - other.shape)
+      + (@size - other.size) * (@size - other.size)
+      + (@color - other.color) * (@color - other.color)
+      + (@rind - other.rind) * (@rind - other.rind)
+
   Feature.all.sum(feature => (@level(feature) - other.level(feature)).pow(2))
 }
 

@@ -34,6 +34,8 @@ pub fn Weights.score(self, fruit: Fruit) -> Int {
 // Changes a fruit as little as it can to give it this score, to within a step. If no fruit scores
 // that much or that little, it stops at one that comes closest.
 pub fn Weights.slide(self, from: Fruit, score: Int) -> Fruit {
+  claim every other: Fruit { is_about_as_near(self, from, result, other) }
+
   // This is far enough to take even a feature whose weight is 1 from one end to the other.
   var low = -top_level * step, high = top_level * step
   while low < high {
@@ -44,15 +46,46 @@ pub fn Weights.slide(self, from: Fruit, score: Int) -> Fruit {
   @pushed(from, low)
 }
 
+// Whether `found` is as near to `from` as another fruit with its score, but for rounding each of
+// the four features to a whole level.
+spec fn is_about_as_near(weights: Weights, from: Fruit, found: Fruit, other: Fruit) -> Bool {
+  if weights.score(other) == weights.score(found) {
+    found.difference(from) <= other.difference(from) + 4
+  }
+}
+
 // Pushes a fruit straight toward melon, or toward lemon if the force is negative.
 fn Weights.pushed(self, from: Fruit, force: Int) -> Fruit {
+  claim every other: Fruit { is_about_as_near(self, from, result, other) }
+
   var moved = from
   for feature in Feature.all {
     level = from.level(feature) + force * @weight(feature) / step
     moved.set(feature, level.clamp(0, top_level))
   }
 
+  prove every other: Fruit { is_about_as_near(self, from, moved, other) } by {
+    rounding_costs_at_most_1(from.shape, @shape * force, moved.shape, other.shape)
+    rounding_costs_at_most_1(from.size, @size * force, moved.size, other.size)
+    rounding_costs_at_most_1(from.color, @color * force, moved.color, other.color)
+    rounding_costs_at_most_1(from.rind, @rind * force, moved.rind, other.rind)
+  }
+
   moved
+}
+
+// When this is added up over the features of two fruit with one score, the terms in `push` cancel,
+// and what's left compares their distances.
+proof fn rounding_costs_at_most_1(from: Level, push: Int, found: Level, other: Level) {
+  require found == max(0, min(100, from + push / 100))
+  claim 100 * (found - from) * (found - from) + 2 * push * (other - found)
+    <= 100 * (other - from) * (other - from) + 100
+
+  // What's left of the push is less than a level, unless the feature has reached an end.
+  spec left = push - 100 * (found - from)
+  spec further = other - found
+  prove left * further <= 100 * max(further, -further)
+  prove 2 * max(further, -further) <= further * further + 1
 }
 
 // A line is given by its tilt and by one fruit that's exactly on it. So every line has such a

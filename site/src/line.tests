@@ -17,8 +17,9 @@ test "a feature that has no weight changes nothing" {
   expect by_size_and_pallor.label(Fruit { ..by_size_and_pallor.pivot, shape: 0 }) is none
 }
 
-test "sliding reaches any score that some fruit has" (from: Fruit, goal: Fruit) {
-  for weights in [even_weights, by_size_and_pallor.weights] {
+test "sliding reaches any score that some fruit has" (from: Fruit, goal: Fruit, drawn: Weights) {
+  faint = Weights { shape: 1, size: -1, color: 97, rind: 1 }
+  for weights in [even_weights, by_size_and_pallor.weights, faint, drawn] {
     miss = weights.score(weights.slide(from, weights.score(goal))) - weights.score(goal)
     expect 0 <= miss < step
   }

@@ -29,9 +29,9 @@ pub view Counter(game: Game) {
     <div class="middle">
       if sorting.finished_round is some(finished) {
         <Interval finished={finished} game={game}/>
-      } else if game.waiting is some(question) {
+      } else if game.next_fruit() is some(fruit) {
         <Scale
-          fruit={question.fruit}
+          fruit={fruit}
           turn={@turn}
           leaving={sorting.in_flight}
           on.swipe={sorting.call(@turn, value)}

@@ -158,7 +158,7 @@ test "on a small phone the fruit and both crates are in view, even under the env
 test "the scale draws and weighs the fruit that's waiting" {
   played = players.play_up_to(17)
   tab = visits.open_with(played)
-  fruit = played.waiting?.fruit else panic("the game is over")
+  fruit = played.next_fruit() else panic("the game is over")
   expect visits.shows(tab, ".specimen", fruit)
   expect tab.texts(css(".machine text")) == ["{words.grams(fruit).with_commas()} g"]
   expect (tab.attribute(css(".needle"), "style") else "").contains(

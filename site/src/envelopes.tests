@@ -1,5 +1,6 @@
 import test_tabs { css, wait }
 import ./fruit { Label }
+import ./players
 import ./visits { saved_game, sort, start_sorting }
 
 with test_tabs
@@ -13,7 +14,7 @@ test "each envelope opens on the guess that was saved before the call, as a hit 
   var expected = List<Text>()
   for i in 0..10 {
     expect tab.count(css(".sealed")) == 1 and tab.texts(css(".sealed")) == [""]
-    guess = saved_game(tab).waiting?.guess else panic("no guess is sealed")
+    guess = players.sealed_guess(saved_game(tab))
     other = if guess == :lemon { Label.melon } else { Label.lemon }
     (answer, outcome) = if i is 0 | 4 | 9 { (other, "Miss") } else { (guess, "Hit") }
     tab.click(answer.title)

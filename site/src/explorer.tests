@@ -23,7 +23,7 @@ test "the fruit starts on the line, and a slider tips it to either side" {
 
 test "the map draws the player's line, with melons on its large side" {
   tab = open_with(by_size_and_color())
-  own = game.estimate(by_size_and_color().calls)
+  own = players.line_of(by_size_and_color())
   size_at = [0, 100].map(color => {
     F64(own.pivot.size) + F64(own.weights.color * (own.pivot.color - color)) / F64(own.weights.size)
   })

@@ -14,8 +14,9 @@ pub Question is Json
 pub data Call { question: Question, answer: Label }
 pub Call is Json
 
-// Other files can't write these fields, so only `answer` and `take_back` ever change a game.
-pub type Game { seed: u32, pub readonly calls: List<Call>, pub readonly waiting: Question? }
+// Other files can't write these fields, so only `answer` and `take_back` ever change a game. Nor
+// can they read `waiting`, which has the sealed guess in it.
+pub type Game { seed: u32, pub readonly calls: List<Call>, waiting: Question? }
   claim @calls.size <= turn_count and (@waiting is none) == (@calls.size == turn_count)
   claim every turn, call in @calls { has_guess_if_due(call.question, turn) }
   claim if @waiting is some(question) { has_guess_if_due(question, @calls.size) }
@@ -30,6 +31,22 @@ pub fn Game.new(seed: u32) -> Game {
   claim result.calls.is_empty()
 
   Game { seed, calls: [], waiting: ask(seed, []) }
+}
+
+// All that a screen may know of the question that's waiting.
+pub fn Game.next_fruit(self) -> Fruit? {
+  claim (result is none) == (@calls.size == turn_count)
+  claim if @waiting is some(question) { result == some(question.fruit) }
+
+  @waiting?.fruit
+}
+
+// The player's line is kept from them until they've finished, so that it can't steer their calls.
+pub fn Game.own_line(self) -> Line? {
+  claim (result is none) == (@calls.size < turn_count)
+  claim if result is some(found) { found == fit.fit(examples(@calls)) }
+
+  if @waiting is none { estimate(@calls) } else { none }
 }
 
 // Records a label for the fruit that's waiting, and brings out the next. An answer names its turn,
@@ -74,7 +91,7 @@ pub fn Game.take_back(edit self) {
   @waiting = call.question
 }
 
-pub fn estimate(calls: [Call]) -> Line { fit.fit(examples(calls)) }
+fn estimate(calls: [Call]) -> Line { fit.fit(examples(calls)) }
 
 // The fit is given every call, with the player's own label and never the grocer's guess.
 fn examples(calls: [Call]) -> List<fit.Example> {

@@ -18,7 +18,7 @@ var listener = shortcuts.Listener()
 pub fn press(event: KeyEvent) {
   // On other screens the arrows belong to the sliders and the tabs.
   game = sorting.current else return
-  if game.waiting is none { return }
+  if game.next_fruit() is none { return }
   move = @listener.press(event, commands) else return
 
   // A key that's held down would label fruit that nobody has looked at.

@@ -1,14 +1,16 @@
 // Imaginary players, for other tests to use.
+import json { Json }
 import ./fruit { Fruit, Label }
-import ./game { Game }
+import ./game { Call, Game, Question }
+import ./line { Line }
 
 // Plays a whole game. The rule is given the turn as well as the fruit.
 pub fn play(seed: u32, is_melon: fn(Fruit, Int) -> Bool) -> Game {
   var played = Game(seed)
   loop {
-    question = played.waiting else return played
+    fruit = played.next_fruit() else return played
     turn = played.calls.size
-    played.answer(turn, if is_melon(question.fruit, turn) { Label.melon } else { Label.lemon })
+    played.answer(turn, if is_melon(fruit, turn) { Label.melon } else { Label.lemon })
   }
 }
 
@@ -20,4 +22,18 @@ pub fn play_up_to(count: Int) -> Game {
   }
 
   played
+}
+
+pub fn line_of(played: Game) -> Line { played.own_line() else panic("the game isn't over") }
+
+// A game as it's saved, which is the only way for another file to see or change a sealed guess.
+pub data Unsealed { seed: u32, calls: List<Call>, waiting: Question? }
+pub Unsealed is Json
+
+pub fn unseal(played: Game) -> Unsealed {
+  json.try_decode<Unsealed>(json.encode(played)) else panic("a game is saved in another form")
+}
+
+pub fn sealed_guess(played: Game) -> Label {
+  unseal(played).waiting?.guess else panic("no guess is sealed")
 }

@@ -25,7 +25,7 @@ test "someone who sorts by size from start to finish is told so, and gets a frui
 test "the shares are the line's, largest first, each with its direction" {
   played = play(3, (fruit, _) => 2 * (100 - fruit.color) + fruit.rind > 150)
   tab = open_with(played)
-  weights = game.estimate(played.calls).weights
+  weights = players.line_of(played).weights
   expect tab.texts(css(".sway li"))[..2]
     == ["Color {-weights.color}% yellow says melon", "Rind {weights.rind}% striped says melon"]
   expect tab.texts(css(".sway li small"))[2..] == ["hardly matters", "hardly matters"]
@@ -71,7 +71,7 @@ test "no way of sorting is called wrong" {
 test "each picture is of the fruit that its caption is about" {
   played = play(3, (fruit, _) => fruit.size + fruit.rind > 120)
   tab = open_with(played)
-  line = game.estimate(played.calls)
+  line = players.line_of(played)
   expect shows(tab, ".prize", line.pivot)
   expect tab.has_text(css(".prize .lead"), "weighs {words.grams(line.pivot)} g.")
   for i in 0..10 {

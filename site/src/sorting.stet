@@ -10,13 +10,7 @@ Saved is Json
 
 live saved = storage.slot("lemon-melon.game", Saved {}, on.outside_change: carry_on())
 pub live current = @saved.value.game
-
-// The player's line is kept from them until they've finished, so that it can't steer their calls.
-pub live own_line = if @current is some(played) and played.waiting is none {
-  some(game.estimate(played.calls))
-} else {
-  none
-}
+pub live own_line = @current?.own_line()
 
 // The round that has just ended, until the player is ready for what follows it.
 pub var finished_round: Round? = none
@@ -43,7 +37,6 @@ pub fn carry_on() { @finished_round = none }
 pub action call(turn: Int, label: Label) {
   skip if running
 
-  question = @current?.waiting else return
   if @finished_round is not none { return }
   is_taken = @saved.change(it => if edit it.game is some(played) {
     played.answer(turn, label)
@@ -54,7 +47,7 @@ pub action call(turn: Int, label: Label) {
   if not is_taken { return }
 
   if turn + 1 == round_of(turn).end { @finished_round = round_of(turn) }
-  @in_flight = Call { question, answer: label }
+  @in_flight = @current?.calls.last()
   await sleep(300ms)
   @in_flight = none
 }

@@ -26,8 +26,8 @@ pub fn turn_shown(tab: BrowserTab) -> Text { tab.texts(css(".count")).join("") }
 pub fn sort(tab: BrowserTab, count: Int, is_melon: fn(Fruit) -> Bool) {
   for _ in 0..count {
     if tab.count(css(".slate")) > 0 { tab.click(css(".slate button")) }
-    question = saved_game(tab).waiting else panic("the game is over")
-    tab.click(if is_melon(question.fruit) { "Melon" } else { "Lemon" })
+    fruit = saved_game(tab).next_fruit() else panic("the game is over")
+    tab.click(if is_melon(fruit) { "Melon" } else { "Lemon" })
     wait(400ms)
   }
 }

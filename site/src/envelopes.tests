@@ -30,6 +30,23 @@ test "each envelope opens on the guess that was saved before the call, as a hit 
   expect tab.is_visible("The grocer had 7 hits and 3 misses, and has one more fruit to show you.")
 }
 
+// test/sealed_guess.py compares all of the markup too.
+test "the screen reads the same whichever guess is sealed, until the envelope opens" {
+  for turn in [30, 34, 39] {
+    played = players.play_up_to(turn)
+    var before = Set<Text>(), after = Set<Text>()
+    for world in [played, players.with_other_guess(played)] {
+      tab = visits.open_with(world)
+      before.add(tab.screen())
+      tab.click("Lemon")
+      after.add(tab.texts(css(".opened")).last() else "")
+      tab.close()
+    }
+
+    expect before.size == 1 and after == Set.of<Text>(["lemon Hit", "melon Miss"])
+  }
+}
+
 test "neither a reload nor taking back gets another guess" {
   set_time_limit(120s)
   tab = start_sorting()

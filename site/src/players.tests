@@ -37,3 +37,10 @@ pub fn unseal(played: Game) -> Unsealed {
 pub fn sealed_guess(played: Game) -> Label {
   unseal(played).waiting?.guess else panic("no guess is sealed")
 }
+
+pub fn with_other_guess(played: Game) -> Game {
+  var other = unseal(played)
+  guess = if sealed_guess(played) == :lemon { Label.melon } else { Label.lemon }
+  if edit other.waiting is some(question) { question.guess = guess }
+  json.try_decode<Game>(json.encode(other)) else panic("either guess makes a game")
+}

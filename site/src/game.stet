@@ -20,6 +20,11 @@ pub type Game { seed: u32, pub readonly calls: List<Call>, waiting: Question? }
   claim @calls.size <= turn_count and (@waiting is none) == (@calls.size == turn_count)
   claim every turn, call in @calls { has_guess_if_due(call.question, turn) }
   claim if @waiting is some(question) { has_guess_if_due(question, @calls.size) }
+  // These two also bind any method that's added later.
+  claim every method { keeps_the_seal(old self, self) }
+  claim every method {
+    if is_fair_throughout(old self) { is_fair_throughout(self) }
+  }
 
 pub Game is Json
 
@@ -28,7 +33,7 @@ fn has_guess_if_due(question: Question, turn: Int) -> Bool {
 }
 
 pub fn Game.new(seed: u32) -> Game {
-  claim result.calls.is_empty()
+  claim result.calls.is_empty() and is_fair_throughout(result)
 
   Game { seed, calls: [], waiting: ask(seed, []) }
 }
@@ -101,6 +106,21 @@ fn examples(calls: [Call]) -> List<fit.Example> {
   }
 
   calls.map(call => fit.Example { fruit: call.question.fruit, label: call.answer })
+}
+
+// Once a guess is sealed, all that can happen to a game is that the question is answered as it is.
+spec fn keeps_the_seal(before: Game, after: Game) -> Bool {
+  if before.calls.size < first_guess or identical(after, before) { return true }
+  after.seed == before.seed
+    and after.calls.size == before.calls.size + 1
+    and after.calls[..before.calls.size] == before.calls
+    and some(after.calls[before.calls.size].question) == before.waiting
+}
+
+// Every question was fair to the calls that now stand before it, whatever was taken back.
+spec fn is_fair_throughout(game: Game) -> Bool {
+  (every turn, call in game.calls { is_fair(call.question, game.calls[..turn]) })
+    and (if game.waiting is some(question) { is_fair(question, game.calls) })
 }
 
 // What the brief asks of the question that follows these calls.

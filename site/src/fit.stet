@@ -111,13 +111,21 @@ fn as_line(coefficients: Terms) -> Line {
 
 // Rounding the running total, and not each share, makes the percentages add up to exactly 100.
 fn as_percentages(shares: [F64]) -> Weights {
-  var percents = List<Int>(), running = 0.0, given = 0
-  for share in shares {
-    running += share.abs() * 100.0
-    percent = running.round().to_int_clamped(0, 100) - given
-    percents.push(if share < 0.0 { -percent } else { percent })
-    given += percent
+  first = running_total(shares[..1], 0)
+  second = running_total(shares[..2], first)
+  third = running_total(shares[..3], second)
+  Weights {
+    shape: signed(first, shares[0]),
+    size: signed(second - first, shares[1]),
+    color: signed(third - second, shares[2]),
+    rind: signed(100 - third, shares[3]),
   }
+}
 
-  Weights { shape: percents[0], size: percents[1], color: percents[2], rind: percents[3] }
+fn running_total(shares: [F64], least: Int) -> Int {
+  shares.sum(share => share.abs() * 100.0).round().to_int_clamped(least, 100)
+}
+
+fn signed(percent: Int, share: F64) -> Int {
+  if share < 0.0 { -percent } else { percent }
 }

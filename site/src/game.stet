@@ -60,6 +60,8 @@ pub fn Game.answer(edit self, turn: Int, label: Label) -> ignorable Bool {
   // Either label is always accepted.
   claim result == (turn == old @calls.size and turn < turn_count)
   claim if not result { identical(self, old self) }
+  claim never panics
+  claim terminates
 
   // The call keeps the very guess that was waiting, and no earlier call changes.
   claim if result {

@@ -37,6 +37,10 @@ pub proof fn a_link_carries_its_line_exactly(sorter: Sorter) {
 
 // Finds the code in a link, even one that was pasted with other words around it.
 pub fn find_in(text: Str) -> Sorter? {
+  // The text may come from anyone.
+  claim never panics
+  claim terminates
+
   (_, some(rest)) = text.cut_text(marker) else return none
   decode(rest.first_bytes(rest.bytes.skip(0, code_characters)))
 }

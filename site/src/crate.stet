@@ -28,6 +28,10 @@ pub fn pack(stock: [Fruit], says_lemon: Line, says_melon: Line) -> Compartment {
   claim result.count
     == stock.count(fruit => says_lemon.lean(fruit) < 0 and says_melon.lean(fruit) > 0)
   claim result.fruits.is_empty() == (result.count == 0)
+  claim result.fruits.size <= 6 and (every fruit in result.fruits { stock.has(fruit) })
+  claim every later in 0..result.fruits.size {
+    every earlier in 0..later { result.fruits[earlier] != result.fruits[later] }
+  }
 
   disputed = stock.filter(fruit => heat(fruit, says_lemon, says_melon) > 0)
   hottest = disputed.max_by(fruit => heat(fruit, says_lemon, says_melon))

@@ -59,5 +59,7 @@ pub fn Fruit.difference(self, other: Fruit) -> Int {
 
 // How unlike the most similar of the others this fruit looks.
 pub fn Fruit.novelty(self, others: [Fruit]) -> Int {
+  claim if others.has(self) { result == 0 }
+
   others.map(other => @difference(other)).min() else Int.max_value()
 }

@@ -14,9 +14,14 @@ test "a link is found among other words" {
   expect find_in("https://example.com/fruit/") is none
 }
 
-test "a link that's cut short anywhere is refused" {
-  code = encode(zoe)
-  for size in 0..code.size { expect decode(code.first_bytes(size)) is none }
+test "a link that's cut short anywhere is refused" (drawn: Sorter) {
+  for code in [encode(zoe), encode(drawn)] {
+    for size in 0..code.size { expect decode(code.first_bytes(size)) is none }
+  }
+}
+
+test "anyone's link is found among other words" (sorter: Sorter) {
+  expect find_in("See https://example.com/#line={encode(sorter)}, and reply") == some(sorter)
 }
 
 test "a code that has been tampered with is refused, or is some other valid line" (

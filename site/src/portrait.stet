@@ -23,11 +23,22 @@ pub fn headline(weights: Weights) -> Text {
 
 // The label that every call gave, if there was only one.
 pub fn only_label(calls: [Call]) -> Label? {
+  claim if result is some(label) {
+    every call in calls { call.answer == label }
+  } else {
+    calls.any(call => call.answer == :lemon) and calls.any(call => call.answer == :melon)
+  }
+
   Label.all.first_where(label => calls.all(call => call.answer == label))
 }
 
 // How many of the calls the line would have made too.
 pub fn matched(line: Line, calls: [Call]) -> Int {
+  claim result == calls.count(call => {
+    lean = line.lean(call.question.fruit)
+    if call.answer == :melon { lean > 0 } else { lean < 0 }
+  })
+
   calls.count(call => line.label(call.question.fruit) == some(call.answer))
 }
 
@@ -36,6 +47,17 @@ pub data Repeat { fruit: Fruit, first: Label, second: Label }
 pub fn Repeat.is_steady(self) -> Bool { @first == @second }
 
 pub fn repeats(calls: [Call]) -> List<Repeat> {
+  claim result.size == range_list(0, calls.size).count(turn => repeated_turn(turn) is not none)
+  claim every turn in 0..calls.size {
+    if repeated_turn(turn) is some(earlier) {
+      any repeat in result {
+        repeat.fruit == calls[turn].question.fruit
+          and repeat.first == calls[earlier].answer
+          and repeat.second == calls[turn].answer
+      }
+    }
+  }
+
   var found = List<Repeat>()
   for turn, call in calls {
     earlier = repeated_turn(turn) else continue

@@ -71,6 +71,8 @@ const lookalike = 12 * 12
 // be.
 pub fn varied(candidates: [Fruit], shown: [Fruit], most: Size) -> List<Fruit> {
   claim every fruit in result { candidates.has(fruit) }
+  claim result.size <= most
+  claim every i, fruit in result { not shown.has(fruit) and not result[..i].has(fruit) }
 
   var picked = List<Fruit>()
   while picked.size < most {

@@ -70,6 +70,34 @@ test "two tabs share one game, and calls made in both at once each go to the fru
   expect turn_shown(first) == "Fruit 3 of 40" and turn_shown(second) == "Fruit 3 of 40"
 }
 
+test "a tab that's out of date labels no fruit that it hasn't shown, and then catches up" {
+  // The first is a turn further on, and the second has started over and got to the same turn.
+  for newer in [players.play_up_to(34), players.play_up_to(33, seed: 2)] {
+    tab = visits.open_with(players.play_up_to(33))
+    visits.save_unheard(tab, newer)
+    tab.click("Lemon")
+    expect saved_game(tab) == newer
+    expect visits.shows(tab, ".specimen", newer.next_fruit() else panic("the game is over"))
+    tab.close()
+  }
+}
+
+test "a tab that's out of date joins the game that's under way, and doesn't replace it" {
+  tab = open_tab("/")
+  visits.save_unheard(tab, players.play_up_to(33))
+  tab.click("Start sorting")
+  expect saved_game(tab) == players.play_up_to(33) and turn_shown(tab) == "Fruit 34 of 40"
+}
+
+test "a tab's slate goes once another tab has gone past it" {
+  first = visits.open_with(players.play_up_to(29))
+  first.click("Lemon")
+  expect first.is_visible("Try me")
+  open_tab("/").click("Melon")
+  wait(1s)
+  expect not first.is_visible("Try me") and turn_shown(first) == "Fruit 32 of 40"
+}
+
 test "the game goes on when the browser can't save it" {
   tab = start_sorting()
   tab.set_storage_full(true)

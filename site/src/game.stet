@@ -54,11 +54,12 @@ pub fn Game.own_line(self) -> Line? {
   if @waiting is none { estimate(@calls) } else { none }
 }
 
-// Records a label for the fruit that's waiting, and brings out the next. An answer names its turn,
-// so that one from a screen that's out of date can't land on a fruit that nobody has seen.
-pub fn Game.answer(edit self, turn: Int, label: Label) -> ignorable Bool {
+// Records a label for the fruit that's waiting, and brings out the next. An answer names its turn
+// and its fruit, so that one from a screen that's out of date can't land on one that nobody has
+// seen.
+pub fn Game.answer(edit self, turn: Int, seen: Fruit, label: Label) -> ignorable Bool {
   // Either label is always accepted.
-  claim result == (turn == old @calls.size and turn < turn_count)
+  claim result == (turn == old @calls.size and old @next_fruit() == some(seen))
   claim if not result { identical(self, old self) }
   claim never panics
   claim terminates
@@ -71,7 +72,7 @@ pub fn Game.answer(edit self, turn: Int, label: Label) -> ignorable Bool {
   claim if result and @waiting is some(next) { is_fair(next, @calls) }
 
   question = @waiting else return false
-  if turn != @calls.size { return false }
+  if turn != @calls.size or seen != question.fruit { return false }
   @calls.push(Call { question, answer: label })
   @waiting = if @calls.size < turn_count { ask(@seed, @calls) } else { none }
   true

@@ -22,9 +22,11 @@ test "the guessed fruit are from 5 to 12 levels from the line, so they're neithe
   }
 }
 
-test "an answer that's meant for another turn is ignored" {
+test "an answer that's meant for another turn, or another fruit, is ignored" {
   var played = play_up_to(5)
-  expect not played.answer(4, :lemon) and not played.answer(6, :lemon)
+  seen = played.next_fruit() else panic("the game is over")
+  expect not played.answer(4, seen, :lemon) and not played.answer(6, seen, :lemon)
+  expect not played.answer(5, blend(50), :lemon)
   expect played == play_up_to(5)
 }
 

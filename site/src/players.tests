@@ -10,15 +10,16 @@ pub fn play(seed: u32, is_melon: fn(Fruit, Int) -> Bool) -> Game {
   loop {
     fruit = played.next_fruit() else return played
     turn = played.calls.size
-    played.answer(turn, if is_melon(fruit, turn) { Label.melon } else { Label.lemon })
+    played.answer(turn, fruit, if is_melon(fruit, turn) { Label.melon } else { Label.lemon })
   }
 }
 
 // A game that's under way, in which every third fruit has been called a lemon.
-pub fn play_up_to(count: Int) -> Game {
-  var played = Game(1)
+pub fn play_up_to(count: Int, seed: u32 = 1) -> Game {
+  var played = Game(seed)
   for turn in 0..count {
-    played.answer(turn, if turn % 3 == 0 { :lemon } else { :melon })
+    fruit = played.next_fruit() else panic("the game is over")
+    played.answer(turn, fruit, if turn % 3 == 0 { :lemon } else { :melon })
   }
 
   played

@@ -37,9 +37,10 @@ pub fn carry_on() { @finished_round = none }
 pub action call(turn: Int, label: Label) {
   skip if running
 
+  seen = @current?.next_fruit() else return
   if @finished_round is not none { return }
   is_taken = @saved.change(it => if edit it.game is some(played) {
-    played.answer(turn, label)
+    played.answer(turn, seen, label)
   } else {
     false
   })

@@ -1,5 +1,6 @@
 import test_tabs { BrowserTab, css, open_tab, wait }
 import ./players
+import ./sketch
 import ./visits { saved_game, sort, start_sorting, turn_shown }
 import ./words
 
@@ -27,6 +28,30 @@ test "a double click labels only one fruit" {
   tab.double_click("Lemon")
   wait(1s)
   expect turn_shown(tab) == "Fruit 2 of 40"
+}
+
+test "no call is taken for 0.3 seconds after another, while that fruit is on its way" {
+  tab = visits.open_with(players.play_up_to(3))
+  tab.click("Melon")
+  expect visits.shows(tab, ".leaving.to-melon", saved_game(tab).calls[3].question.fruit)
+  wait(250ms)
+  tab.press("left")
+  expect turn_shown(tab) == "Fruit 5 of 40"
+  wait(60ms)
+  expect tab.count(css(".leaving")) == 0
+  tab.press("left")
+  expect turn_shown(tab) == "Fruit 6 of 40"
+}
+
+test "each crate holds the fruit that were given its label, in order" {
+  played = players.play_up_to(7)
+  tab = visits.open_with(played)
+  for (bin, turns) in [("lemon", [0, 3, 6].list()), ("melon", [1, 2, 4, 5].list())] {
+    for i, turn in turns {
+      expect tab.attribute(css(".bin.{bin} > svg > g:nth-of-type({i + 1}) .skin"), "d")
+        == some(sketch.body_of(played.calls[turn].question.fruit).outline())
+    }
+  }
 }
 
 test "a slip can be taken back, and the same fruit returns" {
@@ -174,6 +199,17 @@ test "a swipe that a key interrupts doesn't label the next fruit" {
   wait(400ms)
   tab.pointer_up()
   expect answers(tab) == "lemon"
+}
+
+test "a swipe that the phone interrupts labels nothing, even at the next touch" {
+  tab = start_sorting()
+  wait(400ms)
+  tab.finger_down(css(".specimen"), 150.0, 150.0)
+  tab.finger_move(css(".specimen"), 240.0, 150.0)
+  expect tab.texts(css(".specimen .tag")) == ["Melon"]
+  tab.cancel_touch()
+  tab.tap(css(".specimen"))
+  expect answers(tab) == "" and tab.count(css(".specimen .tag")) == 0
 }
 
 test "on a small phone the fruit and both crates are in view, even under the envelopes" {

@@ -1,5 +1,6 @@
 import test_tabs { BrowserTab, css }
 import ./players { play }
+import ./regulars { regulars }
 import ./visits { open_with }
 
 with test_tabs
@@ -26,6 +27,21 @@ test "someone who goes by color disputes the huge yellow fruit and the tiny gree
   tab.type("Color", "0")
   expect tab.texts(css(".verdicts .tag")) == ["You: lemon", "The porter: melon"]
   expect tab.attribute(css("polyline.other"), "points") == some("55.0,100.0 55.0,0.0")
+}
+
+test "the crate's pictures are of the fruit that were packed for each side" {
+  played = play(3, (fruit, _) => fruit.color > 50)
+  tab = open_with(played)
+  tab.click("Compare with a friend")
+  tab.click("The porter")
+  (own, porter) = (players.line_of(played), regulars[1].line)
+  for (side, lemons, melons) in [(".my-lemons", own, porter), (".my-melons", porter, own)] {
+    packed = crate.pack(crate.stock(), lemons, melons).fruits
+    expect packed.size == 6 and tab.count(css("{side} li")) == 6
+    for i, fruit in packed {
+      expect visits.shows(tab, "{side} li:nth-child({i + 1})", fruit)
+    }
+  }
 }
 
 test "the share in dispute is counted over the whole stock" {

@@ -27,6 +27,7 @@ test "each envelope opens on the guess that was saved before the call, as a hit 
     ]
   }
 
+  expect tab.count(css(".opened.hit")) == 7 and tab.count(css(".opened.miss")) == 3
   expect tab.is_visible("The grocer had 7 hits and 3 misses, and has one more fruit to show you.")
 }
 
@@ -57,4 +58,14 @@ test "neither a reload nor taking back gets another guess" {
   tab.reload()
   expect saved_game(tab) == before
   expect tab.count(css(".opened")) == 2 and tab.count(css(".unwritten")) == 7
+}
+
+test "the call that seals the first guess can't be taken back" {
+  tab = visits.open_with(players.play_up_to(29))
+  expect tab.is_enabled("Take that back")
+  tab.click("Lemon")
+  before = saved_game(tab)
+  expect tab.is_visible("Try me") and tab.is_disabled("Take that back")
+  tab.press("backspace")
+  expect saved_game(tab) == before
 }

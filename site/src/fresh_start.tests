@@ -1,4 +1,6 @@
+import json
 import test_tabs { css }
+import ./link
 import ./players { play }
 import ./visits { open_with, saved_game, sort, start_sorting, turn_shown }
 
@@ -38,6 +40,21 @@ test "two friends take turns on one device, and the second sees their crate" {
   expect (tab.attribute(css(".my-lemons li:first-child svg"), "aria-label") else "").contains(
     "deep green"
   )
+}
+
+test "passing the device on keeps exactly the player's line, and declining changes nothing" {
+  played = play(3, (fruit, _) => fruit.color > 70)
+  tab = open_with(played)
+  tab.click("Start an argument")
+  tab.type("Your name", "Ada")
+  tab.click("Pass this device")
+  tab.press("escape")
+  expect saved_game(tab) == played and tab.count(css("[aria-label=Friends]")) == 0
+
+  tab.click("Pass this device")
+  tab.click("Pass it on")
+  kept = json.encode(link.Sorter { name: "Ada", line: players.line_of(played) })
+  expect tab.stored(:local, "lemon-melon.friends") == some("\{\"name\":\"\",\"friends\":[{kept}]}")
 }
 
 test "no run of clicks, keys and reloads breaks a game in progress or its results" {

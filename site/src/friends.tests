@@ -96,6 +96,19 @@ test "a friend whose line is the player's has an empty crate" {
   expect tab.count(css(".crate .picture")) == 0
 }
 
+test "the link has the name on show and the player's line" {
+  own = players.line_of(play(3, (fruit, _) => fruit.color > 50))
+  address = "/#line={link.encode(Sorter { name: "Ada", line: own })}"
+  tab = open_finished()
+  expect copy_link(tab, "Ada") == address
+
+  // Another tab changes the name, and this one's field still says Ada.
+  tab.store(:local, "lemon-melon.friends", `{"name":"Ben"}`)
+  tab.set_clipboard("")
+  tab.click("Copy my link")
+  expect tab.value("Your name") == "Ada" and (tab.copied() else "").ends_with(address)
+}
+
 test "a friend can be forgotten, and brought back" {
   tab = open_finished()
   tab.visit(by_rind("Cy", 30))

@@ -39,11 +39,16 @@ test "the guesses and the repeats are listed as they went" {
   tab = open_with(play(3, (_, turn) => turn == 39))
   expect tab.texts(css(".guesses h2")) == ["The grocer had 9 hits and 1 miss"]
   expect tab.texts(css(".guesses li")) == List<Text>.filled(9, "Lemon Hit") + ["Melon Miss"]
+  expect tab.count(css(".guesses .hit")) == 9 and tab.count(css(".guesses .miss")) == 1
 
   wavering = open_with(play(3, (_, turn) => turn is 4 | 9 | 20))
   expect wavering.texts(css(".repeats h2")) == ["You held to 3 of 4 calls"]
   expect wavering.texts(css(".repeats li"))[..3]
     == ["Melon and then Lemon", "Melon and then Melon", "Lemon and then Lemon"]
+
+  // This one changes their mind the other way, twice.
+  expect open_with(play(3, (_, turn) => turn is 15 | 29)).texts(css(".repeats h2"))
+    == ["You held to 2 of 4 calls"]
 }
 
 test "someone to whom everything is a lemon has a line too" {
@@ -52,7 +57,16 @@ test "someone to whom everything is a lemon has a line too" {
   expect tab.has_text(css(".prize"), "they were all lemons") and tab.count(css(".sway")) == 0
 }
 
+fn expect_no_blame(tab: BrowserTab, on_screen: Str) {
+  screen = tab.screen().lower_ascii()
+  expect screen.contains(on_screen)
+  for word in ["wrong", "correct", "mistake", "error", "accura", "score", "should"] {
+    expect not screen.contains(word)
+  }
+}
+
 test "no way of sorting is called wrong" {
+  set_time_limit(120s)
   games = [
     play(1, (fruit, _) => fruit.size + fruit.color < 100),
     play(2, (_, turn) => turn % 2 == 0),
@@ -60,10 +74,23 @@ test "no way of sorting is called wrong" {
   ]
 
   for played in games {
-    screen = open_with(played).screen().lower_ascii()
-    expect screen.contains("your most ambiguous fruit")
-    for word in ["wrong", "correct", "mistake", "error", "accura", "score", "should"] {
-      expect not screen.contains(word)
+    tab = open_with(played)
+    expect_no_blame(tab, "your most ambiguous fruit")
+    tab.click("Compare with a friend")
+    expect_no_blame(tab, "where your lines part")
+    tab.close()
+  }
+}
+
+test "nothing is called wrong at the counter, in a round or after it, for either answer" {
+  set_time_limit(120s)
+  for (turn, slate) in [(7, "bring them out"), (29, "try me"), (39, "show my fruit")] {
+    for label in ["Lemon", "Melon"] {
+      tab = open_with(players.play_up_to(turn))
+      expect_no_blame(tab, "fruit {turn + 1} of 40")
+      tab.click(label)
+      expect_no_blame(tab, slate)
+      tab.close()
     }
   }
 }

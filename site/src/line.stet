@@ -85,7 +85,6 @@ proof fn rounding_costs_at_most_1(from: Level, push: Int, found: Level, other: L
   spec left = push - 100 * (found - from)
   spec further = other - found
   prove left * further <= 100 * max(further, -further)
-  prove 2 * max(further, -further) <= further * further + 1
 }
 
 // A line is given by its tilt and by one fruit that's exactly on it. So every line has such a

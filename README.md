@@ -13,36 +13,45 @@ It's written in Stet, whose pages are experimental and have been tried mostly in
 
     stet run --watch    # serves it at http://127.0.0.1:8080
     stet test           # runs the tests
+    stet test --scripts # also compares whole pages, which needs Python 3
     stet prove          # proves the claims
     stet release        # writes a site that works in any folder to site/dist
 
 ## Its rules
 
-The proofs are about the rules' code, for calls that return. They share its formula for how far a fruit is from a line, which is only tested, and so is all that the screens draw.
+The proofs are about the rules' code, and take for granted that the page's runtime behaves as Stet's model says. They stop in three places:
+
+- **The screens.** What they draw, and what they pass to the rules, is only tested.
+- **The regression.** It's proved to be handed every call and to give back a line, but not to give the right one. Tests compare it with a separately written fit at every turn, and the two agree to about a point in each share and a level in position.
+- **Saved games.** The proofs follow a game from its start. When one is read back, it's checked at run time for its number of calls and for which of them have guesses, but not for guesses that someone has edited.
+
+Distances are in levels, on features that run from 0 to 100. A fruit is 12 from the line if its lean is what 12 levels in each of the four features add up to. The formula for that is proved too.
 
 | Rule | Proved | Only tested |
 |-|-|-|
-| **A guess is fixed before you answer.** | Exactly the last ten fruit come with a guess, which is the side of the line fitted to your earlier calls. Answering records that very guess, and changes no earlier call. Once a guess is sealed, nothing can be taken back. | The screen doesn't show a sealed guess, and a reload keeps it. It's in the browser's storage, so you could peek. |
+| **A guess is fixed before you answer.** | Exactly the last ten of forty fruit come with a guess, which is the side of the line fitted to all your earlier calls. Answering records that very guess, and changes no earlier call. Once a guess is sealed, all that any method can do to a game is to answer it. A call counts only for the turn and the fruit that it names. | The page's whole markup is the same whichever guess is sealed: at rest, partway through a swipe and once a fruit has landed. A reload keeps the guess. The compiler keeps screens from reading its field, but it's in the browser's storage, so you could peek. |
 | **Guesses are counted exactly.** | A hit is a guess that equals your answer. Hits and misses add up to the guesses that you've answered. | The envelopes and the totals on the screen. |
-| **New specimens are near your estimated line.** | After the first eight, for which there's no estimate yet, each new fruit is within a set reach of the line fitted so far. On features that run from 0 to 100, that's at most 20, and it shrinks at every turn of the second round. | That the fit is any good: it finds the lines of simulated players, and guesses at least 80% of a wavering one's calls. That new fruit differ from each other, and fall on both sides. |
-| **A few repeats check consistency.** | Each turn that the schedule marks as a repeat shows exactly the earlier fruit. | That there are four, and how your two calls are paired and counted. |
-| **No line is marked wrong.** | Either label is accepted for any fruit. | A backward line is fitted like any other. Backward, alternating and one-label players all get their fruit, with no word of blame. |
-| **Your fruit is the most ambiguous possible.** | It's exactly on your estimated line, so no fruit is closer. | That it's near a simulated player's true line. |
-| **The crate holds real disputes.** | One line calls each of its fruit a lemon, and the other a melon. Each side's count is exact for the stock that it's given, and a side is empty only if that's 0. A link's code reads back as the same name and line. | The stock is the 14,641 fruit whose levels are multiples of ten. Both friends see the same crate. A link that's cut short is refused. |
+| **New specimens are near your estimated line.** | After the first eight, for which there's no estimate yet, each new fruit is within a set reach of the line fitted so far, whatever was taken back. In the second round that's at most 20, and it shrinks at every turn. For the guesses it's 12. | That the fit is any good: it finds the lines of simulated players, and guesses at least 80% of a wavering one's calls. That new fruit differ from each other and fall on both sides, and that the guessed ones aren't right on the line. |
+| **A few repeats check consistency.** | There are four, and each shows exactly the fruit of a different earlier turn, at least 11 turns back. Each is listed with your two calls on it. | The count of those that you held to. |
+| **No line is marked wrong.** | Either label is accepted for any fruit, and recording it never crashes or hangs. If you give only one label, your line never gives the other. | A backward line is fitted like any other. Backward, alternating and one-label players all get their fruit. The counter, the results and the crate have none of seven words of blame. |
+| **Your line is hidden until the end.** | A game gives out no line until its fortieth call, and then the one that's fitted to all forty. | Apart from the two heaps, the counter is the same for a player whose line runs backward. |
+| **Your fruit is the most ambiguous possible.** | It's exactly on your estimated line, so no fruit is closer. Of those on the line it's the nearest to half turned, but for rounding: no other's squared distance is more than 4 smaller. The others that are shown are less than a level off the line. The calls that the line matches are counted exactly. | That it's near a simulated player's true line, and that the others look unlike each other. |
+| **The crate holds real disputes.** | One line calls each of its fruit a lemon, and the other a melon. A side has up to six of the stock, and none twice. Each side's count is exact for the stock that it's given, and a side is empty only if that's 0. A link's code reads back as the same name and line, and no pasted text crashes or hangs the search for one. | The stock is the 14,641 fruit whose levels are multiples of ten. Both friends see the same crate. A link, or a device that's passed on, carries your own line. A link that's cut short is refused. |
+| **A game is cleared only if you say so.** | The step that clears it runs only after a yes in a dialog. | That nothing else replaces it, such as starting in a tab that's out of date. |
 
-Page tests also read back the figures, the pictures and the map, and try double clicks, held keys, an interrupted swipe, two tabs, full or damaged storage, and a phone's screen.
+Page tests also read back the figures, the pictures and the map, and try double clicks, held keys, interrupted swipes, two tabs, full or damaged storage, and a phone's screen. Nothing tests the notice for a browser that won't copy a link, since the tests' browser can't refuse.
 
 ## Choices that the brief left open
 
 - A line is a flat boundary through the four features, fitted by logistic regression. Someone whose rule is bent, such as "only if it's both big and green", gets the nearest flat one, and is told how many of their calls it matches.
-- Many fruit lie exactly on a line. Yours is the one that's about nearest to half turned in every feature, and up to four of the others are shown too.
+- Many fruit lie exactly on a line. Yours is the one that's about nearest to half turned in every feature, and up to four more that are within a level of the line are shown too.
 - The guesses are within 12 of the line, and not as close as the last doubtful cases, where any guess would be a coin toss.
-- If you give everything one label, your line runs along the very end of the range.
+- If you give everything one label, your line runs along the very end of the range. So does a fitted line that would miss the range altogether.
 - Your line is hidden until the end, so that it can't steer you. No call is taken for 0.3 seconds after another, so that a double click can't label a fruit unseen.
 
 ## The code
 
-It's all in site/src, where each file's tests and styles are next to it.
+It's all in site/src, where each file's tests and styles are next to it. test/sealed_guess.py drives the built page.
 
 - **Rules:** `fruit`, `line`, `fit`, `schedule`, `specimens`, `game`, `tally`, `portrait`, `crate` and `link`. `sketch` and `slice` are geometry.
 - **State:** `sorting` has the game, and `friends` has the names and lines. `keys` and `fresh_start` act on them.

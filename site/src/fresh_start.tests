@@ -1,5 +1,5 @@
 import json
-import test_tabs { css }
+import test_tabs { css, open_tab }
 import ./link
 import ./players { play }
 import ./visits { open_with, saved_game, sort, start_sorting, turn_shown }
@@ -61,4 +61,20 @@ test "no run of clicks, keys and reloads breaks a game in progress or its result
   set_time_limit(180s)
   start_sorting().run_random_steps(60)
   open_with(play(3, (fruit, _) => fruit.color > 50)).run_random_steps(60)
+}
+
+test "a yes that comes after another tab has passed the device on leaves the friend's game alone" {
+  first = open_with(play(3, (fruit, _) => fruit.color > 50))
+  first.click("Start an argument")
+  first.click("Pass this device")
+
+  second = open_tab("/")
+  for button in ["Start an argument", "Pass this device", "Pass it on", "Start sorting"] {
+    second.click(button)
+  }
+
+  sort(second, 5, _ => true)
+  friends_game = saved_game(second)
+  first.click("Pass it on")
+  expect saved_game(first) == friends_game and turn_shown(first) == "Fruit 6 of 40"
 }

@@ -1,5 +1,5 @@
 import json
-import test_tabs { css, open_tab }
+import test_tabs { BrowserTab, css, open_tab }
 import ./link
 import ./players { play }
 import ./visits { open_with, saved_game, sort, start_sorting, turn_shown }
@@ -77,4 +77,27 @@ test "a yes that comes after another tab has passed the device on leaves the fri
   friends_game = saved_game(second)
   first.click("Pass it on")
   expect saved_game(first) == friends_game and turn_shown(first) == "Fruit 6 of 40"
+}
+
+// Chromium keeps 5 Mi characters for a site, and the page's runtime takes some for a note of its
+// own.
+const usable_storage = 5 * 1024 * 1024 - 160
+
+// Takes all but this much of the room, as another page on the same site might.
+fn fill_storage(tab: BrowserTab, room: Int) {
+  keys = ["lemon-melon.game", "filler"]
+  used = keys.sum(key => key.size + (tab.stored(:local, key) else "").size)
+  tab.store(:local, "filler", "x".repeat(usable_storage - used - room))
+}
+
+fn pass_on_and_reload(tab: BrowserTab) {
+  for button in ["Start an argument", "Pass this device", "Pass it on"] { tab.click(button) }
+  tab.reload()
+}
+
+test "passing the device on keeps the player's line when the browser's storage is full" {
+  tab = open_with(play(3, (fruit, _) => fruit.color > 50))
+  fill_storage(tab, 0)
+  pass_on_and_reload(tab)
+  expect tab.is_visible("Somebody has drawn a line.")
 }

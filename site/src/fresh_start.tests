@@ -101,3 +101,15 @@ test "passing the device on keeps the player's line when the browser's storage i
   pass_on_and_reload(tab)
   expect tab.is_visible("Somebody has drawn a line.")
 }
+
+// With none for the room, the browser refuses every write, even one that would free some.
+test "however little can be saved, a player who passes the device on keeps their game or their line" {
+  set_time_limit(120s)
+  room = each(none, some(0), some(20), some(100), some(400))
+  played = play(3, (fruit, _) => fruit.color > 50)
+  tab = open_with(played)
+  if room is some(size) { fill_storage(tab, size) } else { tab.set_storage_full(true) }
+  pass_on_and_reload(tab)
+  book = tab.stored(:local, "lemon-melon.friends") else ""
+  expect book.contains(json.encode(players.line_of(played))) or saved_game(tab) == played
+}

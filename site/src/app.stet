@@ -11,7 +11,7 @@ import ./welcome { Welcome }
 const config = site.Config { base: "./" }
 
 // A game is never thrown away unless the player has said yes.
-claim before sorting.discard() { dialog.confirm returned true }
+claim before sorting.discard(_) { dialog.confirm returned true }
 
 view Page() {
   // The page is always light, so that two friends judge color against the same ground.

@@ -1,11 +1,14 @@
 // The two ways to put a game away. Neither can be undone, so each asks first.
 import widgets/dialog
+import widgets/toasts
 import ./friends
+import ./game { Game }
 import ./sorting
 
 pub action start_over() {
   skip if running
 
+  shown = sorting.current else return
   detail = "Your calls so far will be cleared, and you’ll get new fruit."
   if await dialog.confirm(
     "Start over?",
@@ -13,7 +16,7 @@ pub action start_over() {
     accept: "Clear my calls",
     is_destructive: true,
   ) {
-    back_to_welcome()
+    put_away(shown)
   }
 }
 
@@ -21,15 +24,23 @@ pub action start_over() {
 pub action hand_over() {
   skip if running
 
+  shown = sorting.current else return
+  own = shown.own_line() else return
   detail = "Your line is kept for the crate, and the rest of your results are cleared."
   if await dialog.confirm("Pass this device to a friend?", detail: detail, accept: "Pass it on") {
-    if sorting.own_line is some(own) { friends.step_aside(own) }
-    back_to_welcome()
+    // The game goes first, which makes room for its line if the browser's storage is full.
+    if put_away(shown) { friends.step_aside(own) }
   }
 }
 
-fn back_to_welcome() {
-  sorting.discard()
+// A yes is only for the game that was on show when it was asked.
+fn put_away(shown: Game) -> ignorable Bool {
+  if not sorting.discard(shown) {
+    toasts.show("Your game has changed in another tab, so it hasn’t been cleared here.")
+    return false
+  }
+
   friends.set_comparing(false)
   Window.scroll_to("shop")
+  true
 }

@@ -26,9 +26,14 @@ pub fn start() {
   carry_on()
 }
 
-pub fn discard() {
-  @saved.set(Saved {})
+// Returns false, and clears nothing, if another tab has changed the game since it was shown.
+pub fn discard(shown: Game) -> Bool {
   carry_on()
+  @saved.change(it => {
+    if it.game != some(shown) { return false }
+    it.game = none
+    true
+  })
 }
 
 pub fn carry_on() { @finished_round = none }
@@ -54,6 +59,7 @@ pub action call(turn: Int, label: Label) {
 }
 
 pub fn take_back() {
-  @saved.change(it => if edit it.game is some(played) { played.take_back() })
+  shown = @current else return
+  @saved.change(it => if edit it.game is some(played) and played == shown { played.take_back() })
   carry_on()
 }

@@ -24,10 +24,9 @@ fn expect_untouched(tab: BrowserTab, game: Game) {
   expect saved_game(tab) == game and tab.stored(:local, "lemon-melon.friends") is none
 }
 
-test "nothing that's done in a tab that's out of date touches a game that it hasn't shown" (
-  deed: Deed,
-) {
+test "nothing that's done in a tab that's out of date touches a game that it hasn't shown" {
   set_time_limit(120s)
+  deed = each(Deed.all)
   shown = play_up_to(deed.turn)
   for newer in games_other_than(shown) {
     tab = open_with(shown)
@@ -53,4 +52,15 @@ test "a yes is only for the game that was on show when it was asked, and says so
       tab.close()
     }
   }
+}
+
+test "a game that the browser couldn't save isn't taken for another tab's" {
+  tab = open_with(play_up_to(12))
+  tab.set_storage_full(true)
+  tab.click("Lemon")
+  for _ in 0..2 { tab.click("Take that back") }
+  expect visits.turn_shown(tab) == "Fruit 12 of 40"
+  tab.click("Start over")
+  tab.click("Clear my calls")
+  expect tab.is_visible("Start sorting")
 }

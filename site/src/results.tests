@@ -119,3 +119,11 @@ test "the calls that the line matches are counted" {
   tab = open_with(play(3, (_, turn) => turn == 4))
   expect tab.has_text(css(".sway"), "matches 39 of your 40 calls, and the rest is subtler")
 }
+
+test "someone whose only melon was the plain one isn't told that a touch would make another" {
+  // The line that's fitted to these calls has no fruit on its melon side.
+  tab = open_with(play(3, (_, turn) => turn == 1))
+  expect pictured(tab, ".prize") == "huge, round, deep green and boldly striped"
+  expect not tab.has_text(css(".prize"), "a touch the other")
+  expect tab.has_text(css(".prize"), "Your melons were too few or too scattered")
+}

@@ -1,4 +1,5 @@
 import test_tabs { BrowserTab, css }
+import ./fruit { Level }
 import ./players { play }
 import ./visits { open_with, shows, sort, start_sorting }
 
@@ -126,4 +127,31 @@ test "someone whose only melon was the plain one isn't told that a touch would m
   expect pictured(tab, ".prize") == "huge, round, deep green and boldly striped"
   expect not tab.has_text(css(".prize"), "a touch the other")
   expect tab.has_text(css(".prize"), "Your melons were too few or too scattered")
+}
+
+// What a line says of the fruit that are one level from its most ambiguous one.
+fn labels_a_touch_away(line: Line) -> Set<Label> {
+  var labels = Set<Label>()
+  for feature in Feature.all {
+    for touch in [-1, 1] {
+      var moved = line.most_ambiguous()
+      level = Level.of(moved.level(feature) + touch) else continue
+      moved.set(feature, level)
+      if line.label(moved) is some(label) { labels.add(label) }
+    }
+  }
+
+  labels
+}
+
+test "the caption says that a touch tips the fruit either way exactly when one does" {
+  set_time_limit(120s)
+  (every_nth, is_melon) = (each(2, 3, 4, 6, 10, 40), each(true, false))
+  played = play(u32(every_nth), (_, turn) => (turn % every_nth == 1) == is_melon)
+  labels = labels_a_touch_away(players.line_of(played))
+  tab = open_with(played)
+  expect tab.has_text(css(".prize"), "a touch the other") == (labels.size == 2)
+  for label in Label.all {
+    expect tab.has_text(css(".prize"), "Your {label.name}s were too few") == not labels.has(label)
+  }
 }

@@ -1,7 +1,7 @@
 // Someone's dividing line between lemons and melons. It's all in whole numbers, so the side that a
 // fruit is on never depends on rounding, and is the same on a friend's device.
 import json { Json }
-import ./fruit { Feature, Fruit, Label, Level, top_level }
+import ./fruit { Feature, Fruit, Label, Level, blend, top_level }
 
 // Moving all four features one level the same way across a line changes a fruit's lean by this
 // much.
@@ -138,4 +138,27 @@ pub fn Line.most_ambiguous(self) -> Fruit {
   claim every other: Fruit { @distance(result) <= @distance(other) }
 
   @pivot
+}
+
+// The one label that a line gives, if it runs along the very end of the stall.
+pub fn Line.only_label(self) -> Label? {
+  claim if result is some(label) {
+    every fruit: Fruit { @label(fruit) is none or @label(fruit) == some(label) }
+  } else {
+    (any fruit: Fruit { @lean(fruit) < 0 }) and (any fruit: Fruit { @lean(fruit) > 0 })
+  }
+
+  if @lean(@weights.furthest(:melon)) <= 0 { return :lemon }
+  if @lean(@weights.furthest(:lemon)) >= 0 { return :melon }
+  none
+}
+
+// A fruit that leans as far toward a label as any can.
+fn Weights.furthest(self, toward: Label) -> Fruit {
+  var fruit = blend(0)
+  for feature in Feature.all {
+    if (@weight(feature) > 0) == (toward == :melon) { fruit.set(feature, top_level) }
+  }
+
+  fruit
 }

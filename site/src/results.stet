@@ -13,7 +13,7 @@ pub view Results(played: Game, line: Line, children: view()) {
   live only_label = portrait.only_label(played.calls)
 
   <div class="results">
-    <Prize fruit={line.most_ambiguous()} only_label={@only_label}>children()</Prize>
+    <Prize line={line} only_label={@only_label}>children()</Prize>
     if @only_label is none {
       <div class="pair">
         <Sway line={line} calls={played.calls}/>
@@ -34,7 +34,9 @@ pub view Results(played: Game, line: Line, children: view()) {
   </div>
 }
 
-view Prize(fruit: Fruit, only_label: Label?, children: view()) {
+view Prize(line: Line, only_label: Label?, children: view()) {
+  fruit = line.most_ambiguous()
+
   <section class="prize">
     <div class="plinth">
       <Picture fruit={fruit}/>
@@ -48,6 +50,8 @@ view Prize(fruit: Fruit, only_label: Label?, children: view()) {
       <p class="muted">
         if only_label is some(label) {
           "To you they were all {label.name}s. That’s a line too: it runs along the very end of the stall, and this is as near as any fruit gets to crossing it."
+        } else if line.only_label() is some(label) {
+          "Your {if label == :lemon { "melons" } else { "lemons" }} were too few or too scattered for the grocer to draw around them. So the line runs along the very end of the stall, and this is as near as any fruit gets to crossing it."
         } else {
           "It sits exactly on the line that the grocer drew from your calls. A touch one way and the grocer would bet on lemon, a touch the other and it would be melon."
         }

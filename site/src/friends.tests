@@ -129,3 +129,22 @@ test "the longest name fits on a phone" {
     }
   }
 }
+
+// Where the chosen friend's line is on the map, for one who goes by rind.
+fn rind_of_chosen(tab: BrowserTab) -> Int? {
+  (try tab.attribute(css("polyline.other"), "points")).cut('.').0.to_int()
+}
+
+test "two friends with one name don't trade places when one is forgotten and brought back" {
+  tab = open_finished()
+  for from in [30, 70] { tab.visit(by_rind("Cy", from)) }
+  for button in ["Cy", "Forget Cy", "Undo", "Cy"] { tab.click(button) }
+  expect rind_of_chosen(tab) == 30
+}
+
+test "the button that forgets the second of two namesakes doesn't name the first" {
+  tab = open_finished()
+  for from in [30, 70] { tab.visit(by_rind("Cy", from)) }
+  tab.click("Cy 2")
+  expect tab.texts(css(".forget")) == ["Forget Cy 2"]
+}

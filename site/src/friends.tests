@@ -1,12 +1,13 @@
-import test_tabs { BrowserTab, css, open_tab, role }
-import ./fruit { blend }
+import random
+import test_tabs { BrowserTab, css, open_tab, role, wait }
+import ./fruit { Level, blend }
 import ./line { Weights }
 import ./players { play }
 import ./visits { open_with, sort, turn_shown }
 
 with test_tabs
 
-fn by_rind(name: Str, from: fruit.Level) -> Text {
+fn by_rind(name: Str, from: Level) -> Text {
   line = Line { weights: Weights { shape: 0, size: 0, color: 0, rind: 100 }, pivot: blend(from) }
   "/#line={link.encode(Sorter { name: link.tidy_name(name), line })}"
 }
@@ -147,4 +148,32 @@ test "the button that forgets the second of two namesakes doesn't name the first
   for from in [30, 70] { tab.visit(by_rind("Cy", from)) }
   tab.click("Cy 2")
   expect tab.texts(css(".forget")) == ["Forget Cy 2"]
+}
+
+test "a friend has one name of their own, everywhere, whoever else comes and goes" {
+  set_time_limit(180s)
+  senders = [("Cy", 20), ("Cy", 40), ("Cy", 60), ("Cy 2", 80)]
+  tab = open_finished()
+  var rng = random.new(1), known = Map<Int, Text>()
+  for _ in 0..24 {
+    (given, from) = senders[rng.below(senders.size)]
+    if known.get(from) is some(title) and rng.chance(0.6) {
+      tab.click(title)
+      tab.click("Forget {title}")
+      expect tab.is_visible("{title} is forgotten.")
+      if rng.chance(0.5) { tab.click("Undo") } else { _ = known.swap_remove(from) }
+      wait(11s)
+    } else {
+      tab.visit(by_rind(given, Level(from)))
+      _ = known.get_or_insert(from, friends_listed(tab)[0])
+    }
+
+    expect friends_listed(tab).sorted() == known.values().sorted()
+    for rind, title in known {
+      tab.click(title)
+      expect rind_of_chosen(tab) == rind and tab.has_text(css("h1"), "{title} and you")
+      expect tab.texts(css(".my-lemons .tag")) == ["You: lemon", "{title}: melon"]
+      expect tab.has_text(css(".verdicts"), "{title}: ")
+    }
+  }
 }

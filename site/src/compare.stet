@@ -3,7 +3,7 @@ import ./dispute { BothLines, Dispute }
 import ./friends
 import ./invite { Invite }
 import ./line { Line }
-import ./link { Sorter }
+import ./friend { Friend }
 import ./regulars { regulars }
 
 pub view Compare(own: Line) {
@@ -11,8 +11,8 @@ pub view Compare(own: Line) {
     // Until there's a friend, finding one comes before the crate.
     if friends.all.is_empty() { <Invite own={own}/> }
     <div class="people">
-      if not friends.all.is_empty() { <People title="Friends" sorters={friends.all}/> }
-      <People title="Made-up regulars" sorters={regulars}/>
+      if not friends.all.is_empty() { <People title="Friends" people={friends.all}/> }
+      <People title="Made-up regulars" people={regulars}/>
     </div>
     <Dispute own={own} rival={friends.rival}/>
     if not friends.all.is_empty() { <Invite own={own}/> }
@@ -25,18 +25,16 @@ pub view Compare(own: Line) {
   </div>
 }
 
-view People(title: Str, sorters: List<Sorter>) {
+view People(title: Str, people: List<Friend>) {
   <div role="group" aria-label={title}>
     <span class="muted">{title}</span>
-    for i, sorter in sorters key i {
-      // Someone who has sorted twice, or two people who share a name, are told apart by a number.
-      namesakes = sorters[i + 1..].count(other => other.title() == sorter.title())
+    for i, person in people key i {
       <button
         class="person"
-        aria-pressed={sorter == friends.rival}
-        on.click={friends.choose(sorter)}
+        aria-pressed={person == friends.rival}
+        on.click={friends.choose(person)}
       >
-        if namesakes == 0 { {sorter.title()} } else { "{sorter.title()} {namesakes + 1}" }
+        {person.title()}
       </button>
     }
   </div>

@@ -3,10 +3,11 @@ import ./crate { Compartment }
 import ./explorer { Explorer }
 import ./fruit { Label }
 import ./line { Line }
-import ./link { Sorter }
+import ./friend { Friend }
+import ./link
 import ./picture { Picture }
 
-pub view Dispute(own: Line, rival: Sorter) {
+pub view Dispute(own: Line, rival: Friend) {
   live stock = crate.stock()
   live my_lemons = crate.pack(@stock, own, rival.line)
   live my_melons = crate.pack(@stock, rival.line, own)
@@ -46,12 +47,17 @@ view Side(packed: Compartment, mine: Label, theirs: Label, name: Str) {
   </div>
 }
 
-pub view BothLines(own: Line, rival: Sorter) {
+pub view BothLines(own: Line, rival: Friend) {
   <section class="part">
     <h2>"Where your lines part"</h2>
     <p class="muted">
       "Yours is solid and theirs is dashed. Any fruit in the purple is in dispute."
     </p>
-    <Explorer key={link.encode(rival)} own={own} rival={rival} start={own.most_ambiguous()}/>
+    <Explorer
+      key={link.encode(rival.sorter())}
+      own={own}
+      rival={rival}
+      start={own.most_ambiguous()}
+    />
   </section>
 }

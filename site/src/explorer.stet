@@ -2,12 +2,12 @@
 import ./chart { Chart }
 import ./fruit { Feature, Fruit, Label, Level }
 import ./line { Line }
-import ./link { Sorter }
+import ./friend { Friend }
 import ./picture { Picture }
 import ./slice { Slice }
 import ./words
 
-pub view Explorer(own: Line, rival: Sorter?, start: Fruit) {
+pub view Explorer(own: Line, rival: Friend?, start: Fruit) {
   var fruit = start
   var across = telling_features(own, rival?.line else own)[0]
   var up = telling_features(own, rival?.line else own)[1]

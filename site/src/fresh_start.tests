@@ -1,6 +1,6 @@
 import json
 import test_tabs { BrowserTab, css, open_tab }
-import ./link
+import ./friend { Friend }
 import ./players { play }
 import ./visits { open_with, saved_game, sort, start_sorting, turn_shown }
 
@@ -53,7 +53,7 @@ test "passing the device on keeps exactly the player's line, and declining chang
 
   tab.click("Pass this device")
   tab.click("Pass it on")
-  kept = json.encode(link.Sorter { name: "Ada", line: players.line_of(played) })
+  kept = json.encode(Friend { name: "Ada", line: players.line_of(played) })
   expect tab.stored(:local, "lemon-melon.friends") == some("\{\"name\":\"\",\"friends\":[{kept}]}")
 }
 

@@ -4,32 +4,40 @@ import json { Json }
 import router
 import storage
 import widgets/toasts
+import ./friend { Friend, told_apart }
 import ./line { Line }
 import ./link { Name, Sorter }
 import ./regulars { regulars }
 import ./sorting
 
 // The friend who was heard from last is first.
-data Book { name: Name = "", friends: List<Sorter> = [] }
+data Book { name: Name = "", friends: List<Friend> = [] }
 Book is Json
+
+fn Book.remove(edit self, friend: Friend) -> Friend? {
+  @friends = told_apart(@friends)
+  @friends.remove(try @friends.find_where(other => other.sorter() == friend.sorter()))
+}
 
 live book = storage.slot("lemon-melon.friends", Book {})
 pub live name = @book.value.name
-pub live all = @book.value.friends
+
+// A book that was saved without numbers gets them here.
+pub live all = told_apart(@book.value.friends)
 
 pub var is_comparing = false
-var chosen: Sorter? = none
+var chosen: Friend? = none
 
 // Whoever was chosen, unless they've been forgotten since, perhaps in another tab.
-pub live rival = if @chosen is some(sorter) and (@all.has(sorter) or regulars.has(sorter)) {
-  sorter
+pub live rival = if @chosen is some(friend) and (@all.has(friend) or regulars.has(friend)) {
+  friend
 } else {
   @all.first() else regulars[0]
 }
 
 pub fn set_comparing(is_on: Bool) { @is_comparing = is_on }
 
-pub fn choose(sorter: Sorter) { @chosen = sorter }
+pub fn choose(friend: Friend) { @chosen = friend }
 
 pub fn set_name(typed: Str) {
   tidy = link.tidy_name(typed)
@@ -48,15 +56,16 @@ pub fn receive(text: Str) -> Text? {
     return "That’s your own link. Send it to a friend, and have them send theirs back."
   }
 
-  remember(sorter)
+  remember(Friend { name: sorter.name, line: sorter.line })
   @is_comparing = sorting.own_line is not none
   none
 }
 
-fn remember(sorter: Sorter) {
+// Someone who's in the book already keeps their number.
+fn remember(friend: Friend) {
   @book.change(it => {
-    it.friends.retain(other => other != sorter)
-    it.friends.insert(0, sorter)
+    known = it.remove(friend) else friend
+    it.friends = told_apart([known] + it.friends)
   })
 
   @chosen = none
@@ -64,15 +73,15 @@ fn remember(sorter: Sorter) {
 
 // Files the player among the friends, and leaves the name blank for whoever is next.
 pub fn step_aside(own: Line) {
-  remember(Sorter { name: @name, line: own })
+  remember(Friend { name: @name, line: own })
   set_name("")
 }
 
-pub action forget(sorter: Sorter) {
+pub action forget(friend: Friend) {
   overlap if running
 
-  @book.change(it => it.friends.retain(other => other != sorter))
-  if await toasts.show_with_button("{sorter.title()} is forgotten.", "Undo") { remember(sorter) }
+  _ = @book.change(it => it.remove(friend))
+  if await toasts.show_with_button("{friend.title()} is forgotten.", "Undo") { remember(friend) }
 }
 
 // The friend's code is taken out of the address, or it would be passed on as the player's own.

@@ -177,3 +177,18 @@ test "a friend has one name of their own, everywhere, whoever else comes and goe
     }
   }
 }
+
+test "namesakes who were saved without numbers are numbered from the oldest, and stay so" {
+  tab = open_finished()
+  saved = [70, 50, 30].map(from => {
+    line = Line { weights: Weights { shape: 0, size: 0, color: 0, rind: 100 }, pivot: blend(from) }
+    "\{\"name\":\"Cy\",\"line\":{json.encode(line)}}"
+  })
+
+  tab.store(:local, "lemon-melon.friends", "\{\"friends\":[{saved.join(",")}]}")
+  expect friends_listed(tab) == ["Cy 3", "Cy 2", "Cy"]
+  for button in ["Cy", "Forget Cy", "Cy 2"] { tab.click(button) }
+  tab.reload()
+  for button in ["Compare with a friend", "Cy 2"] { tab.click(button) }
+  expect friends_listed(tab) == ["Cy 3", "Cy 2"] and rind_of_chosen(tab) == 50
+}

@@ -1,0 +1,32 @@
+// Someone whose line has been kept, and the name that the page calls them by.
+import json { Json }
+import ./line { Line }
+import ./link { Name, Sorter }
+
+// Someone who has sorted twice, or two people who share a name, are told apart by a number.
+pub data Friend { name: Name, line: Line, number: Int = 1 }
+pub Friend is Json
+
+pub fn Friend.sorter(self) -> Sorter { Sorter { name: @name, line: @line } }
+
+pub fn Friend.title(self) -> Text {
+  name = if @name.is_blank() { "Somebody" } else { @name }
+  if @number == 1 { name } else { "{name} {@number}" }
+}
+
+// Where two would have one title, the one who's nearer the front takes the next number that's free.
+pub fn told_apart(friends: [Friend]) -> List<Friend> {
+  claim result.size == friends.size
+  claim every later in 0..result.size {
+    every earlier in 0..later { result[earlier].title() != result[later].title() }
+  }
+
+  var told = List<Friend>()
+  for given in reverse friends {
+    var friend = given
+    while told.any(other => other.title() == friend.title()) { friend.number += 1 }
+    told.insert(0, friend)
+  }
+
+  told
+}

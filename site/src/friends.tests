@@ -192,3 +192,10 @@ test "namesakes who were saved without numbers are numbered from the oldest, and
   for button in ["Compare with a friend", "Cy 2"] { tab.click(button) }
   expect friends_listed(tab) == ["Cy 3", "Cy 2"] and rind_of_chosen(tab) == 50
 }
+
+test "a double click on Forget forgets one friend" {
+  tab = open_finished()
+  for given in ["Cy", "Di", "Ed"] { tab.visit(by_rind(given, 30)) }
+  tab.double_click("Forget Ed")
+  expect friends_listed(tab) == ["Di", "Cy"]
+}

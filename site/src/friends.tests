@@ -199,3 +199,25 @@ test "a double click on Forget forgets one friend" {
   tab.double_click("Forget Ed")
   expect friends_listed(tab) == ["Di", "Cy"]
 }
+
+test "no button among the friends changes the book more for a double click than for a single one" {
+  set_time_limit(180s)
+  tab = open_finished()
+  for given in ["Cy", "Di"] { tab.visit(by_rind(given, 30)) }
+  before = tab.stored(:local, "lemon-melon.friends") else panic("no book is saved")
+  buttons = tab.texts(css(".compare button:not(:disabled)"))
+  expect buttons.has("Forget Di")
+  for button in buttons {
+    var after = Set<Text?>()
+    for is_double in [false, true] {
+      if is_double { tab.double_click(button) } else { tab.click(button) }
+      after.add(tab.stored(:local, "lemon-melon.friends"))
+      tab.press("escape")
+      tab.store(:local, "lemon-melon.friends", before)
+      wait(1s)
+      tab.click("Di")
+    }
+
+    expect (button, after.size) == (button, 1)
+  }
+}

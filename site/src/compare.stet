@@ -18,7 +18,8 @@ pub view Compare(own: Line) {
     if not friends.all.is_empty() { <Invite own={own}/> }
     <BothLines own={own} rival={friends.rival}/>
     if friends.all.has(friends.rival) {
-      <button class="ghost small forget" on.click={friends.forget(friends.rival)}>
+      // Each friend gets a new button, since the runtime keeps a double click's second half off those.
+      <button key={friends.rival.title()} class="ghost small forget" on.click={friends.forget(friends.rival)}>
         "Forget {friends.rival.title()}"
       </button>
     }

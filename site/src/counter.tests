@@ -229,3 +229,10 @@ test "the scale draws and weighs the fruit that's waiting" {
     "rotate: {2 * fruit.size - 100}deg"
   )
 }
+
+test "Backspace after the thirtieth call doesn't bring out a fruit as if it had been taken back" {
+  tab = visits.open_with(players.play_up_to(29))
+  tab.press("left")
+  tab.press("backspace")
+  expect tab.is_visible("Try me") and turn_shown(tab) == "30 of 40 sorted"
+}

@@ -236,3 +236,21 @@ test "Backspace after the thirtieth call doesn't bring out a fruit as if it had 
   tab.press("backspace")
   expect tab.is_visible("Try me") and turn_shown(tab) == "30 of 40 sorted"
 }
+
+test "a key does just what its button does, and nothing if that's disabled" {
+  set_time_limit(120s)
+  turn = each(3, 7, 28, 29, 30, 39)
+  for (key, button) in [("left", "Lemon"), ("right", "Melon"), ("backspace", "Take that back")] {
+    var screens = List<Text>()
+    for is_by_key in [true, false] {
+      tab = visits.open_with(players.play_up_to(turn))
+      tab.click("Lemon")
+      wait(400ms)
+      if is_by_key { tab.press(key) } else if tab.is_enabled(button) { tab.click(button) }
+      screens.push(tab.screen())
+      tab.close()
+    }
+
+    expect screens[0] == screens[1]
+  }
+}

@@ -60,6 +60,7 @@ pub action call(turn: Int, label: Label) {
 
 pub fn take_back() {
   shown = @current else return
+  if not shown.can_take_back() { return }
   @saved.change(it => if edit it.game is some(played) and played == shown { played.take_back() })
   carry_on()
 }

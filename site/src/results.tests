@@ -1,6 +1,8 @@
 import test_tabs { BrowserTab, css }
 import ./fruit { Level }
+import ./link
 import ./players { play }
+import ./regulars { regulars }
 import ./visits { open_with, shows, sort, start_sorting }
 
 with test_tabs
@@ -154,4 +156,12 @@ test "the caption says that a touch tips the fruit either way exactly when one d
   for label in Label.all {
     expect tab.has_text(css(".prize"), "Your {label.name}s were too few") == not labels.has(label)
   }
+}
+
+test "Show my fruit shows it, even if a friend's link has just come" {
+  tab = open_with(players.play_up_to(39))
+  tab.click("Lemon")
+  tab.visit("/#line={link.encode(regulars[0].sorter())}")
+  tab.click("Show my fruit")
+  expect tab.is_visible("Your most ambiguous fruit")
 }

@@ -165,3 +165,16 @@ test "Show my fruit shows it, even if a friend's link has just come" {
   tab.click("Show my fruit")
   expect tab.is_visible("Your most ambiguous fruit")
 }
+
+test "a game ends with its fruit, whatever this tab was showing before" {
+  set_time_limit(120s)
+  tab = open_with(play(3, (fruit, _) => fruit.color > 50))
+  if each(false, true) { tab.visit("/#line={link.encode(regulars[0].sorter())}") }
+  tab.click(each("Your fruit", "Compare with a friend"))
+
+  // Another tab starts over, and this one makes the last call.
+  open_with(players.play_up_to(39)).close()
+  tab.click("Lemon")
+  tab.click("Show my fruit")
+  expect tab.is_visible("Your most ambiguous fruit")
+}

@@ -3,6 +3,7 @@ import icons { Icon }
 import ./bin { Bin }
 import ./envelopes { Envelopes }
 import ./fresh_start
+import ./friends
 import ./fruit { Label }
 import ./game { Game }
 import ./scale { Scale }
@@ -113,6 +114,7 @@ view Onward(children: view()) {
     autofocus
     on.click={
       sorting.carry_on()
+      friends.set_comparing(false)
       Window.focus("main")
     }
   >

@@ -1,4 +1,5 @@
 import test_tabs { BrowserTab, css }
+import ./game { Game }
 import ./players { play }
 import ./regulars { regulars }
 import ./visits { open_with }
@@ -67,4 +68,18 @@ test "disputes are counted whichever way round they go" {
   // The porter's lemons are six sizes of eleven, less the one fruit that's on this player's line.
   expect tab.has_text(css(".dispute"), "opposite labels to 7,985 of the 14,641 fruit")
   expect tab.texts(css(".my-lemons .straw")) == ["Nothing but straw on this side."]
+}
+
+fn crate_with(played: Game, theirs: Line) -> BrowserTab {
+  tab = open_with(played)
+  tab.visit("/#line={link.encode(link.Sorter { name: "Cy", line: theirs })}")
+  tab
+}
+
+test "two friends whose disputes all fall between the stock's sizes aren't told that they have none" {
+  theirs = players.line_of(play(6, (fruit, _) => fruit.size > 46))
+  tab = crate_with(play(87, (fruit, _) => fruit.size > 47), theirs)
+  tab.type("Size", "45")
+  expect tab.texts(css(".verdicts .tag")) == ["You: melon", "Cy: lemon"]
+  expect tab.texts(css("h1")) == ["Cy and you would dispute 0% of the stock"]
 }

@@ -1,4 +1,5 @@
 import test_tabs { BrowserTab, css }
+import ./fruit { Fruit }
 import ./game { Game }
 import ./players { play }
 import ./regulars { regulars }
@@ -82,4 +83,18 @@ test "two friends whose disputes all fall between the stock's sizes aren't told 
   tab.type("Size", "45")
   expect tab.texts(css(".verdicts .tag")) == ["You: melon", "Cy: lemon"]
   expect tab.texts(css("h1")) == ["Cy and you would dispute 0% of the stock"]
+}
+
+test "nobody is told that there's nothing to dispute while some fruit is in dispute" {
+  set_time_limit(120s)
+  (bar, shift) = (each(-1, 47, 100), each(2, 5))
+  played = play(87, (fruit, _) => fruit.size > bar)
+  own = players.line_of(played)
+
+  // The friend's line is parallel to the player's, and there's a fruit between the two.
+  inward = if own.pivot.size < 50 { 1 } else { -1 }
+  theirs = Line { ..own, pivot: Fruit { ..own.pivot, size: own.pivot.size + inward * shift } }
+  between = Fruit { ..own.pivot, size: own.pivot.size + inward }
+  expect own.lean(between) * theirs.lean(between) < 0
+  expect crate_with(played, theirs).has_text(css("h1"), "of the stock")
 }

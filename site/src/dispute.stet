@@ -15,7 +15,8 @@ pub view Dispute(own: Line, rival: Friend) {
 
   <section class="dispute">
     <h1>
-      if @count == 0 {
+      // Two lines that agree on the whole stock can still part over a fruit that isn't in it.
+      if own == rival.line {
         "{rival.title()} and you have nothing to dispute"
       } else {
         "{rival.title()} and you would dispute {crate.share(@count, @stock.size)} of the stock"

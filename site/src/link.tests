@@ -35,3 +35,7 @@ test "a code that has been tampered with is refused, or is some other valid line
 
 expect tidy_name("  Ada ") == "Ada"
 expect tidy_name("é".repeat(50)) == "é".repeat(36)
+
+test "a link is found after a word that ends as its marker does" {
+  expect find_in("deadline=Friday https://example.com/#line={encode(zoe)}") == some(zoe)
+}

@@ -24,6 +24,25 @@ test "anyone's link is found among other words" (sorter: Sorter) {
   expect find_in("See https://example.com/#line={encode(sorter)}, and reply") == some(sorter)
 }
 
+type Clutter = word | marker_alone | in_a_word | in_a_query | cut_short
+
+table Clutter.text(self) -> Text {
+  :word         => "Hello! "
+  :marker_alone => "#line="
+  :in_a_word    => "online=yes "
+  :in_a_query   => "https://example.com/?inline=1&"
+  :cut_short    => "https://example.com/#line={encode(zoe).first_bytes(15)}… "
+}
+
+test "a whole link is found whatever looks like one before or after it" (
+  sorter: Sorter,
+  before: List<Clutter>,
+  after: List<Clutter>,
+) {
+  (head, tail) = (before.map(it => it.text()).join(""), after.map(it => it.text()).join(""))
+  expect find_in("{head}#line={encode(sorter)} {tail}") == some(sorter)
+}
+
 test "a code that has been tampered with is refused, or is some other valid line" (
   at: u8,
   byte: u8,

@@ -29,14 +29,18 @@ pub proof fn a_link_carries_its_line_exactly(sorter: Sorter) {
   codec.base64_round_trip(to_bytes(sorter), codec.base64_url_safe)
 }
 
-// Finds the code in a link, even one that was pasted with other words around it.
+// Finds the first whole code in a link, even one that was pasted with other words around it.
 pub fn find_in(text: Str) -> Sorter? {
   // The text may come from anyone.
   claim never panics
   claim terminates
 
-  (_, some(rest)) = text.cut_text(marker) else return none
-  decode(rest.first_bytes(rest.bytes.skip(0, code_characters)))
+  for rest in text.split_text(marker)[1..] {
+    code = rest.first_bytes(rest.bytes.skip(0, code_characters))
+    if decode(code) is some(sorter) { return sorter }
+  }
+
+  none
 }
 
 const code_characters = ascii_set_where(c => c is 'a'..='z' | 'A'..='Z' | '0'..='9' | '-' | '_')

@@ -1,9 +1,9 @@
 // The tab where the player picks someone to compare lines with.
 import ./dispute { BothLines, Dispute }
+import ./friend { Friend }
 import ./friends
 import ./invite { Invite }
 import ./line { Line }
-import ./friend { Friend }
 import ./regulars { regulars }
 
 pub view Compare(own: Line) {
@@ -18,8 +18,13 @@ pub view Compare(own: Line) {
     if not friends.all.is_empty() { <Invite own={own}/> }
     <BothLines own={own} rival={friends.rival}/>
     if friends.all.has(friends.rival) {
-      // Each friend gets a new button, since the runtime keeps a double click's second half off those.
-      <button key={friends.rival.title()} class="ghost small forget" on.click={friends.forget(friends.rival)}>
+      // With the key, the next friend gets a new button, which the rest of a double click can't
+      // press.
+      <button
+        key={friends.rival.title()}
+        class="ghost small forget"
+        on.click={friends.forget(friends.rival)}
+      >
         "Forget {friends.rival.title()}"
       </button>
     }

@@ -1,9 +1,9 @@
 // What the player and one other person would disagree about.
 import ./crate { Compartment }
 import ./explorer { Explorer }
+import ./friend { Friend }
 import ./fruit { Label }
 import ./line { Line }
-import ./friend { Friend }
 import ./link
 import ./picture { Picture }
 

@@ -1,8 +1,8 @@
 // A fruit to turn by hand, beside a map of where it lies.
 import ./chart { Chart }
+import ./friend { Friend }
 import ./fruit { Feature, Fruit, Label, Level }
 import ./line { Line }
-import ./friend { Friend }
 import ./picture { Picture }
 import ./slice { Slice }
 import ./words

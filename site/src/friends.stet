@@ -14,6 +14,7 @@ import ./sorting
 data Book { name: Name = "", friends: List<Friend> = [] }
 Book is Json
 
+// Everyone is numbered first, so that those who stay keep the names that they were shown by.
 fn Book.remove(edit self, friend: Friend) -> Friend? {
   @friends = told_apart(@friends)
   @friends.remove(try @friends.find_where(other => other.sorter() == friend.sorter()))

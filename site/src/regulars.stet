@@ -1,7 +1,7 @@
 // Made-up customers, so that there's someone to argue with before a friend has played.
+import ./friend { Friend }
 import ./fruit { blend }
 import ./line { Line, Weights }
-import ./friend { Friend }
 
 pub const regulars: List<Friend> = [
   Friend {

@@ -51,7 +51,7 @@ view Prize(line: Line, only_label: Label?, children: view()) {
         if only_label is some(label) {
           "To you they were all {label.name}s. That’s a line too: it runs along the very end of the stall, and this is as near as any fruit gets to crossing it."
         } else if line.only_label() is some(label) {
-          "Your {if label == :lemon { "melons" } else { "lemons" }} were too few or too scattered for the grocer to draw around them. So the line runs along the very end of the stall, and this is as near as any fruit gets to crossing it."
+          "The grocer couldn’t find a way to set your {if label == :lemon { "melons" } else { "lemons" }} apart. So the line runs along the very end of the stall, and this is as near as any fruit gets to crossing it."
         } else {
           "It sits exactly on the line that the grocer drew from your calls. A touch one way and the grocer would bet on lemon, a touch the other and it would be melon."
         }

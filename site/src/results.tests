@@ -128,7 +128,7 @@ test "someone whose only melon was the plain one isn't told that a touch would m
   tab = open_with(play(3, (_, turn) => turn == 1))
   expect pictured(tab, ".prize") == "huge, round, deep green and boldly striped"
   expect not tab.has_text(css(".prize"), "a touch the other")
-  expect tab.has_text(css(".prize"), "Your melons were too few or too scattered")
+  expect tab.has_text(css(".prize"), "couldn’t find a way to set your melons apart")
 }
 
 // What a line says of the fruit that are one level from its most ambiguous one.
@@ -154,7 +154,7 @@ test "the caption says that a touch tips the fruit either way exactly when one d
   tab = open_with(played)
   expect tab.has_text(css(".prize"), "a touch the other") == (labels.size == 2)
   for label in Label.all {
-    expect tab.has_text(css(".prize"), "Your {label.name}s were too few") == not labels.has(label)
+    expect tab.has_text(css(".prize"), "set your {label.name}s apart") == not labels.has(label)
   }
 }
 

@@ -2,7 +2,7 @@
 
 The grocer's lemons are turning into melons, in shape, size, color and rind. You label forty of them, and the page works out where you draw the line.
 
-1. **Sort.** Pick a crate, swipe the fruit, or press ← and → (or L and M). Backspace takes back a slip. Eight fruit show the range, and the next 22 close in on your line.
+1. **Sort.** Pick a crate, swipe the fruit, or press ← and → (or L and M). Backspace takes back a slip, until the thirtieth call. Eight fruit show the range, and the next 22 close in on your line.
 2. **Be guessed.** For each of the last ten, the grocer seals a guess before you see the fruit.
 3. **Meet your most ambiguous fruit,** with what sways you and a map of your line.
 4. **Start an argument.** Send your link, paste a friend's or pass them the device, and open the crate of fruit that you'd dispute. Three made-up regulars will argue in the meantime.
@@ -17,6 +17,12 @@ It's written in Stet, whose pages are experimental and have been tried mostly in
     stet prove          # proves the claims
     stet release        # writes a site that works in any folder to site/dist
 
+## Questions for the owner
+
+- **Should the stock be finer?** Its levels go in tens. For two friends who go by the same one feature, the share in dispute can be five points off the share of all fruit, and the crate can be empty though the map shows a thin purple strip. A finer stock would be slower to count.
+- **Should "what sways you" be hidden when a line gives only one label?** Someone with just one melon nearly always gets such a line, and is still shown shares that rest on that one call. They're hidden only if every call was the same.
+- **Does it matter that a player can cheat themselves?** They can read or edit the guesses in the browser's storage. And if the browser can't save, which the page tells them, a reload goes back to a fruit whose guess they've seen. No score goes in a link, and stopping this would take a server.
+
 ## Its rules
 
 The proofs are about the rules' code, and take for granted that the page's runtime behaves as Stet's model says. They stop in three places:
@@ -29,17 +35,18 @@ Distances are in levels, on features that run from 0 to 100. A fruit is 12 from 
 
 | Rule | Proved | Only tested |
 |-|-|-|
-| **A guess is fixed before you answer.** | Exactly the last ten of forty fruit come with a guess, which is the side of the line fitted to all your earlier calls. Answering records that very guess, and changes no earlier call. Once a guess is sealed, all that any method can do to a game is to answer it. A call counts only for the turn and the fruit that it names. | The page's whole markup is the same whichever guess is sealed: at rest, partway through a swipe and once a fruit has landed. A reload keeps the guess. The compiler keeps screens from reading its field, but it's in the browser's storage, so you could peek. |
+| **A guess is fixed before you answer.** | Exactly the last ten of forty fruit come with a guess, which is the side of the line fitted to all your earlier calls. Answering records that very guess, and changes no earlier call. Once a guess is sealed, all that any of a game's methods can do is to answer it. A call counts only for the turn and the fruit that it names. | The page's whole markup is the same whichever guess is sealed: at rest, partway through a swipe and once a fruit has landed. A reload keeps the guess, if the browser could save it. The compiler keeps screens from reading its field, but it's in the browser's storage, so you could peek. |
 | **Guesses are counted exactly.** | A hit is a guess that equals your answer. Hits and misses add up to the guesses that you've answered. | The envelopes and the totals on the screen. |
 | **New specimens are near your estimated line.** | After the first eight, for which there's no estimate yet, each new fruit is within a set reach of the line fitted so far, whatever was taken back. In the second round that's at most 20, and it shrinks at every turn. For the guesses it's 12. | That the fit is any good: it finds the lines of simulated players, and guesses at least 80% of a wavering one's calls. That new fruit differ from each other and fall on both sides, and that the guessed ones aren't right on the line. |
 | **A few repeats check consistency.** | There are four, and each shows exactly the fruit of a different earlier turn, at least 11 turns back. Each is listed with your two calls on it. | The count of those that you held to. |
 | **No line is marked wrong.** | Either label is accepted for any fruit, and recording it never crashes or hangs. If you give only one label, your line never gives the other. | A backward line is fitted like any other. Backward, alternating and one-label players all get their fruit. The counter, the results and the crate have none of seven words of blame. |
 | **Your line is hidden until the end.** | A game gives out no line until its fortieth call, and then the one that's fitted to all forty. | Apart from the two heaps, the counter is the same for a player whose line runs backward. |
-| **Your fruit is the most ambiguous possible.** | It's exactly on your estimated line, so no fruit is closer. Of those on the line it's the nearest to half turned, but for rounding: no other's squared distance is more than 4 smaller. The others that are shown are less than a level off the line. The calls that the line matches are counted exactly. | That it's near a simulated player's true line, and that the others look unlike each other. |
-| **The crate holds real disputes.** | One line calls each of its fruit a lemon, and the other a melon. A side has up to six of the stock, and none twice. Each side's count is exact for the stock that it's given, and a side is empty only if that's 0. A link's code reads back as the same name and line, and no pasted text crashes or hangs the search for one. | The stock is the 14,641 fruit whose levels are multiples of ten. Both friends see the same crate. A link, or a device that's passed on, carries your own line. A link that's cut short is refused. |
-| **A game is cleared only if you say so.** | The step that clears it runs only after a yes in a dialog. | That nothing else replaces it, such as starting in a tab that's out of date. |
+| **Your fruit is the most ambiguous possible.** | It's exactly on your estimated line, so no fruit is closer. Of those on the line it's the nearest to half turned, but for rounding: no other's squared distance is more than 4 smaller. The others that are shown are less than a level off the line. The calls that the line matches are counted exactly. A line is said to run along the end of the range just when one of its sides has no fruit. | That it's near a simulated player's true line, that there are any others, and that they look unlike each other. The caption says that a touch tips it either way only if one does. |
+| **The crate holds real disputes.** | One line calls each of its fruit a lemon, and the other a melon. A side has up to six of the stock, and none twice. Each side's count is exact for the stock that it's given, and a side is empty only if that's 0. A link's code reads back as the same name and line, and no pasted text crashes or hangs the search for one. | The stock is the 14,641 fruit whose levels are multiples of ten. Both friends see the same crate. A link, or a device that's passed on, carries your own line. A link that's cut short is refused, and a whole one is found among other words. Only someone with your very line has "nothing to dispute". |
+| **Friends aren't mixed up.** | Numbering those who share a name leaves no two called the same. | Each keeps their number, whoever else comes or goes, and is called by it everywhere. A double click forgets only one. |
+| **A game is cleared only if you say so.** | The step that clears it runs only after a yes in a dialog. | That it clears only the game that you were asked about. A tab that's out of date can't replace, clear or take back a game that it hasn't shown. Passing the device on keeps your line, even when storage is full. |
 
-Page tests also read back the figures, the pictures and the map, and try double clicks, held keys, interrupted swipes, two tabs, full or damaged storage, and a phone's screen. Nothing tests the notice for a browser that won't copy a link, since the tests' browser can't refuse.
+Page tests also read back the figures, the pictures and the map, and try double clicks, held keys, interrupted swipes, two tabs, full or damaged storage, and a phone's screen. Two things have only been tried by hand: the notice for a browser that won't copy a link, and that the page hides the guess while a fruit is in flight.
 
 ## Choices that the brief left open
 
@@ -53,7 +60,7 @@ Page tests also read back the figures, the pictures and the map, and try double 
 
 It's all in site/src, where each file's tests and styles are next to it. test/sealed_guess.py drives the built page.
 
-- **Rules:** `fruit`, `line`, `fit`, `schedule`, `specimens`, `game`, `tally`, `portrait`, `crate` and `link`. `sketch` and `slice` are geometry.
+- **Rules:** `fruit`, `line`, `fit`, `schedule`, `specimens`, `game`, `tally`, `portrait`, `crate`, `link` and `friend`. `sketch` and `slice` are geometry.
 - **State:** `sorting` has the game, and `friends` has the names and lines. `keys` and `fresh_start` act on them.
 - **Screens:** `app` chooses among `welcome`, `counter` and `ending`. The rest are their parts.
 

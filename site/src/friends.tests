@@ -1,6 +1,6 @@
 import random
 import test_tabs { BrowserTab, css, open_tab, role, wait }
-import ./fruit { Level, blend }
+import ./fruit { Fruit, Level, blend }
 import ./line { Weights }
 import ./players { play }
 import ./visits { open_with, sort, turn_shown }
@@ -86,6 +86,60 @@ test "a damaged link, or the player's own, is explained and adds nobody" {
 
   tab.visit(by_rind("Cy", 30).first_bytes(15))
   expect tab.has_text(css(".toasts"), "cut short") and friends_listed(tab).is_empty()
+}
+
+const page = "https://fruit.test/"
+
+fn paste_link(tab: BrowserTab, text: Str) {
+  tab.type("A friend’s link", text)
+  tab.click("Compare")
+}
+
+// The links that are written out here have the line of someone who goes by color alone, from 40.
+fn expect_only_friend(tab: BrowserTab, given: Str) {
+  expect friends_listed(tab) == [given] and tab.count(css(".invite [role=alert], .toast")) == 0
+  line = Line {
+    weights: Weights { shape: 0, size: 0, color: 100, rind: 0 },
+    pivot: Fruit { ..blend(50), color: 40 },
+  }
+
+  kept = json.try_decode<Book>(tab.stored(:local, "lemon-melon.friends") else "")
+  expect kept?.friends == some([Friend { name: link.tidy_name(given), line }].list())
+}
+
+test "a link in italics, or with a dash after it, gives the same crate as the bare link" {
+  set_time_limit(120s)
+  tab = open_finished()
+  paste_link(tab, "{page}#line=ZGTIZDIyKDIDQW5u")
+  bare = (tab.texts(css(".dispute")), crate_in(tab, ".my-lemons"))
+  expect tab.has_text(css("h1"), "Ann and you would dispute")
+  for way in 0..3 {
+    tab.click("The porter")
+    match way {
+      0 => paste_link(tab, "_{page}#line=ZGTIZDIyKDIDQW5u_")
+      1 => paste_link(tab, "{page}#line=ZGTIZDIyKDIDQW5u--see you")
+      else => tab.visit("/#line=ZGTIZDIyKDIDQW5u_")
+    }
+
+    expect_only_friend(tab, "Ann")
+    expect bare == (tab.texts(css(".dispute")), crate_in(tab, ".my-lemons"))
+  }
+}
+
+test "a link that itself ends in an underscore is taken, with or without another after it" {
+  tab = open_finished()
+  for text in ["{page}#line=ZGTIZDIyKDIDSm8_", "_{page}#line=ZGTIZDIyKDIDSm8__"] {
+    paste_link(tab, text)
+    expect_only_friend(tab, "Jo?")
+  }
+}
+
+test "a link that's cut short at an underscore of its own is refused, and the whole one isn't" {
+  tab = open_finished()
+  paste_link(tab, "{page}#line=ZGTIZDIyKDIEWm_")
+  expect tab.has_text(css(".invite [role=alert]"), "cut short") and friends_listed(tab).is_empty()
+  paste_link(tab, "{page}#line=ZGTIZDIyKDIEWm_Dqw-")
+  expect_only_friend(tab, "Zoë")
 }
 
 test "a friend whose line is the player's has an empty crate" {

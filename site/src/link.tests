@@ -24,6 +24,48 @@ test "anyone's link is found among other words" (sorter: Sorter) {
   expect find_in("See https://example.com/#line={encode(sorter)}, and reply") == some(sorter)
 }
 
+// Each of these codes ends in a character that could also be stuck to it.
+expect encode(Sorter { ..zoe, name: "Jo?" }).ends_with("_")
+expect encode(Sorter { ..zoe, name: "Jo>" }).ends_with("-")
+
+test "a whole link is found with any mark stuck to its end, whatever comes after that" (
+  drawn: Sorter,
+  more: Text,
+) {
+  namesakes = ["", "J", "Jo", "Jo?", "Jo>", "???", ">>>>>>", "?".repeat(72)].map(name => Sorter {
+    ..drawn,
+    name: tidy_name(name),
+  })
+
+  for sorter in [drawn, zoe] + namesakes {
+    for mark in ["_", "-", " ", ".", "*", "=", "%", "&", "\n", "…"] {
+      for tail in ["", "_", "-", "see you", "_".repeat(200), "line=", encode(zoe), more] {
+        expect find_in("_https://example.com/#line={encode(sorter)}{mark}{tail}") == some(sorter)
+      }
+    }
+  }
+}
+
+// The marks can make up the rest of a name, and then they've made someone's whole link.
+test "a link that's cut short never gives another line, whatever marks are stuck to it" (
+  drawn: Sorter,
+) {
+  for sorter in [drawn, zoe] {
+    code = encode(sorter)
+    for size in 0..code.size {
+      for tail in ["_", "-", "__", "-_", "--see you", "_".repeat(200), "-".repeat(200)] {
+        text = "#line={code.first_bytes(size)}{tail}"
+        found = find_in(text) else continue
+        expect found.line == sorter.line and text.starts_with("#line={encode(found)}")
+      }
+    }
+  }
+}
+
+test "a link that's cut short isn't made whole by a word that runs on from it" {
+  expect find_in("#line=ZGTIZDIyKDIDQW5and") is none
+}
+
 type Clutter = word | marker_alone | in_a_word | in_a_query | cut_short
 
 table Clutter.text(self) -> Text {

@@ -23,6 +23,11 @@ It's written in Stet, whose pages are experimental and have been tried mostly in
 - **Should "what sways you" be hidden when a line gives only one label?** Someone with just one melon nearly always gets such a line, and is still shown shares that rest on that one call. They're hidden only if every call was the same.
 - **Does it matter that a player can cheat themselves?** They can read or edit the guesses in the browser's storage. And if the browser can't save, which the page tells them, a reload goes back to a fruit whose guess they've seen. No score goes in a link, and stopping this would take a server.
 
+## Limits
+
+- **A link with a letter or a digit stuck to its end is refused** as cut short. One that's followed by `_`, `-` or any other mark is taken.
+- **A link has no checksum.** If one loses just the end of its name, and what's stuck to it happens to fill the gap, it's a whole link for a name that ends differently. The line is still the one that was sent.
+
 ## Its rules
 
 The proofs are about the rules' code, and take for granted that the page's runtime behaves as Stet's model says. They stop in three places:
@@ -42,7 +47,8 @@ Distances are in levels, on features that run from 0 to 100. A fruit is 12 from 
 | **No line is marked wrong.** | Either label is accepted for any fruit, and recording it never crashes or hangs. If you give only one label, your line never gives the other. | A backward line is fitted like any other. Backward, alternating and one-label players all get their fruit. The counter, the results and the crate have none of seven words of blame. |
 | **Your line is hidden until the end.** | A game gives out no line until its fortieth call, and then the one that's fitted to all forty. | Apart from the two heaps, the counter is the same for a player whose line runs backward. |
 | **Your fruit is the most ambiguous possible.** | It's exactly on your estimated line, so no fruit is closer. Of those on the line it's the nearest to half turned, but for rounding: no other's squared distance is more than 4 smaller. The others that are shown are less than a level off the line. The calls that the line matches are counted exactly. A line is said to run along the end of the range just when one of its sides has no fruit. | That it's near a simulated player's true line, that there are any others, and that they look unlike each other. The caption says that a touch tips it either way only if one does. |
-| **The crate holds real disputes.** | One line calls each of its fruit a lemon, and the other a melon. A side has up to six of the stock, and none twice. Each side's count is exact for the stock that it's given, and a side is empty only if that's 0. A link's code reads back as the same name and line, and no pasted text crashes or hangs the search for one. | The stock is the 14,641 fruit whose levels are multiples of ten. Both friends see the same crate. A link, or a device that's passed on, carries your own line. A link that's cut short is refused, and a whole one is found among other words. Only someone with your very line has "nothing to dispute". |
+| **The crate holds real disputes.** | One line calls each of its fruit a lemon, and the other a melon. A side has up to six of the stock, and none twice. Each side's count is exact for the stock that it's given, and a side is empty only if that's 0. | The stock is the 14,641 fruit whose levels are multiples of ten. Both friends see the same crate. Only someone with your very line has "nothing to dispute". |
+| **A link gives just what was sent.** | A link's code reads back as the same name and line, alone or with `_` or `-` and then anything at all after it. A name and line are read only from text that begins with exactly their code. No pasted text crashes or hangs the search for one. | Finding where the code begins, among other words or in the address. A link, or a device that's passed on, carries your own line. A link that's cut short is refused, and sticking `_` or `-` to it never gives another line. |
 | **Friends aren't mixed up.** | Numbering those who share a name leaves no two called the same. | Each keeps their number, whoever else comes or goes, and is called by it everywhere. A double click forgets only one. |
 | **A game is cleared only if you say so.** | The step that clears it runs only after a yes in a dialog. | That it clears only the game that you were asked about. A tab that's out of date can't replace, clear or take back a game that it hasn't shown. Passing the device on keeps your line, even when storage is full. |
 

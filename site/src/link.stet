@@ -36,14 +36,55 @@ pub fn find_in(text: Str) -> Sorter? {
   claim terminates
 
   for rest in text.split_text(marker)[1..] {
-    code = rest.first_bytes(rest.bytes.skip(0, code_characters))
-    if decode(code) is some(sorter) { return sorter }
+    if read_at_start(rest) is some(sorter) { return sorter }
   }
 
   none
 }
 
-const code_characters = ascii_set_where(c => c is 'a'..='z' | 'A'..='Z' | '0'..='9' | '-' | '_')
+// A code may hold _ and -, and so may the words after it, so only its header says where it ends.
+fn read_at_start(text: Str) -> Sorter? {
+  // Whoever is found, the text begins with exactly their code.
+  claim if result is some(sorter) { text.starts_with(encode(sorter)) }
+
+  header =
+    try codec.from_base64_exact(text.first_bytes(code_size(header_size)), codec.base64_url_safe)
+  end = code_size(header_size + Int(try header.get(8)))
+
+  // A word that runs on past the end may be standing in for a part that was cut off.
+  if text.bytes.get(end) is some('a'..='z' | 'A'..='Z' | '0'..='9') { return none }
+  decode(text.first_bytes(end))
+}
+
+pub proof fn a_dash_or_underscore_spoils_no_code(sorter: Sorter, text: Str) {
+  require text.starts_with(encode(sorter))
+  require text.bytes.get(encode(sorter).size) is none | some('_' | '-')
+  claim read_at_start(text) == some(sorter)
+
+  bytes = to_bytes(sorter)
+  code = codec.base64_encoded(bytes, codec.base64_url_safe)
+  header = codec.base64_encoded(bytes[..header_size], codec.base64_url_safe)
+  a_header_is_coded_alone(bytes)
+  codec.base64_round_trip(bytes[..header_size], codec.base64_url_safe)
+  codec.base64_round_trip(bytes, codec.base64_url_safe)
+  prove text.first_bytes(12) == header
+  prove code.size == code_size(header_size + Int(bytes[8]))
+  prove text.first_bytes(code.size) == code
+}
+
+// The header is a whole number of base64's groups, so what follows can't change its characters.
+proof fn a_header_is_coded_alone(bytes: [u8]) {
+  require header_size <= bytes.size <= header_size + max_name_bytes
+
+  spec whole = codec.base64_encoded(bytes, codec.base64_url_safe)
+  spec header = codec.base64_encoded(bytes[..header_size], codec.base64_url_safe)
+  claim whole.starts_with(header)
+
+  prove every k in 0..12 { whole[k] == header[k] }
+}
+
+// Each character of a code holds six bits.
+fn code_size(byte_count: Int) -> Int { (byte_count * 8).ceil_div(6) }
 
 // There are four weights, four levels, and the name's size, which shows up a link that's cut short.
 const header_size = 9

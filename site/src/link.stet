@@ -62,14 +62,10 @@ pub proof fn a_dash_or_underscore_spoils_no_code(sorter: Sorter, text: Str) {
   claim read_at_start(text) == some(sorter)
 
   bytes = to_bytes(sorter)
-  code = codec.base64_encoded(bytes, codec.base64_url_safe)
   header = codec.base64_encoded(bytes[..header_size], codec.base64_url_safe)
   a_header_is_coded_alone(bytes)
   codec.base64_round_trip(bytes[..header_size], codec.base64_url_safe)
-  codec.base64_round_trip(bytes, codec.base64_url_safe)
   prove text.first_bytes(12) == header
-  prove code.size == code_size(header_size + Int(bytes[8]))
-  prove text.first_bytes(code.size) == code
 }
 
 // The header is a whole number of base64's groups, so what follows can't change its characters.

@@ -131,6 +131,24 @@ test "someone whose only melon was the plain one isn't told that a touch would m
   expect tab.has_text(css(".prize"), "couldn’t find a way to set your melons apart")
 }
 
+test "someone whose one odd call can't be set apart isn't told what they go by" {
+  is_odd_one_melon = each(true, false)
+  tab = open_with(play(3, (_, turn) => (turn == 20) == is_odd_one_melon))
+  expect tab.has_text(css(".prize"), "runs along the very end of the stall")
+  expect tab.count(css(".prize .picture")) == 1 and tab.count(css(".chart")) == 1
+  expect tab.count(css(".guesses li")) == 10 and tab.count(css(".repeats li")) == 4
+  expect tab.has_text(css(".results"), "matches 39 of your 40 calls")
+  for phrase in ["You go by", "You weigh a bit of everything", "%", "says melon", "estimates"] {
+    expect not tab.has_text(css(".results"), phrase)
+  }
+}
+
+test "someone who calls a fruit a melon when its size is over 50 is told so, with four shares" {
+  tab = open_with(play(3, (fruit, _) => fruit.size > 50))
+  expect tab.texts(css(".sway h2")) == ["You go by size"] and tab.count(css(".sway .number")) == 4
+  expect tab.has_text(css(".sway"), "These are estimates. The grocer’s line matches 39 of your 40")
+}
+
 // What a line says of the fruit that are one level from its most ambiguous one.
 fn labels_a_touch_away(line: Line) -> Set<Label> {
   var labels = Set<Label>()

@@ -1,8 +1,10 @@
+import random
 import test_tabs { BrowserTab, css }
 import ./fruit { Level }
 import ./link
 import ./players { play }
 import ./regulars { regulars }
+import ./specimens
 import ./visits { open_with, shows, sort, start_sorting }
 
 with test_tabs
@@ -147,6 +149,41 @@ test "someone who calls a fruit a melon when its size is over 50 is told so, wit
   tab = open_with(play(3, (fruit, _) => fruit.size > 50))
   expect tab.texts(css(".sway h2")) == ["You go by size"] and tab.count(css(".sway .number")) == 4
   expect tab.has_text(css(".sway"), "These are estimates. The grocer’s line matches 39 of your 40")
+}
+
+test "a player is told what they go by exactly when their line sets some fruit apart" {
+  set_time_limit(180s)
+  is_rare_one_melon = each(true, false)
+  var rng = random.new(1), kinds = Set<(Bool, Bool)>()
+  for seed in 0..12 {
+    // The rare label goes to a few fruit at random, or to those in one corner of the stall.
+    turns = List.filled_by(seed, _ => rng.below(40))
+    played = play(u32(seed), (fruit, turn) => {
+      is_rare = if seed < 8 { turns.has(turn) } else { fruit.size + fruit.color > 90 + 9 * seed }
+      is_rare == is_rare_one_melon
+    })
+
+    line = players.line_of(played)
+    sets_apart = Set.of(specimens.corners().filter_map(corner => line.label(corner))).size == 2
+    gave_both = Set.of(played.calls.map(call => call.answer)).size == 2
+    kinds.add((sets_apart, gave_both))
+
+    tab = open_with(played)
+    screen = tab.screen()
+    said = [
+      screen.contains("You go by") or screen.contains("You weigh a bit of everything"),
+      screen.contains("%"),
+      screen.contains("says melon"),
+    ]
+
+    expect (seed, said) == (seed, [sets_apart; 3])
+    expect tab.count(css(".sway .bar")) == if sets_apart { 4 } else { 0 }
+    matched = played.calls.count(call => line.label(call.question.fruit) == some(call.answer))
+    expect screen.contains("matches {matched} of your 40 calls") == gave_both
+    tab.close()
+  }
+
+  expect kinds.size == 3
 }
 
 // What a line says of the fruit that are one level from its most ambiguous one.

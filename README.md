@@ -20,7 +20,6 @@ It's written in Stet, whose pages are experimental and have been tried mostly in
 ## Questions for the owner
 
 - **Should the stock be finer?** Its levels go in tens. For two friends who go by the same one feature, the share in dispute can be five points off the share of all fruit, and the crate can be empty though the map shows a thin purple strip. A finer stock would be slower to count.
-- **Should "what sways you" be hidden when a line gives only one label?** Someone with just one melon nearly always gets such a line, and is still shown shares that rest on that one call. They're hidden only if every call was the same.
 - **Does it matter that a player can cheat themselves?** They can read or edit the guesses in the browser's storage. And if the browser can't save, which the page tells them, a reload goes back to a fruit whose guess they've seen. No score goes in a link, and stopping this would take a server.
 
 ## Limits
@@ -47,6 +46,7 @@ Distances are in levels, on features that run from 0 to 100. A fruit is 12 from 
 | **No line is marked wrong.** | Either label is accepted for any fruit, and recording it never crashes or hangs. If you give only one label, your line never gives the other. | A backward line is fitted like any other. Backward, alternating and one-label players all get their fruit. The counter, the results and the crate have none of seven words of blame. |
 | **Your line is hidden until the end.** | A game gives out no line until its fortieth call, and then the one that's fitted to all forty. | Apart from the two heaps, the counter is the same for a player whose line runs backward. |
 | **Your fruit is the most ambiguous possible.** | It's exactly on your estimated line, so no fruit is closer. Of those on the line it's the nearest to half turned, but for rounding: no other's squared distance is more than 4 smaller. The others that are shown are less than a level off the line. The calls that the line matches are counted exactly. A line is said to run along the end of the range just when one of its sides has no fruit. | That it's near a simulated player's true line, that there are any others, and that they look unlike each other. The caption says that a touch tips it either way only if one does. |
+| **You're told what sways you only if your line sets fruit apart.** | The check for that is exact: it passes just when some fruit is on each side of the line. | That the heading, the shares and "says melon" show just when it passes, and that anyone who gave both labels is told how many calls their line matches. |
 | **The crate holds real disputes.** | One line calls each of its fruit a lemon, and the other a melon. A side has up to six of the stock, and none twice. Each side's count is exact for the stock that it's given, and a side is empty only if that's 0. | The stock is the 14,641 fruit whose levels are multiples of ten. Both friends see the same crate. Only someone with your very line has "nothing to dispute". |
 | **A link gives just what was sent.** | A link's code reads back as the same name and line, alone or with `_` or `-` and then anything at all after it. A name and line are read only from text that begins with exactly their code. No pasted text crashes or hangs the search for one. | Finding where the code begins, among other words or in the address. A link, or a device that's passed on, carries your own line. A link that's cut short is refused, and sticking `_` or `-` to it never gives another line. |
 | **Friends aren't mixed up.** | Numbering those who share a name leaves no two called the same. | Each keeps their number, whoever else comes or goes, and is called by it everywhere. A double click forgets only one. |
@@ -59,7 +59,7 @@ Page tests also read back the figures, the pictures and the map, and try double 
 - A line is a flat boundary through the four features, fitted by logistic regression. Someone whose rule is bent, such as "only if it's both big and green", gets the nearest flat one, and is told how many of their calls it matches.
 - Many fruit lie exactly on a line. Yours is the one that's about nearest to half turned in every feature, and up to four more that are within a level of the line are shown too.
 - The guesses are within 12 of the line, and not as close as the last doubtful cases, where any guess would be a coin toss.
-- If you give everything one label, your line runs along the very end of the range. So does a fitted line that would miss the range altogether.
+- If you give everything one label, your line runs along the very end of the range. So does a fitted line that would miss the range altogether. Such a line sets no fruit apart, so you aren't told what sways you. If you gave both labels, you're still told how many of your calls it matches.
 - Your line is hidden until the end, so that it can't steer you. No call is taken for 0.3 seconds after another, so that a double click can't label a fruit unseen.
 
 ## The code

@@ -64,15 +64,21 @@ view Prize(line: Line, only_label: Label?, children: view()) {
 view Sway(line: Line, calls: List<Call>) {
   live matched = portrait.matched(line, calls)
 
+  // A line along the very end of the stall still has weights, but they decide no fruit's label.
+  live sets_fruit_apart = line.only_label() is none
+
   <section class="part sway">
-    <h2>{portrait.headline(line.weights)}</h2>
-    <ul>
-      for feature in portrait.ranked(line.weights) {
-        <Share feature={feature} weight={line.weights.weight(feature)}/>
-      }
-    </ul>
+    if @sets_fruit_apart {
+      <h2>{portrait.headline(line.weights)}</h2>
+      <ul>
+        for feature in portrait.ranked(line.weights) {
+          <Share feature={feature} weight={line.weights.weight(feature)}/>
+        }
+      </ul>
+    }
     <p class="muted">
-      "These are estimates. The grocer’s line matches {@matched} of your {calls.size} calls"
+      if @sets_fruit_apart { "These are estimates. " }
+      "The grocer’s line matches {@matched} of your {calls.size} calls"
       if @matched < calls.size { ", and the rest is subtler than it can draw." } else { "." }
     </p>
   </section>

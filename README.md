@@ -17,13 +17,10 @@ It's written in Stet, whose pages are experimental and have been tried mostly in
     stet prove          # proves the claims
     stet release        # writes a site that works in any folder to site/dist
 
-## Questions for the owner
-
-- **Should the stock be finer?** Its levels go in tens. For two friends who go by the same one feature, the share in dispute can be five points off the share of all fruit, and the crate can be empty though the map shows a thin purple strip. A finer stock would be slower to count.
-- **Does it matter that a player can cheat themselves?** They can read or edit the guesses in the browser's storage. And if the browser can't save, which the page tells them, a reload goes back to a fruit whose guess they've seen. No score goes in a link, and stopping this would take a server.
-
 ## Limits
 
+- **The stock's levels go in tens.** For two friends who go by the same one feature, the share in dispute can be five points off the share of all fruit, and the crate can be empty though the map shows a thin purple strip.
+- **A player can cheat themselves.** They can read or edit the guesses in the browser's storage. And if the browser can't save, which the page tells them, a reload goes back to a fruit whose guess they've seen. No score goes in a link.
 - **A link with a letter or a digit stuck to its end is refused** as cut short. One that's followed by `_`, `-` or any other mark is taken.
 - **A link has no checksum.** If one loses just the end of its name, and what's stuck to it happens to fill the gap, it's a whole link for a name that ends differently. The line is still the one that was sent.
 

@@ -36,7 +36,7 @@ Distances are in levels, on features that run from 0 to 100. A fruit is 12 from 
 
 | Rule | Proved | Only tested |
 |-|-|-|
-| **A guess is fixed before you answer.** | Exactly the last ten of forty fruit come with a guess, which is the side of the line fitted to all your earlier calls. Answering records that very guess, and changes no earlier call. Once a guess is sealed, all that any of a game's methods can do is to answer it. A call counts only for the turn and the fruit that it names. | The page's whole markup is the same whichever guess is sealed: at rest, partway through a swipe and once a fruit has landed. A reload keeps the guess, if the browser could save it. The compiler keeps screens from reading its field, but it's in the browser's storage, so you could peek. |
+| **A guess is fixed before you answer.** | Exactly the last ten of forty fruit come with a guess, which is the side of the line fitted to all your earlier calls. Answering records that very guess, and changes no earlier call. Once a guess is sealed, all that any of a game's methods can do is to answer it. A call counts only for the turn and the fruit that it names. | The page's whole markup is the same whichever guess is sealed, but for the waiting fruit and its weight. It's compared after every change: as the page loads, partway through a swipe, and while a fruit flies to its crate and lands. A reload keeps the guess, if the browser could save it. The compiler keeps screens from reading its field, but it's in the browser's storage, so you could peek. |
 | **Guesses are counted exactly.** | A hit is a guess that equals your answer. Hits and misses add up to the guesses that you've answered. | The envelopes and the totals on the screen. |
 | **New specimens are near your estimated line.** | After the first eight, for which there's no estimate yet, each new fruit is within a set reach of the line fitted so far, whatever was taken back. In the second round that's at most 20, and it shrinks at every turn. For the guesses it's 12. | That the fit is any good: it finds the lines of simulated players, and guesses at least 80% of a wavering one's calls. That new fruit differ from each other and fall on both sides, and that the guessed ones aren't right on the line. |
 | **A few repeats check consistency.** | There are four, and each shows exactly the fruit of a different earlier turn, at least 11 turns back. Each is listed with your two calls on it. | The count of those that you held to. |
@@ -49,7 +49,7 @@ Distances are in levels, on features that run from 0 to 100. A fruit is 12 from 
 | **Friends aren't mixed up.** | Numbering those who share a name leaves no two called the same. | Each keeps their number, whoever else comes or goes, and is called by it everywhere. A double click forgets only one. |
 | **A game is cleared only if you say so.** | The step that clears it runs only after a yes in a dialog. | That it clears only the game that you were asked about. A tab that's out of date can't replace, clear or take back a game that it hasn't shown. Passing the device on keeps your line, even when storage is full. |
 
-Page tests also read back the figures, the pictures and the map, and try double clicks, held keys, interrupted swipes, two tabs, full or damaged storage, and a phone's screen. Two things have only been tried by hand: the notice for a browser that won't copy a link, and that the page hides the guess while a fruit is in flight.
+Page tests also read back the figures, the pictures and the map, and try double clicks, held keys, interrupted swipes, two tabs, full or damaged storage, and a phone's screen. The notice for a browser that won't copy a link has only been tried by hand.
 
 ## Choices that the brief left open
 

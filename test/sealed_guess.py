@@ -1,10 +1,12 @@
 #!/usr/bin/env python3
 """The built page is the same whichever guess is sealed.
 
-Each check opens two games that differ in a secret, and compares the whole document. It's a script
-because a page test can only ask about the attributes that it thinks to name.
+Each check opens two games that differ in a secret, and compares the whole document after every
+change to it, however brief. It's a script because a page test can only ask about the attributes
+that it thinks to name, at the times that it thinks to ask.
 """
 import copy
+import itertools
 import json
 import sys
 import time
@@ -17,9 +19,27 @@ OTHER = {"lemon": "melon", "melon": "lemon"}
 HEAPS = ".bin g"
 FRUIT = ".specimen .picture, .machine"
 
+# This runs before the page's own code, and keeps a copy of each state that the counter is in.
+RECORDER = """
+  window.moments = []
+  const record = () => document.querySelector('.counter') && moments.push({
+    address: location.href,
+    focus: document.activeElement.cloneNode(false).outerHTML,
+    page: document.documentElement.cloneNode(true),
+  })
+  const everything = {subtree: true, childList: true, attributes: true, characterData: true}
+  new MutationObserver(record).observe(document, everything)
+  window.record = record
+"""
+
 
 class Page(chromium.Tab):
-    """A tab that plays the game."""
+    """A tab that plays the game, and remembers all that it has shown since it opened one."""
+
+    def start(self):
+        super().start()
+        self.send("Page.enable")
+        self.send("Page.addScriptToEvaluateOnNewDocument", source="{" + RECORDER + "}")
 
     def saved(self):
         text = self.run("localStorage['lemon-melon.game']")
@@ -51,14 +71,20 @@ class Page(chromium.Tab):
     def let_go(self):
         self.send("Input.dispatchMouseEvent", type="mouseReleased", x=0, y=0, button="left")
 
-    def document(self, without):
-        """The address, the focus and all of the markup, a tag to a line."""
-        return self.run("""(without => {
-          const page = document.documentElement.cloneNode(true)
+    def history(self, without):
+        """The address, the focus and all of the markup at each moment so far, a tag to a line."""
+        moments = self.run("""(without => (record(), moments.map(({address, focus, page}) => {
+          page = page.cloneNode(true)
           if (without) page.querySelectorAll(without).forEach(part => part.remove())
-          const focus = document.activeElement.cloneNode(false).outerHTML
-          return [location.href, focus, ...page.outerHTML.split(/(?=<)/)]
-        })""" + f"({json.dumps(without)})")
+          return [address, focus, ...page.outerHTML.split(/(?=<)/)]
+        })))""" + f"({json.dumps(without)})")
+        return [line for moment, _ in itertools.groupby(moments) for line in moment]
+
+    def looks_of(self, parts):
+        """How many ways these parts have been drawn so far."""
+        return self.run("""(parts => new Set(moments.map(({page}) =>
+          [...page.querySelectorAll(parts)].map(part => part.outerHTML).join()
+        )).size)""" + f"({json.dumps(parts)})")
 
 
 def expect_same(what, first, second):
@@ -98,22 +124,25 @@ def with_backward_line(game):
 
 
 def seen_in(page, game, without):
-    """What shows at rest, and then partway through a swipe."""
+    """What shows from the time that the page loads until partway through a swipe."""
     page.open(game)
-    seen = page.document(without)
     page.swipe_partway()
-    seen += page.document(without)
+    seen = page.history(without)
     page.let_go()
     return seen
 
 
-def seen_as_sealed(page, game):
-    """What shows once a call has sealed each of the two guesses, which takes a few seeds."""
+def seen_as_sealed(page, game, label):
+    """What shows until a fruit has landed, as its call seals each guess. That takes a few seeds."""
     seen = {}
     for seed in range(40):
         page.open({**game, "seed": seed})
-        page.call("lemon")
-        seen[page.saved()["waiting"]["guess"]] = page.document(FRUIT)
+        page.call(label)
+        seen[page.saved()["waiting"]["guess"]] = page.history(FRUIT)
+
+        # The parts that are left out show one fruit and then the next, and nothing in between.
+        if page.looks_of(FRUIT) != 2:
+            sys.exit("The fruit or the scale changes while the last fruit is in flight.")
         if len(seen) == 2:
             return seen["lemon"], seen["melon"]
     sys.exit("Forty seeds all gave one guess.")
@@ -130,9 +159,11 @@ def check(page):
         pair = [seen_in(page, it, HEAPS) for it in (games[turn], with_backward_line(games[turn]))]
         expect_same(f"the line at turn {turn}", *pair)
 
-    # The first guess is sealed behind the slate, and the others as a fruit lands.
-    for turn in (29, 30, 38):
-        expect_same(f"the guess that turn {turn} seals", *seen_as_sealed(page, games[turn]))
+    # The first guess is sealed behind the slate, and the others as a fruit flies to its crate.
+    for turn in range(29, 39):
+        pair = seen_as_sealed(page, games[turn], "melon" if turn in (31, 33, 35, 37) else "lemon")
+        assert turn == 29 or any('class="leaving' in line for line in pair[0]), "no flight was seen"
+        expect_same(f"the guess that turn {turn} seals", *pair)
 
 
 with chromium.opened(Page) as tab:

@@ -2,6 +2,7 @@ import test_tabs { css, wait }
 import ./fruit { Label }
 import ./players
 import ./visits { saved_game, sort, start_sorting }
+import ./words
 
 with test_tabs
 
@@ -46,6 +47,30 @@ test "the screen reads the same whichever guess is sealed, until the envelope op
 
     expect before.size == 1 and after == Set.of<Text>(["lemon Hit", "melon Miss"])
   }
+}
+
+test "while a fruit is in flight, the screen reads the same whichever guess is sealed for the next" {
+  set_time_limit(120s)
+  played = players.play_up_to(each(30, 38))
+  label = each(Label.lemon, Label.melon)
+
+  // Another seed brings out another fruit after the same calls, and so perhaps the other guess.
+  var screens = Map<Label, Text>()
+  for seed in 0..40 {
+    if screens.size == 2 { break }
+    tab = visits.open_with(players.with_seed(played, u32(seed)))
+    tab.click(label.title)
+    expect tab.count(css(".leaving")) == 1
+    next = saved_game(tab).next_fruit() else panic("the game is over")
+    grams = words.grams(next)
+    screens[players.sealed_guess(saved_game(tab))] = tab.screen()
+      .replace("({words.describe(next)})", "(the fruit)")
+      .replace("({grams} grams)", "(its weight)")
+      .replace("{grams.with_commas()} g", "its weight")
+    tab.close()
+  }
+
+  expect screens.size == 2 and screens[:lemon] == screens[:melon]
 }
 
 test "neither a reload nor taking back gets another guess" {

@@ -45,3 +45,8 @@ pub fn with_other_guess(played: Game) -> Game {
   if edit other.waiting is some(question) { question.guess = guess }
   json.try_decode<Game>(json.encode(other)) else panic("either guess makes a game")
 }
+
+pub fn with_seed(played: Game, seed: u32) -> Game {
+  json.try_decode<Game>(json.encode(Unsealed { ..unseal(played), seed }))
+    else panic("any seed makes a game")
+}

@@ -13,7 +13,7 @@ It's written in Stet, whose pages are experimental and have been tried mostly in
 
     stet run --watch    # serves it at http://127.0.0.1:8080
     stet test           # runs the tests
-    stet test --scripts # also compares whole pages, which needs Python 3
+    stet test --scripts # also drives the built page, which needs Python 3
     stet prove          # proves the claims
     stet release        # writes a site that works in any folder to site/dist
 
@@ -45,11 +45,11 @@ Distances are in levels, on features that run from 0 to 100. A fruit is 12 from 
 | **Your fruit is the most ambiguous possible.** | It's exactly on your estimated line, so no fruit is closer. Of those on the line it's the nearest to half turned, but for rounding: no other's squared distance is more than 4 smaller. The others that are shown are less than a level off the line. The calls that the line matches are counted exactly. A line is said to run along the end of the range just when one of its sides has no fruit. | That it's near a simulated player's true line, that there are any others, and that they look unlike each other. The caption says that a touch tips it either way only if one does. |
 | **You're told what sways you only if your line sets fruit apart.** | The check for that is exact: it passes just when some fruit is on each side of the line. | That the heading, the shares and "says melon" show just when it passes, and that anyone who gave both labels is told how many calls their line matches. |
 | **The crate holds real disputes.** | One line calls each of its fruit a lemon, and the other a melon. A side has up to six of the stock, and none twice. Each side's count is exact for the stock that it's given, and a side is empty only if that's 0. | The stock is the 14,641 fruit whose levels are multiples of ten. Both friends see the same crate. Only someone with your very line has "nothing to dispute". |
-| **A link gives just what was sent.** | A link's code reads back as the same name and line, alone or with `_` or `-` and then anything at all after it. A name and line are read only from text that begins with exactly their code. No pasted text crashes or hangs the search for one. | Finding where the code begins, among other words or in the address. A link, or a device that's passed on, carries your own line. A link that's cut short is refused, and sticking `_` or `-` to it never gives another line. |
+| **A link gives just what was sent.** | A link's code reads back as the same name and line, alone or with `_` or `-` and then anything at all after it. A name and line are read only from text that begins with exactly their code. No pasted text crashes or hangs the search for one. | Finding where the code begins, among other words or in the address. A link, or a device that's passed on, carries your own line. If the browser won't copy your link, a notice shows all of it until you close it. A link that's cut short is refused, and sticking `_` or `-` to it never gives another line. |
 | **Friends aren't mixed up.** | Numbering those who share a name leaves no two called the same. | Each keeps their number, whoever else comes or goes, and is called by it everywhere. A double click forgets only one. |
 | **A game is cleared only if you say so.** | The step that clears it runs only after a yes in a dialog. | That it clears only the game that you were asked about. A tab that's out of date can't replace, clear or take back a game that it hasn't shown. Passing the device on keeps your line, even when storage is full. |
 
-Page tests also read back the figures, the pictures and the map, and try double clicks, held keys, interrupted swipes, two tabs, full or damaged storage, and a phone's screen. The notice for a browser that won't copy a link has only been tried by hand.
+Page tests also read back the figures, the pictures and the map, and try double clicks, held keys, interrupted swipes, two tabs, full or damaged storage, and a phone's screen.
 
 ## Choices that the brief left open
 
@@ -61,7 +61,7 @@ Page tests also read back the figures, the pictures and the map, and try double 
 
 ## The code
 
-It's all in site/src, where each file's tests and styles are next to it. test/sealed_guess.py drives the built page.
+It's all in site/src, where each file's tests and styles are next to it. The scripts in test/ drive the built page in Chromium.
 
 - **Rules:** `fruit`, `line`, `fit`, `schedule`, `specimens`, `game`, `tally`, `portrait`, `crate`, `link` and `friend`. `sketch` and `slice` are geometry.
 - **State:** `sorting` has the game, and `friends` has the names and lines. `keys` and `fresh_start` act on them.

@@ -1,0 +1,89 @@
+#!/usr/bin/env python3
+"""Where the browser won't copy, the player is still given their link.
+
+It's a script because a page test's browser always copies.
+"""
+import json
+import re
+
+import chromium
+
+NOTICES = "[...document.querySelectorAll('.toast')].map(toast => toast.innerText)"
+
+
+def finished_game():
+    """The saved game of someone who goes by color."""
+    calls = []
+    for turn in range(40):
+        fruit = {"shape": 50, "size": turn * 37 % 101, "color": turn * 61 % 101, "rind": 50}
+        question = {"fruit": fruit, "guess": "lemon" if turn >= 30 else None}
+        calls.append({"question": question, "answer": "melon" if fruit["color"] > 40 else "lemon"})
+    return json.dumps({"game": {"seed": 1, "calls": calls, "waiting": None}})
+
+
+def arrive(tab, address):
+    """Opens the page as someone who has finished that game, and has no name or friends yet."""
+    tab.run(f"""localStorage.clear()
+      localStorage['lemon-melon.game'] = {json.dumps(finished_game())}
+      history.replaceState(null, '', {json.dumps(address)})
+      window.isOld = true""")
+    tab.send("Page.reload")
+    tab.wait_for(".ending")
+
+
+def deny_permission(tab):
+    tab.send("Browser.setPermission", permission={"name": "clipboard-write"}, setting="denied")
+
+
+def remove_clipboard(tab):
+    """A page that's served by plain HTTP has none."""
+    tab.run("delete Navigator.prototype.clipboard")
+
+
+def skip_an_hour(tab):
+    """From now on, the tab's clock jumps straight to each timer."""
+    tab.run("setTimeout(() => document.body.classList.add('later'), 3600 * 1000)")
+    tab.send("Emulation.setVirtualTimePolicy", policy="advance")
+    tab.wait_for("body.later")
+
+
+def ask_for_link(tab, refuse):
+    """Presses Copy my link as Pat, and returns the link that the notice gives."""
+    arrive(tab, tab.address)
+    refuse(tab)
+    tab.run("document.execCommand = () => false")  # The page tries this older way too.
+    tab.click(".prize .primary")
+    tab.wait_for("[aria-label='Your name']")
+    tab.run("""document.querySelector("[aria-label='Your name']").focus()""")
+    tab.send("Input.insertText", text="Pat")
+    tab.click(".invite .primary")
+    tab.wait_for(".toast")
+
+    notices = tab.run(NOTICES)
+    found = re.search(r"copy by hand: (\S+)", notices[0])
+    assert len(notices) == 1 and found, f"No one notice gives the link: {notices}"
+    assert "copied" not in tab.run("document.body.innerText").lower(), "It's said to be copied."
+    return found[1]
+
+
+def check(tab, refuse):
+    link = ask_for_link(tab, refuse)
+    assert link.startswith(f"{tab.address}#line="), f"{link} isn't a link to this page."
+
+    # Only someone with the very same line has nothing to dispute.
+    arrive(tab, link)
+    tab.wait_for(".dispute, .toast")
+    reply = tab.run("document.querySelector('.dispute h1, .toast').innerText")
+    assert reply == "Pat and you have nothing to dispute", f"The link gave: {reply}"
+
+    # This comes last, since it leaves the tab's clock racing.
+    ask_for_link(tab, refuse)
+    skip_an_hour(tab)
+    assert link in "".join(tab.run(NOTICES)), "The notice went before it was closed."
+    tab.click(".toast [aria-label=Dismiss]")
+    tab.wait_for("body:not(:has(.toast))")
+
+
+for way in (deny_permission, remove_clipboard):
+    with chromium.opened() as opened:
+        check(opened, way)

@@ -72,7 +72,7 @@ pub fn repeats(calls: [Call]) -> List<Repeat> {
 }
 
 // Up to four more fruit on the line, give or take a level, that look as unlike each other as they
-// can. A line at the very end of the stall has none.
+// can. A line at the very end of the stall seldom has any.
 pub fn cousins(line: Line) -> List<Fruit> {
   claim every cousin in result { line.distance(cousin) < step }
 

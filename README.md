@@ -6,8 +6,9 @@ The grocer's lemons are turning into melons, in shape, size, color and rind. You
 2. **Be guessed.** For each of the last ten, the grocer seals a guess before you see the fruit.
 3. **Meet your most ambiguous fruit,** with what sways you and a map of your line.
 4. **Start an argument.** Send your link, paste a friend's or pass them the device, and open the crate of fruit that you'd dispute. Three made-up regulars will argue in the meantime.
+5. **Seat a group.** With two friends or more, Everyone seats up to twelve around one crate, shows every pair's share, and has one link for them all.
 
-There's no server. Your game and your friends' lines stay in the browser, and a link holds just a name and a line. The page is always light, so that friends judge color against the same ground.
+There's no server. Your game and your friends' lines stay in the browser, and a link holds just names and lines. The page is always light, so that friends judge color against the same ground.
 
 It's written in Stet, whose pages are experimental and have been tried mostly in Chromium. It needs Node 22.15 or later to build, and some tests need Chromium.
 
@@ -16,6 +17,15 @@ It's written in Stet, whose pages are experimental and have been tried mostly in
     stet test --scripts # also drives the built page, which needs Python 3
     stet prove          # proves the claims
     stet release        # writes a site that works in any folder to site/dist
+
+## Groups
+
+- **Seats.** There are twelve, and you start in one. A new friend takes a free seat or else sits out, however they arrive. Of friends who were saved before there were seats, the eleven most recent have one. Anyone can be sat out or back in, and a forgotten friend leaves their seat. The regulars never sit.
+- **The figure** counts the fruit that one seated line calls a lemon and another a melon. Someone whose line runs through a fruit is in neither camp.
+- **The crate** has six of the disputed fruit whose smaller camp is largest, or all of them if there are fewer. No majority wins.
+- **Every pair** has its share, and opens its own crate and map. The closest and furthest are named by exact count, with all ties, unless every pair ties.
+- **Pasting** takes every whole link in order, and each person once, and says how many friends are new and how many links were cut short. It skips your own link, under any name that you've copied it with. Several friends open Everyone, and one opens your crate with them.
+- **The group's link** has the names and lines of those seated, and works as their own links would. If it's cut short, it adds nobody. Someone who's still sorting is told only who's waiting.
 
 ## Limits
 

@@ -41,6 +41,12 @@ p { margin: 0; }
     radial-gradient(closest-side, #000 97%, transparent) 0 0 / var(--stripe) 100%;
 }
 
+/* On a phone that's held sideways, the counter needs all the height. */
+@media (max-height: 30rem) and (orientation: landscape) {
+  .shop:has(.counter) > .awning { --stripe: 1.2rem; }
+  .shop:has(.counter) > main { padding-block: 0.25rem 0; }
+}
+
 .part { display: flex; flex-direction: column; justify-content: space-between; gap: 1rem; padding-top: 1.25rem; border-top: 1px solid var(--rule); }
 
 .paints { position: absolute; width: 0; height: 0; }

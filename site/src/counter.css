@@ -53,3 +53,17 @@ footer {
   .news { font-size: 0.9rem; }
   .middle { min-height: calc(40.5dvh + 0.6rem); border-bottom: 0.6rem solid var(--wood-dark); }
 }
+
+/* A phone that's held sideways has room for all of the counter, so there's nothing to scroll. */
+@media (max-height: 30rem) and (orientation: landscape) {
+  .counter { grid-template: "head head head" auto "lemon middle melon" auto "top top top" auto / 1fr 2.4fr 1fr; }
+  header { gap: 0.15rem; margin-bottom: 0.25rem; }
+  h1 { font-size: 1.4rem; }
+  .news { font-size: 0.9rem; }
+  .side { margin-top: 0; }
+  .middle { min-height: 51.7dvh; border-bottom: 0; }
+  footer { padding-top: 0.2rem; border-top-width: 0.6rem; }
+  .slate { gap: 0.5rem; padding: 0.5rem 1rem; }
+  .slate h2 { font-size: 1.3rem; }
+  .slate button { padding-block: 0.4rem; }
+}

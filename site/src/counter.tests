@@ -219,6 +219,32 @@ test "on a small phone the fruit and both crates are in view, even under the env
   expect crate.y + crate.height <= 660.0 and not tab.overflows_horizontally(css("html"))
 }
 
+fn expect_all_in_view(tab: BrowserTab, height: F64) {
+  wait(1s)
+  for box in tab.bounding_boxes(css(".awning, main, .counter :is(h1, p, li, button, .scale)")) {
+    expect box.y >= 0.0 and box.y + box.height <= height
+  }
+
+  expect not tab.overflows_horizontally(css("html"))
+}
+
+test "on a phone held sideways the counter is in view, though the first screen was scrolled" {
+  tab = open_tab("/")
+  tab.resize(844, 390)
+  tab.click("Start sorting")
+  expect_all_in_view(tab, 390.0)
+}
+
+test "on a phone held sideways the counter is in view in each round, and at each slate" {
+  set_time_limit(120s)
+  tab = visits.open_with(players.play_up_to(each(7, 29, 39)))
+  tab.resize(844, 390)
+  expect_all_in_view(tab, 390.0)
+  tab.click("Lemon")
+  expect tab.count(css(".slate")) == 1
+  expect_all_in_view(tab, 390.0)
+}
+
 test "the scale draws and weighs the fruit that's waiting" {
   played = players.play_up_to(17)
   tab = visits.open_with(played)

@@ -27,3 +27,8 @@ li { display: grid; place-content: center; height: 2.8rem; margin: 0; border: 1p
   .envelopes { grid-template-columns: repeat(5, 3.4rem); justify-content: center; gap: 0.3rem; }
   li { height: 2.2rem; }
 }
+
+@media (max-height: 30rem) and (orientation: landscape) {
+  .envelopes { grid-template-columns: repeat(10, 1fr); }
+  li { height: 2.2rem; }
+}

@@ -54,7 +54,8 @@ test "passing the device on keeps exactly the player's line, and declining chang
   tab.click("Pass this device")
   tab.click("Pass it on")
   kept = json.encode(Friend { name: "Ada", line: players.line_of(played) })
-  expect tab.stored(:local, "lemon-melon.friends") == some("\{\"name\":\"\",\"friends\":[{kept}]}")
+  expect tab.stored(:local, "lemon-melon.friends")
+    == some("\{\"name\":\"\",\"friends\":[{kept}],\"sent\":[]}")
 }
 
 test "no run of clicks, keys and reloads breaks a game in progress or its results" {

@@ -21,12 +21,18 @@ pub fn told_apart(friends: [Friend]) -> List<Friend> {
     every earlier in 0..later { result[earlier].title() != result[later].title() }
   }
 
-  var told = List<Friend>()
+  var told = List<Friend>(), titles = Set<Text>()
   for given in reverse friends {
-    var friend = given
-    while told.any(other => other.title() == friend.title()) { friend.number += 1 }
+    friend = numbered(given, titles)
+    titles.add(friend.title())
     told.insert(0, friend)
   }
 
   told
+}
+
+pub fn numbered(given: Friend, taken: Set<Text>) -> Friend {
+  var friend = given
+  while taken.has(friend.title()) { friend.number += 1 }
+  friend
 }

@@ -1,30 +1,33 @@
 // The state of the player's name and their friends' lines, and the links that those travel in.
 import browser
-import json { Json }
 import router
 import storage
 import widgets/toasts
-import ./friend { Friend, told_apart }
+import ./book { Book }
+import ./friend { Friend }
 import ./line { Line }
-import ./link { Name, Sorter }
+import ./link { Sorter }
 import ./regulars { regulars }
 import ./sorting
 
-// The friend who was heard from last is first.
-data Book { name: Name = "", friends: List<Friend> = [] }
-Book is Json
+live slot = storage.slot("lemon-melon.friends", Book {})
+live current = settled(@slot.value)
+pub live name = @current.name
+pub live all = @current.friends
 
-// Everyone is numbered first, so that those who stay keep the names that they were shown by.
-fn Book.remove(edit self, friend: Friend) -> Friend? {
-  @friends = told_apart(@friends)
-  @friends.remove(try @friends.find_where(other => other.sorter() == friend.sorter()))
+fn settled(saved: Book) -> Book {
+  var shown = saved
+  shown.settle()
+  shown
 }
 
-live book = storage.slot("lemon-melon.friends", Book {})
-pub live name = @book.value.name
-
-// A book that was saved without numbers gets them here.
-pub live all = told_apart(@book.value.friends)
+// The book is settled first, so that those who stay keep the names that they were shown by.
+fn change<R: Owned>(make_change: pure fn(edit Book) -> R) -> R {
+  @slot.change(it => {
+    it.settle()
+    make_change(edit it)
+  })
+}
 
 pub var is_comparing = false
 var chosen: Friend? = none
@@ -42,18 +45,21 @@ pub fn choose(friend: Friend) { @chosen = friend }
 
 pub fn set_name(typed: Str) {
   tidy = link.tidy_name(typed)
-  @book.change(it => it.name = copy tidy)
+  change(it => it.name = copy tidy)
 }
 
-pub fn link_to(own: Line) -> Text {
-  "{window.origin}{window.location.pathname}#{link.marker}{link.encode(Sorter { name: @name, line: own })}"
+// The player's link, which the book will know for theirs even if they change their name.
+pub fn make_link(own: Line) -> Text {
+  sender = Sorter { name: @name, line: own }
+  change(it => it.note_sent(sender))
+  "{window.origin}{window.location.pathname}#{link.marker}{link.encode(sender)}"
 }
 
 // Takes in a friend's link, and returns what's the matter with it if it can't be used.
 pub fn receive(text: Str) -> Text? {
   sorter = link.find_in(text)
     else return "That link has no line in it, or it’s been cut short. Ask your friend to copy it again."
-  if sorting.own_line == some(sorter.line) and sorter.name == @name {
+  if @current.is_own(sorter, sorting.own_line) {
     return "That’s your own link. Send it to a friend, and have them send theirs back."
   }
 
@@ -62,26 +68,20 @@ pub fn receive(text: Str) -> Text? {
   none
 }
 
-// Someone who's in the book already keeps their number.
 fn remember(friend: Friend) {
-  @book.change(it => {
-    known = it.remove(friend) else friend
-    it.friends = told_apart([known] + it.friends)
-  })
-
+  _ = change(it => it.add(friend))
   @chosen = none
 }
 
-// Files the player among the friends, and leaves the name blank for whoever is next.
 pub fn step_aside(own: Line) {
-  remember(Friend { name: @name, line: own })
-  set_name("")
+  change(it => it.step_aside(own))
+  @chosen = none
 }
 
 pub action forget(friend: Friend) {
   overlap if running
 
-  _ = @book.change(it => it.remove(friend))
+  _ = change(it => it.remove(friend.sorter()))
   if await toasts.show_with_button("{friend.title()} is forgotten.", "Undo") { remember(friend) }
 }
 

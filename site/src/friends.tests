@@ -1,3 +1,4 @@
+import json
 import random
 import test_tabs { BrowserTab, css, open_tab, role, wait }
 import ./fruit { Fruit, Level, blend }
@@ -144,11 +145,25 @@ test "a link that's cut short at an underscore of its own is refused, and the wh
 
 test "a friend whose line is the player's has an empty crate" {
   tab = open_finished()
-  twin = copy_link(tab, "")
-  tab.type("Your name", "Ada")
-  tab.visit(twin)
+  own = players.line_of(visits.saved_game(tab))
+  _ = copy_link(tab, "Ada")
+  tab.visit("/#line={link.encode(Sorter { name: "", line: own })}")
   expect tab.texts(css("h1")) == ["Somebody and you have nothing to dispute"]
   expect tab.count(css(".crate .picture")) == 0
+}
+
+test "the player's own link is skipped under any name that they've copied it with" {
+  tab = open_finished()
+  links = ["", "Pa", "Patricia"].map(given => copy_link(tab, given))
+  tab.type("Your name", "Pat")
+  tab.reload()
+  tab.click("Compare with a friend")
+  for own in links {
+    paste_link(tab, own)
+    expect tab.has_text(css(".invite [role=alert]"), "your own link")
+    tab.visit(own)
+    expect friends_listed(tab).is_empty()
+  }
 }
 
 test "the link has the name on show and the player's line" {

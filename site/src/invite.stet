@@ -28,11 +28,12 @@ view Send(own: Line) {
 
     // Another tab may have changed the name since it was typed here.
     friends.set_name(@typed)
-    if await Clipboard.write(friends.link_to(own)) {
+    address = friends.make_link(own)
+    if await Clipboard.write(address) {
       toasts.show("Your link is copied.", kind: :success)
     } else {
       toasts.show(
-        "This browser wouldn’t copy it. Here it is to copy by hand: {friends.link_to(own)}",
+        "This browser wouldn’t copy it. Here it is to copy by hand: {address}",
         duration: 0s,
       )
     }

@@ -1,6 +1,7 @@
 // A person's line and name as a short code, which travels in a link after the #. So it's never
 // sent to a server.
 import codec
+import json { Json }
 import unicode
 import ./fruit { Fruit, Level }
 import ./line { Line, Weights }
@@ -16,6 +17,7 @@ pub type Name = Text where it.size <= max_name_bytes
 pub fn tidy_name(typed: Str) -> Name { unicode.trim(typed).first_bytes(max_name_bytes) }
 
 pub data Sorter { name: Name, line: Line }
+pub Sorter is Json
 
 pub fn encode(sorter: Sorter) -> Text { codec.base64_url(to_bytes(sorter)) }
 

@@ -19,15 +19,21 @@ pub Book is Json
 // A book that was saved without numbers gets them here.
 pub fn Book.settle(edit self) { @friends = told_apart(@friends) }
 
-// Returns true for a new friend. Someone who's in the book already keeps their number.
-pub fn Book.add(edit self, friend: Friend) -> ignorable Bool {
+// Someone who's in the book already keeps their number.
+pub fn Book.add(edit self, friend: Friend) {
   if @remove(friend.sorter()) is some(known) {
     @friends.insert(0, known)
-    return false
+    return
   }
 
   @friends.insert(0, numbered(friend, Set.of(@friends.map(other => other.title()))))
-  true
+}
+
+// Returns how many of them are new.
+pub fn Book.add_all(edit self, sorters: [Sorter]) -> Int {
+  before = @friends.size
+  for sorter in sorters { @add(Friend { name: sorter.name, line: sorter.line }) }
+  @friends.size - before
 }
 
 pub fn Book.remove(edit self, sorter: Sorter) -> ignorable Friend? {

@@ -7,3 +7,8 @@
 
 .forget { justify-self: center; }
 .person, .forget { max-width: 100%; height: auto; min-height: 2rem; white-space: normal; overflow-wrap: anywhere; }
+
+.news { justify-self: center; margin-bottom: -0.75rem; padding: 0.4rem 1rem; border-radius: var(--radius); background: var(--disputed); text-align: center; }
+
+/* It stays in the page while it's empty, so that a screen reader hears when it's filled. */
+.news:empty { position: absolute; padding: 0; }

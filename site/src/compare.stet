@@ -10,6 +10,7 @@ pub view Compare(own: Line) {
   <div class="compare">
     // Until there's a friend, finding one comes before the crate.
     if friends.all.is_empty() { <Invite own={own}/> }
+    <p class="news" role="status">{friends.news}</p>
     <div class="people">
       if not friends.all.is_empty() { <People title="Friends" people={friends.all}/> }
       <People title="Made-up regulars" people={regulars}/>

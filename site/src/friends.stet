@@ -39,9 +39,18 @@ pub live rival = if @chosen is some(friend) and (@all.has(friend) or regulars.ha
   @all.first() else regulars[0]
 }
 
-pub fn set_comparing(is_on: Bool) { @is_comparing = is_on }
+// What came of the latest links, until the player moves on.
+pub var news = ""
 
-pub fn choose(friend: Friend) { @chosen = friend }
+pub fn set_comparing(is_on: Bool) {
+  @is_comparing = is_on
+  @news = ""
+}
+
+pub fn choose(friend: Friend) {
+  @chosen = friend
+  @news = ""
+}
 
 pub fn set_name(typed: Str) {
   tidy = link.tidy_name(typed)
@@ -55,17 +64,40 @@ pub fn make_link(own: Line) -> Text {
   "{window.origin}{window.location.pathname}#{link.marker}{link.encode(sender)}"
 }
 
-// Takes in a friend's link, and returns what's the matter with it if it can't be used.
+// Takes in the links in a text, and returns what's the matter if there's no friend in them.
 pub fn receive(text: Str) -> Text? {
-  sorter = link.find_in(text)
-    else return "That link has no line in it, or it’s been cut short. Ask your friend to copy it again."
-  if @current.is_own(sorter, sorting.own_line) {
-    return "That’s your own link. Send it to a friend, and have them send theirs back."
+  found = link.find_in(text)
+  others = found.sorters.filter(sorter => not @current.is_own(sorter, sorting.own_line))
+  if others.is_empty() { return refusal(found) }
+
+  new_count = change(it => it.add_all(others))
+  @chosen = none
+  @is_comparing = sorting.own_line is not none
+  @news = report(new_count, found.cut_count)
+  none
+}
+
+fn refusal(found: link.Found) -> Text {
+  if found.cut_count > 0 { return report(0, found.cut_count) }
+  if found.sorters.is_empty() {
+    return "That link has no line in it, or it’s been cut short. Ask your friend to copy it again."
   }
 
-  remember(Friend { name: sorter.name, line: sorter.line })
-  @is_comparing = sorting.own_line is not none
-  none
+  "That’s your own link. Send it to a friend, and have them send theirs back."
+}
+
+fn report(new_count: Int, cut_count: Int) -> Text {
+  added = if new_count == 0 {
+    "No new friends"
+  } else {
+    new_count.with_noun("new friend", "new friends")
+  }
+
+  match cut_count {
+    0 => "{added}."
+    1 => "{added}. 1 link was cut short, so ask for it again."
+    else => "{added}. {cut_count.with_commas()} links were cut short, so ask for them again."
+  }
 }
 
 fn remember(friend: Friend) {
@@ -82,6 +114,7 @@ pub action forget(friend: Friend) {
   overlap if running
 
   _ = change(it => it.remove(friend.sorter()))
+  @news = ""
   if await toasts.show_with_button("{friend.title()} is forgotten.", "Undo") { remember(friend) }
 }
 
@@ -91,6 +124,6 @@ task read_address {
 
   fragment = router.fragment()
   if not fragment.starts_with(link.marker) { return }
-  if receive(fragment) is some(problem) { toasts.show(problem, duration: 12s) }
+  if receive("#{fragment}") is some(problem) { toasts.show(problem, duration: 12s) }
   router.replace("#")
 }

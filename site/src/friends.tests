@@ -143,6 +143,25 @@ test "a link that's cut short at an underscore of its own is refused, and the wh
   expect_only_friend(tab, "Zoë")
 }
 
+test "a chat gives all of its friends, and says how many are new and how many links were cut" {
+  tab = open_finished()
+  tab.visit(by_rind("Cy", 30))
+  expect tab.texts(css(".news")) == ["1 new friend."]
+
+  // The Cy who's known comes after a namesake, and is still the one without a number.
+  cut = by_rind("Ed", 30).first_bytes(15)
+  links = [by_rind("Cy", 70), cut, by_rind("Di", 30), "deadline=Friday", by_rind("Cy", 30), cut]
+  tab.paste("A friend’s link", links.join("\n"))
+  tab.click("Compare")
+  expect tab.texts(css(".news"))
+    == ["2 new friends. 2 links were cut short, so ask for them again."]
+  expect friends_listed(tab) == ["Cy", "Di", "Cy 2"]
+  tab.click("Cy")
+  expect rind_of_chosen(tab) == 30 and not tab.has_text(css("main"), "new friend")
+  paste_link(tab, by_rind("Di", 30))
+  expect tab.texts(css(".news")) == ["No new friends."] and tab.has_text(css("h1"), "Di and you")
+}
+
 test "a friend whose line is the player's has an empty crate" {
   tab = open_finished()
   own = players.line_of(visits.saved_game(tab))

@@ -72,7 +72,7 @@ view Paste() {
 
   <form on.submit={open()}>
     <h2>"Got theirs?"</h2>
-    <p class="muted">"Open the link that they send you in this browser, or paste it here."</p>
+    <p class="muted">"Open their link in this browser, or paste it here. A whole chat will do."</p>
     <div class="entry">
       <input
         aria-label="A friend’s link"

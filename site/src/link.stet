@@ -31,17 +31,27 @@ pub proof fn a_link_carries_its_line_exactly(sorter: Sorter) {
   codec.base64_round_trip(to_bytes(sorter), codec.base64_url_safe)
 }
 
-// Finds the first whole code in a link, even one that was pasted with other words around it.
-pub fn find_in(text: Str) -> Sorter? {
+// The people in a text's whole links, in order and each once, and how many links were cut short.
+pub data Found { sorters: List<Sorter>, cut_count: Int }
+
+// The links may have any other words around them.
+pub fn find_in(text: Str) -> Found {
   // The text may come from anyone.
   claim never panics
   claim terminates
 
-  for rest in text.split_text(marker)[1..] {
-    if read_at_start(rest) is some(sorter) { return sorter }
+  var sorters = Set<Sorter>(), cut_count = 0
+  parts = text.split_text(marker)
+  for i in 1..parts.size {
+    if read_at_start(parts[i]) is some(sorter) {
+      sorters.add(sorter)
+    } else if parts[i - 1].ends_with("#") {
+      // Without the #, it's only a word such as "deadline=".
+      cut_count += 1
+    }
   }
 
-  none
+  Found { sorters: sorters.keys(), cut_count }
 }
 
 // A code may hold _ and -, and so may the words after it, so only its header says where it ends.

@@ -10,8 +10,8 @@ const zoe = Sorter {
 expect encode(zoe) == "blClaQAtZDIJWm_DqyDwn42L"
 
 test "a link is found among other words" {
-  expect find_in("Try this (https://example.com/fruit/#line={encode(zoe)}). Bye!") == some(zoe)
-  expect find_in("https://example.com/fruit/") is none
+  expect find_in("Try this (https://example.com/fruit/#line={encode(zoe)}). Bye!").sorters == [zoe]
+  expect find_in("https://example.com/fruit/").sorters.is_empty()
 }
 
 test "a link that's cut short anywhere is refused" (drawn: Sorter) {
@@ -21,7 +21,7 @@ test "a link that's cut short anywhere is refused" (drawn: Sorter) {
 }
 
 test "anyone's link is found among other words" (sorter: Sorter) {
-  expect find_in("See https://example.com/#line={encode(sorter)}, and reply") == some(sorter)
+  expect find_in("See https://example.com/#line={encode(sorter)}, and reply").sorters == [sorter]
 }
 
 // Each of these codes ends in a character that could also be stuck to it.
@@ -40,7 +40,8 @@ test "a whole link is found with any mark stuck to its end, whatever comes after
   for sorter in [drawn, zoe] + namesakes {
     for mark in ["_", "-", " ", ".", "*", "=", "%", "&", "\n", "…"] {
       for tail in ["", "_", "-", "see you", "_".repeat(200), "line=", encode(zoe), more] {
-        expect find_in("_https://example.com/#line={encode(sorter)}{mark}{tail}") == some(sorter)
+        expect find_in("_https://example.com/#line={encode(sorter)}{mark}{tail}").sorters
+          == [sorter]
       }
     }
   }
@@ -55,15 +56,16 @@ test "a link that's cut short never gives another line, whatever marks are stuck
     for size in 0..code.size {
       for tail in ["_", "-", "__", "-_", "--see you", "_".repeat(200), "-".repeat(200)] {
         text = "#line={code.first_bytes(size)}{tail}"
-        found = find_in(text) else continue
-        expect found.line == sorter.line and text.starts_with("#line={encode(found)}")
+        for found in find_in(text).sorters {
+          expect found.line == sorter.line and text.starts_with("#line={encode(found)}")
+        }
       }
     }
   }
 }
 
 test "a link that's cut short isn't made whole by a word that runs on from it" {
-  expect find_in("#line=ZGTIZDIyKDIDQW5and") is none
+  expect find_in("#line=ZGTIZDIyKDIDQW5and").sorters.is_empty()
 }
 
 type Clutter = word | marker_alone | in_a_word | in_a_query | cut_short
@@ -82,7 +84,8 @@ test "a whole link is found whatever looks like one before or after it" (
   after: List<Clutter>,
 ) {
   (head, tail) = (before.map(it => it.text()).join(""), after.map(it => it.text()).join(""))
-  expect find_in("{head}#line={encode(sorter)} {tail}") == some(sorter)
+  cut_count = (before + after).count(it => it is :marker_alone | :cut_short)
+  expect find_in("{head}#line={encode(sorter)} {tail}") == Found { sorters: [sorter], cut_count }
 }
 
 test "a code that has been tampered with is refused, or is some other valid line" (
@@ -98,5 +101,16 @@ expect tidy_name("  Ada ") == "Ada"
 expect tidy_name("é".repeat(50)) == "é".repeat(36)
 
 test "a link is found after a word that ends as its marker does" {
-  expect find_in("deadline=Friday https://example.com/#line={encode(zoe)}") == some(zoe)
+  expect find_in("deadline=Friday https://example.com/#line={encode(zoe)}").sorters == [zoe]
+}
+
+test "every link in a text is found, in order, and each person once" (drawn: List<Sorter>) {
+  sent = drawn + [zoe] + drawn.reversed()
+  text = sent.map(sorter => "_https://example.com/#line={encode(sorter)}_").join("")
+  var expected = List<Sorter>()
+  for sorter in sent {
+    if not expected.has(sorter) { expected.push(sorter) }
+  }
+
+  expect find_in(text) == Found { sorters: expected, cut_count: 0 }
 }

@@ -1,11 +1,14 @@
-// What's kept about the player and their friends.
+// What's kept about the player and their friends, and which of them have a seat in the group.
 import json { Json }
 import ./friend { Friend, numbered, told_apart }
 import ./line { Line }
 import ./link { Name, Sorter }
 
+pub const seat_count = 12
+
 pub data Book {
   name: Name = "",
+  is_seated: Bool = true,
 
   // The friend who was heard from last is first.
   friends: List<Friend> = [],
@@ -16,17 +19,30 @@ pub data Book {
 
 pub Book is Json
 
-// A book that was saved without numbers gets them here.
-pub fn Book.settle(edit self) { @friends = told_apart(@friends) }
+pub fn Book.seats_taken(self) -> Int {
+  @friends.count(friend => friend.is_seated) + (if @is_seated { 1 } else { 0 })
+}
 
-// Someone who's in the book already keeps their number.
+// A book that was saved without numbers gets them here. In one that was saved without seats,
+// everyone asks for a seat, and the most recent get them.
+pub fn Book.settle(edit self) {
+  @friends = told_apart(@friends)
+  var free = if @is_seated { seat_count - 1 } else { seat_count }
+  for edit friend in @friends {
+    if free == 0 { friend.is_seated = false }
+    if friend.is_seated { free -= 1 }
+  }
+}
+
+// Someone who's in the book already keeps their number, and stays in or out.
 pub fn Book.add(edit self, friend: Friend) {
   if @remove(friend.sorter()) is some(known) {
     @friends.insert(0, known)
     return
   }
 
-  @friends.insert(0, numbered(friend, Set.of(@friends.map(other => other.title()))))
+  arrival = Friend { ..friend, is_seated: friend.is_seated and @seats_taken() < seat_count }
+  @friends.insert(0, numbered(arrival, Set.of(@friends.map(other => other.title()))))
 }
 
 // Returns how many of them are new.
@@ -40,6 +56,23 @@ pub fn Book.remove(edit self, sorter: Sorter) -> ignorable Friend? {
   @friends.remove(try @friends.find_where(friend => friend.sorter() == sorter))
 }
 
+// Seats a friend, or the player if `who` is none, or sits them out. Returns false if they want a
+// seat and the seats are full.
+pub fn Book.set_seated(edit self, who: Sorter?, is_seated: Bool) -> ignorable Bool {
+  is_full = @seats_taken() >= seat_count
+  if who is some(sorter) {
+    // Another tab may have forgotten them.
+    at = @friends.find_where(friend => friend.sorter() == sorter) else return true
+    if is_seated and is_full and not @friends[at].is_seated { return false }
+    @friends[at].is_seated = is_seated
+  } else {
+    if is_seated and is_full and not @is_seated { return false }
+    @is_seated = is_seated
+  }
+
+  true
+}
+
 // A link doesn't say whose it is, and someone else may have the player's very line.
 pub fn Book.is_own(self, sorter: Sorter, own: Line?) -> Bool {
   own == some(sorter.line) and (sorter.name == @name or @sent.has(sorter))
@@ -49,8 +82,10 @@ pub fn Book.note_sent(edit self, sorter: Sorter) {
   if not @sent.has(sorter) { @sent.push(sorter) }
 }
 
-// Files the player among the friends, and leaves the name blank for whoever is next.
+// Files the player among the friends, and leaves the name blank for whoever is next, who has the
+// first claim on a seat.
 pub fn Book.step_aside(edit self, own: Line) {
+  @set_seated(none, true)
   @add(Friend { name: @name, line: own })
   @name = ""
   @sent.clear()

@@ -55,7 +55,7 @@ test "passing the device on keeps exactly the player's line, and declining chang
   tab.click("Pass it on")
   kept = json.encode(Friend { name: "Ada", line: players.line_of(played) })
   expect tab.stored(:local, "lemon-melon.friends")
-    == some("\{\"name\":\"\",\"friends\":[{kept}],\"sent\":[]}")
+    == some("\{\"name\":\"\",\"is_seated\":true,\"friends\":[{kept}],\"sent\":[]}")
 }
 
 test "no run of clicks, keys and reloads breaks a game in progress or its results" {

@@ -4,7 +4,7 @@ import ./line { Line }
 import ./link { Name, Sorter }
 
 // Someone who has sorted twice, or two people who share a name, are told apart by a number.
-pub data Friend { name: Name, line: Line, number: Int = 1 }
+pub data Friend { name: Name, line: Line, number: Int = 1, is_seated: Bool = true }
 pub Friend is Json
 
 pub fn Friend.sorter(self) -> Sorter { Sorter { name: @name, line: @line } }

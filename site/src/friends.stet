@@ -21,7 +21,8 @@ fn settled(saved: Book) -> Book {
   shown
 }
 
-// The book is settled first, so that those who stay keep the names that they were shown by.
+// The book is settled first, so that those who stay keep the names and seats that they were shown
+// with.
 fn change<R: Owned>(make_change: pure fn(edit Book) -> R) -> R {
   @slot.change(it => {
     it.settle()
@@ -30,14 +31,12 @@ fn change<R: Owned>(make_change: pure fn(edit Book) -> R) -> R {
 }
 
 pub var is_comparing = false
-var chosen: Friend? = none
+var chosen: Sorter? = none
 
 // Whoever was chosen, unless they've been forgotten since, perhaps in another tab.
-pub live rival = if @chosen is some(friend) and (@all.has(friend) or regulars.has(friend)) {
-  friend
-} else {
-  @all.first() else regulars[0]
-}
+pub live rival = (@all + regulars).first_where(it => some(it.sorter()) == @chosen)
+  else @all.first()
+  else regulars[0]
 
 // What came of the latest links, until the player moves on.
 pub var news = ""
@@ -48,7 +47,7 @@ pub fn set_comparing(is_on: Bool) {
 }
 
 pub fn choose(friend: Friend) {
-  @chosen = friend
+  @chosen = friend.sorter()
   @news = ""
 }
 
@@ -101,7 +100,7 @@ fn report(new_count: Int, cut_count: Int) -> Text {
 }
 
 fn remember(friend: Friend) {
-  _ = change(it => it.add(friend))
+  change(it => it.add(friend))
   @chosen = none
 }
 
@@ -113,9 +112,9 @@ pub fn step_aside(own: Line) {
 pub action forget(friend: Friend) {
   overlap if running
 
-  _ = change(it => it.remove(friend.sorter()))
   @news = ""
-  if await toasts.show_with_button("{friend.title()} is forgotten.", "Undo") { remember(friend) }
+  forgotten = change(it => it.remove(friend.sorter())) else friend
+  if await toasts.show_with_button("{friend.title()} is forgotten.", "Undo") { remember(forgotten) }
 }
 
 // The friend's code is taken out of the address, or it would be passed on as the player's own.

@@ -1,0 +1,31 @@
+// The people in the tests of groups, with the codes of their links.
+import random
+import ./fruit { Fruit, Level }
+import ./line { Line, Weights }
+import ./link
+
+pub table Cast | title: Str | code: Str {
+  ann | "Ann" | "ZGTIZDIyKDIDQW5u"  // A melon is a fruit whose color is over 40,
+  bo | "Bo" | "ZMhkZDI3MjICQm8"  // or whose size is over 55,
+  cy | "Cy" | "yGRkZC0yMjICQ3k"  // or whose shape is over 45,
+  di | "Di" | "ZGQAZDIyKDICRGk"  // or whose color is under 40,
+  ed | "Ed" | "ZMhkZDI2MjICRWQ"  // or whose size is over 54.
+  jo | "Jo?" | "ZGTIZDIyKDIDSm8_"  // This is Ann's very line.
+}
+
+pub fn Cast.line(self) -> Line { (link.decode(@code) else panic("the code isn't whole")).line }
+
+// Lines of any tilt. They're in tens, so that they run right through much of the stock.
+pub fn some_lines(seed: Int, count: Size) -> List<Line> {
+  var rng = random.new(seed)
+  List.filled_by(count, _ => {
+    cuts = List.filled_by(3, _ => rng.below(11) * 10).sorted()
+    sizes = [cuts[0], cuts[1] - cuts[0], cuts[2] - cuts[1], 100 - cuts[2]]
+    w = sizes.map(size => if rng.chance(0.2) { -size } else { size })
+    at = List.filled_by(4, _ => Level(rng.between(2, 8) * 10))
+    Line {
+      weights: Weights { shape: w[0], size: w[1], color: w[2], rind: w[3] },
+      pivot: Fruit { shape: at[0], size: at[1], color: at[2], rind: at[3] },
+    }
+  })
+}

@@ -1,6 +1,6 @@
 // What's kept about the player and their friends, and which of them have a seat in the group.
 import json { Json }
-import ./friend { Friend, numbered, told_apart }
+import ./friend { Friend, Person, numbered, told_apart }
 import ./line { Line }
 import ./link { Name, Sorter }
 
@@ -21,6 +21,14 @@ pub Book is Json
 
 pub fn Book.seats_taken(self) -> Int {
   @friends.count(friend => friend.is_seated) + (if @is_seated { 1 } else { 0 })
+}
+
+// The friends are in the order that they were heard from, and the player is last.
+pub fn Book.seated(self, own: Line) -> List<Person> {
+  seated = @friends.filter(friend => friend.is_seated).reversed()
+  var people = seated.map(friend => Person { friend, line: friend.line })
+  if @is_seated { people.push(Person { friend: none, line: own }) }
+  people
 }
 
 // A book that was saved without numbers gets them here. In one that was saved without seats,

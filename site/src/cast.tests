@@ -4,6 +4,8 @@ import ./fruit { Fruit, Level }
 import ./line { Line, Weights }
 import ./link
 
+const page = "https://fruit.test/"
+
 pub table Cast | title: Str | code: Str {
   ann | "Ann" | "ZGTIZDIyKDIDQW5u"  // A melon is a fruit whose color is over 40,
   bo | "Bo" | "ZMhkZDI3MjICQm8"  // or whose size is over 55,
@@ -28,4 +30,10 @@ pub fn some_lines(seed: Int, count: Size) -> List<Line> {
       pivot: Fruit { shape: at[0], size: at[1], color: at[2], rind: at[3] },
     }
   })
+}
+
+pub fn links(people: [Cast]) -> Text { people.map(it => "{page}#line={it.code}").join(" ") }
+
+pub fn link_of(name: Str, line: Line) -> Text {
+  "{page}#line={link.encode(link.Sorter { name: link.tidy_name(name), line })}"
 }

@@ -1,5 +1,7 @@
 // The tab where the player picks someone to compare lines with.
+import icons { Icon }
 import ./dispute { BothLines, Dispute }
+import ./everyone { Everyone }
 import ./friend { Friend }
 import ./friends
 import ./invite { Invite }
@@ -13,12 +15,17 @@ pub view Compare(own: Line) {
     <p class="news" role="status">{friends.news}</p>
     <div class="people">
       if not friends.all.is_empty() { <People title="Friends" people={friends.all}/> }
+      if friends.has_group {
+        <button class="person" aria-pressed={friends.is_group_chosen} on.click={friends.choose_group()}>
+          <Icon name={icons.users}/>"Everyone"
+        </button>
+      }
       <People title="Made-up regulars" people={regulars}/>
     </div>
-    <Dispute own={own} rival={friends.rival}/>
+    if friends.is_group_chosen { <Everyone/> } else { <Dispute own={own} rival={friends.rival}/> }
     if not friends.all.is_empty() { <Invite own={own}/> }
-    <BothLines own={own} rival={friends.rival}/>
-    if friends.all.has(friends.rival) {
+    if not friends.is_group_chosen { <BothLines own={own} rival={friends.rival}/> }
+    if not friends.is_group_chosen and friends.all.has(friends.rival) {
       // With the key, the next friend gets a new button, which the rest of a double click can't
       // press.
       <button
@@ -38,7 +45,7 @@ view People(title: Str, people: List<Friend>) {
     for i, person in people key i {
       <button
         class="person"
-        aria-pressed={person == friends.rival}
+        aria-pressed={person == friends.rival and not friends.is_group_chosen}
         on.click={friends.choose(person)}
       >
         {person.title()}

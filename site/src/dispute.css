@@ -32,7 +32,15 @@ h1 { font-size: clamp(1.7rem, 4vw, 2.6rem); line-height: 1.1; overflow-wrap: any
 }
 
 ul.straw { grid-template-columns: repeat(3, 1fr); gap: 0.5rem 0; list-style: none; }
-li { margin: 0; filter: drop-shadow(0 3px 2px #5a3d0f70); }
+ul.straw li { margin: 0; filter: drop-shadow(0 3px 2px #5a3d0f70); }
 
 .labels { display: flex; flex-wrap: wrap; justify-content: center; gap: 0.5rem; }
 .labels .tag { font-size: 1.05rem; white-space: normal; overflow-wrap: anywhere; }
+
+ul.crate { margin-bottom: 0; padding-top: 1rem; list-style: none; }
+.camps { grid-template-columns: minmax(0, 1fr); align-content: start; gap: 0.75rem; padding-inline: 0.75rem; }
+.camps > :global(.picture) { width: 11rem; margin: 0 auto; filter: drop-shadow(0 3px 2px #5a3d0f70); }
+.camps dl { display: grid; grid-template-columns: minmax(0, 1fr); gap: 0.5rem; margin: 0; }
+.camps dl > div { display: flex; flex-wrap: wrap; align-items: baseline; gap: 0.25rem; text-align: start; }
+.camps dt { font-size: 1rem; }
+.camps dd { margin: 0; padding: 0.1rem 0.5rem; border-radius: 0.7rem; background: var(--tag); font: 0.95rem/1.3 var(--font-sans); overflow-wrap: anywhere; }

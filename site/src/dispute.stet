@@ -1,8 +1,9 @@
-// What the player and one other person would disagree about.
+// What two people, or a whole group, would disagree about.
 import ./crate { Compartment }
 import ./explorer { Explorer }
-import ./friend { Friend }
-import ./fruit { Label }
+import ./friend { Friend, Person }
+import ./fruit { Fruit, Label }
+import ./group
 import ./line { Line }
 import ./link
 import ./picture { Picture }
@@ -46,6 +47,49 @@ view Side(packed: Compartment, mine: Label, theirs: Label, name: Str) {
       </ul>
     }
   </div>
+}
+
+pub view GroupDispute(people: List<Person>) {
+  live stock = crate.stock()
+  live lines = people.map(person => person.line)
+  live packed = group.pack(@stock, @lines)
+
+  <section class="dispute">
+    <h1>
+      if group.is_of_one_mind(@lines) {
+        "The group has nothing to dispute"
+      } else {
+        "The group would dispute {crate.share(@packed.count, @stock.size)} of the stock"
+      }
+    </h1>
+    <p class="muted">
+      "Going by their lines, those seated would give opposite labels to {@packed.count.with_commas()} of the {@stock.size.with_commas()} fruit in the shop. The grocer takes no side."
+    </p>
+    if @packed.fruits.is_empty() {
+      <div class="crate"><p class="straw">"Nothing but straw."</p></div>
+    } else {
+      <ul class="crate">
+        for i, fruit in @packed.fruits key i { <Camps fruit={fruit} people={people}/> }
+      </ul>
+    }
+  </section>
+}
+
+// The camps are always in the same order, whichever is larger.
+view Camps(fruit: Fruit, people: List<Person>) {
+  <li class="straw camps">
+    <Picture fruit={fruit}/>
+    <dl>
+      for side, label in [some(Label.lemon), some(Label.melon), none] key side {
+        camp = people.filter(person => person.line.label(fruit) == label)
+        if camp.is_empty() { continue }
+        <div class="says-{label?.name else "neither"}">
+          <dt class="tag {label?.name else ""}">{label?.title else "On the line"}</dt>
+          for i, person in camp key i { <dd>{person.title()}</dd> }
+        </div>
+      }
+    </dl>
+  </li>
 }
 
 pub view BothLines(own: Line, rival: Friend) {

@@ -44,13 +44,15 @@ view ToCrate() {
   <button
     class="primary large"
     on.click={
-      if friends.all.first() is some(friend) { friends.choose(friend) }
+      if not friends.is_group_chosen and friends.all.first() is some(friend) { friends.choose(friend) }
       friends.set_comparing(true)
       Window.focus("main")
       Window.scroll_to("shop")
     }
   >
-    if friends.all.first() is some(friend) {
+    if friends.is_group_chosen {
+      "Open the group’s crate"
+    } else if friends.all.first() is some(friend) {
       "Open your crate with {friend.title()}"
     } else {
       "Start an argument"

@@ -14,6 +14,11 @@ pub fn Friend.title(self) -> Text {
   if @number == 1 { name } else { "{name} {@number}" }
 }
 
+// Someone in the group: a friend, or the player if `friend` is none.
+pub data Person { friend: Friend?, line: Line }
+
+pub fn Person.title(self) -> Text { @friend?.title() else "You" }
+
 // Where two would have one title, the one who's nearer the front takes the next number that's free.
 pub fn told_apart(friends: [Friend]) -> List<Friend> {
   claim result.size == friends.size

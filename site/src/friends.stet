@@ -14,6 +14,8 @@ live slot = storage.slot("lemon-melon.friends", Book {})
 live current = settled(@slot.value)
 pub live name = @current.name
 pub live all = @current.friends
+pub live is_seated = @current.is_seated
+pub live seated = sorting.own_line.map(own => @current.seated(own)) else []
 
 fn settled(saved: Book) -> Book {
   var shown = saved
@@ -31,12 +33,17 @@ fn change<R: Owned>(make_change: pure fn(edit Book) -> R) -> R {
 }
 
 pub var is_comparing = false
-var chosen: Sorter? = none
+
+type Choice = latest | one(Sorter) | everyone
+var chosen = Choice.latest
 
 // Whoever was chosen, unless they've been forgotten since, perhaps in another tab.
-pub live rival = (@all + regulars).first_where(it => some(it.sorter()) == @chosen)
+pub live rival = (@all + regulars).first_where(it => @chosen == :one(it.sorter()))
   else @all.first()
   else regulars[0]
+
+pub live has_group = @all.size >= 2
+pub live is_group_chosen = @has_group and @chosen is :everyone
 
 // What came of the latest links, until the player moves on.
 pub var news = ""
@@ -47,8 +54,20 @@ pub fn set_comparing(is_on: Bool) {
 }
 
 pub fn choose(friend: Friend) {
-  @chosen = friend.sorter()
+  @chosen = :one(friend.sorter())
   @news = ""
+}
+
+pub fn choose_group() {
+  @chosen = :everyone
+  @news = ""
+}
+
+// `who` is none for the player.
+pub fn set_seated(who: Sorter?, is_in: Bool) {
+  if not change(it => it.set_seated(who, is_in)) {
+    toasts.show("The seats are full. Sit someone else out first.")
+  }
 }
 
 pub fn set_name(typed: Str) {
@@ -70,7 +89,7 @@ pub fn receive(text: Str) -> Text? {
   if others.is_empty() { return refusal(found) }
 
   new_count = change(it => it.add_all(others))
-  @chosen = none
+  @chosen = if others.size > 1 { :everyone } else { :latest }
   @is_comparing = sorting.own_line is not none
   @news = report(new_count, found.cut_count)
   none
@@ -101,12 +120,12 @@ fn report(new_count: Int, cut_count: Int) -> Text {
 
 fn remember(friend: Friend) {
   change(it => it.add(friend))
-  @chosen = none
+  @chosen = :latest
 }
 
 pub fn step_aside(own: Line) {
   change(it => it.step_aside(own))
-  @chosen = none
+  @chosen = :latest
 }
 
 pub action forget(friend: Friend) {

@@ -1,4 +1,5 @@
 .dispute { display: grid; gap: 0.75rem; text-align: center; }
+.part > p { overflow-wrap: anywhere; }
 h1 { font-size: clamp(1.7rem, 4vw, 2.6rem); line-height: 1.1; overflow-wrap: anywhere; }
 
 .crate {

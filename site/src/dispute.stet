@@ -1,14 +1,17 @@
 // What two people, or a whole group, would disagree about.
 import ./crate { Compartment }
 import ./explorer { Explorer }
-import ./friend { Friend, Person }
+import ./friend { Friend, Person, both }
 import ./fruit { Fruit, Label }
 import ./group
 import ./line { Line }
 import ./link
 import ./picture { Picture }
 
-pub view Dispute(own: Line, rival: Friend) {
+// `owner` is the friend whose line `own` is, if it isn't the player's.
+pub view Dispute(own: Line, rival: Friend, owner: Friend? = none) {
+  live pair = if owner is some(first) { both(first.title(), rival) } else { both(rival.title(), none) }
+  live names = (owner?.title() else "You", rival.title())
   live stock = crate.stock()
   live my_lemons = crate.pack(@stock, own, rival.line)
   live my_melons = crate.pack(@stock, rival.line, own)
@@ -18,26 +21,27 @@ pub view Dispute(own: Line, rival: Friend) {
     <h1>
       // Two lines that agree on the whole stock can still part over a fruit that isn't in it.
       if own == rival.line {
-        "{rival.title()} and you have nothing to dispute"
+        "{@pair} have nothing to dispute"
       } else {
-        "{rival.title()} and you would dispute {crate.share(@count, @stock.size)} of the stock"
+        "{@pair} would dispute {crate.share(@count, @stock.size)} of the stock"
       }
     </h1>
     <p class="muted">
-      "Going by your two lines, you’d give opposite labels to {@count.with_commas()} of the {@stock.size.with_commas()} fruit in the shop. The grocer takes no side."
+      if owner is none { "Going by your two lines, you’d" } else { "Going by their two lines, they’d" }
+      " give opposite labels to {@count.with_commas()} of the {@stock.size.with_commas()} fruit in the shop. The grocer takes no side."
     </p>
     <div class="crate">
-      <Side packed={@my_lemons} mine={:lemon} theirs={:melon} name={rival.title()}/>
-      <Side packed={@my_melons} mine={:melon} theirs={:lemon} name={rival.title()}/>
+      <Side packed={@my_lemons} mine={:lemon} theirs={:melon} names={@names}/>
+      <Side packed={@my_melons} mine={:melon} theirs={:lemon} names={@names}/>
     </div>
   </section>
 }
 
-view Side(packed: Compartment, mine: Label, theirs: Label, name: Str) {
+view Side(packed: Compartment, mine: Label, theirs: Label, names: (Text, Text)) {
   <div class="compartment my-{mine.name}s">
     <p class="labels">
-      <span class="tag {mine.name}">"You: {mine.name}"</span>
-      <span class="tag {theirs.name}">"{name}: {theirs.name}"</span>
+      <span class="tag {mine.name}">"{names.0}: {mine.name}"</span>
+      <span class="tag {theirs.name}">"{names.1}: {theirs.name}"</span>
     </p>
     if packed.fruits.is_empty() {
       <p class="straw">"Nothing but straw on this side."</p>
@@ -92,15 +96,21 @@ view Camps(fruit: Fruit, people: List<Person>) {
   </li>
 }
 
-pub view BothLines(own: Line, rival: Friend) {
+pub view BothLines(own: Line, rival: Friend, owner: Friend? = none) {
   <section class="part">
-    <h2>"Where your lines part"</h2>
+    <h2>if owner is none { "Where your lines part" } else { "Where their lines part" }</h2>
     <p class="muted">
-      "Yours is solid and theirs is dashed. Any fruit in the purple is in dispute."
+      if owner is some(first) {
+        "{first.title()}’s is solid and {rival.title()}’s is dashed."
+      } else {
+        "Yours is solid and theirs is dashed."
+      }
+      " Any fruit in the purple is in dispute."
     </p>
     <Explorer
       key={link.encode(rival.sorter())}
       own={own}
+      own_title={owner?.title() else "You"}
       rival={rival}
       start={own.most_ambiguous()}
     />

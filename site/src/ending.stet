@@ -44,7 +44,12 @@ view ToCrate() {
   <button
     class="primary large"
     on.click={
-      if not friends.is_group_chosen and friends.all.first() is some(friend) { friends.choose(friend) }
+      if friends.is_group_chosen {
+        friends.choose_group()
+      } else if friends.all.first() is some(friend) {
+        friends.choose(friend)
+      }
+
       friends.set_comparing(true)
       Window.focus("main")
       Window.scroll_to("shop")

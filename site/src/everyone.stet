@@ -1,10 +1,31 @@
 // The group: who has a seat, and what they'd dispute.
+import icons { Icon }
 import ./book { seat_count }
-import ./dispute { GroupDispute }
+import ./dispute { BothLines, Dispute, GroupDispute }
+import ./every_pair { EveryPair }
+import ./friend { Friend, Person }
 import ./friends
 import ./link { Sorter }
 
 pub view Everyone() {
+  // The id of the button that opened a pair, which gets the focus back.
+  var opener = ""
+
+  if friends.open_pair is some((first, second)) {
+    <button
+      id="back"
+      class="ghost back"
+      on.click={
+        friends.choose_group()
+        Window.focus(@opener)
+      }
+    >
+      <Icon name={icons.arrow_left}/>"Back to everyone"
+    </button>
+    <OnePair first={first} second={second}/>
+    return
+  }
+
   <Seats/>
   if friends.seated.size < 2 {
     <h1>
@@ -16,6 +37,25 @@ pub view Everyone() {
     </h1>
   } else {
     <GroupDispute people={friends.seated}/>
+    <EveryPair
+      people={friends.seated}
+      on.open={
+        @opener = value
+        Window.focus("back")
+        Window.scroll_to("back")
+      }
+    />
+  }
+}
+
+// A pair that the player is in looks just as their own crate with that friend does.
+view OnePair(first: Friend, second: Person) {
+  if second.friend is some(rival) {
+    <Dispute own={first.line} owner={first} rival={rival}/>
+    <BothLines own={first.line} owner={first} rival={rival}/>
+  } else {
+    <Dispute own={second.line} rival={first}/>
+    <BothLines own={second.line} rival={first}/>
   }
 }
 

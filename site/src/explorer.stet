@@ -7,7 +7,7 @@ import ./picture { Picture }
 import ./slice { Slice }
 import ./words
 
-pub view Explorer(own: Line, rival: Friend?, start: Fruit) {
+pub view Explorer(own: Line, rival: Friend?, start: Fruit, own_title: Str = "You") {
   var fruit = start
   var across = telling_features(own, rival?.line else own)[0]
   var up = telling_features(own, rival?.line else own)[1]
@@ -33,7 +33,7 @@ pub view Explorer(own: Line, rival: Friend?, start: Fruit) {
     <div class="bench">
       <Picture fruit={@fruit}/>
       <div class="verdicts" role="status">
-        <Verdict who="You" label={own.label(@fruit)}/>
+        <Verdict who={own_title} label={own.label(@fruit)}/>
         if rival is some(other) {
           <Verdict who={other.title()} label={other.line.label(@fruit)}/>
         }

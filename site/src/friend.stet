@@ -19,6 +19,13 @@ pub data Person { friend: Friend?, line: Line }
 
 pub fn Person.title(self) -> Text { @friend?.title() else "You" }
 
+pub fn Person.who(self) -> Sorter? { @friend?.sorter() }
+
+// How a pair is named. The player is always the second.
+pub fn both(first: Str, second: Friend?) -> Text {
+  "{first} and {second?.title() else "you"}"
+}
+
 // Where two would have one title, the one who's nearer the front takes the next number that's free.
 pub fn told_apart(friends: [Friend]) -> List<Friend> {
   claim result.size == friends.size

@@ -4,7 +4,7 @@ import router
 import storage
 import widgets/toasts
 import ./book { Book }
-import ./friend { Friend }
+import ./friend { Friend, Person }
 import ./line { Line }
 import ./link { Sorter }
 import ./regulars { regulars }
@@ -34,7 +34,7 @@ fn change<R: Owned>(make_change: pure fn(edit Book) -> R) -> R {
 
 pub var is_comparing = false
 
-type Choice = latest | one(Sorter) | everyone
+type Choice = latest | one(Sorter) | everyone | pair(Sorter?, Sorter?)
 var chosen = Choice.latest
 
 // Whoever was chosen, unless they've been forgotten since, perhaps in another tab.
@@ -43,7 +43,17 @@ pub live rival = (@all + regulars).first_where(it => @chosen == :one(it.sorter()
   else regulars[0]
 
 pub live has_group = @all.size >= 2
-pub live is_group_chosen = @has_group and @chosen is :everyone
+pub live is_group_chosen = @has_group and @chosen is :everyone | :pair(_, _)
+
+// The pair in the group that's open, for as long as both are seated.
+pub live open_pair = find_pair(@chosen, @seated)
+
+fn find_pair(choice: Choice, people: [Person]) -> (Friend, Person)? {
+  :pair(first, second) = choice else return none
+  one = try people.first_where(person => person.who() == first)
+  other = try people.first_where(person => person.who() == second)
+  (try one.friend, other)
+}
 
 // What came of the latest links, until the player moves on.
 pub var news = ""
@@ -60,6 +70,11 @@ pub fn choose(friend: Friend) {
 
 pub fn choose_group() {
   @chosen = :everyone
+  @news = ""
+}
+
+pub fn choose_pair(first: Person, second: Person) {
+  @chosen = :pair(first.who(), second.who())
   @news = ""
 }
 

@@ -1,5 +1,5 @@
-// A person's line and name as a short code, which travels in a link after the #. So it's never
-// sent to a server.
+// A person's line and name, or a whole group's, as a code that travels in a link after the #. So
+// it's never sent to a server.
 import codec
 import json { Json }
 import unicode
@@ -43,8 +43,8 @@ pub fn find_in(text: Str) -> Found {
   var sorters = Set<Sorter>(), cut_count = 0
   parts = text.split_text(marker)
   for i in 1..parts.size {
-    if read_at_start(parts[i]) is some(sorter) {
-      sorters.add(sorter)
+    if read_link(parts[i]) is some(sent) {
+      for sorter in sent { sorters.add(sorter) }
     } else if parts[i - 1].ends_with("#") {
       // Without the #, it's only a word such as "deadline=".
       cut_count += 1
@@ -52,6 +52,10 @@ pub fn find_in(text: Str) -> Found {
   }
 
   Found { sorters: sorters.keys(), cut_count }
+}
+
+fn read_link(text: Str) -> List<Sorter>? {
+  if read_at_start(text) is some(sorter) { [sorter] } else { read_group(text) }
 }
 
 // A code may hold _ and -, and so may the words after it, so only its header says where it ends.
@@ -63,9 +67,13 @@ fn read_at_start(text: Str) -> Sorter? {
     try codec.from_base64_exact(text.first_bytes(code_size(header_size)), codec.base64_url_safe)
   end = code_size(header_size + Int(try header.get(8)))
 
-  // A word that runs on past the end may be standing in for a part that was cut off.
-  if text.bytes.get(end) is some('a'..='z' | 'A'..='Z' | '0'..='9') { return none }
+  if runs_on(text, end) { return none }
   decode(text.first_bytes(end))
+}
+
+// A word that runs on past the end of a code may be standing in for a part that was cut off.
+fn runs_on(text: Str, end: Int) -> Bool {
+  text.bytes.get(end) is some('a'..='z' | 'A'..='Z' | '0'..='9')
 }
 
 pub proof fn a_dash_or_underscore_spoils_no_code(sorter: Sorter, text: Str) {
@@ -89,6 +97,41 @@ proof fn a_header_is_coded_alone(bytes: [u8]) {
   claim whole.starts_with(header)
 
   prove every k in 0..12 { whole[k] == header[k] }
+}
+
+// A group's code is a z, which no one person's begins with, and a letter that says how many they
+// are. So a code that's cut between two people isn't a smaller group's.
+pub fn encode_group(sorters: [Sorter]) -> Text {
+  require 1 <= sorters.size <= 26
+
+  var code: Text = "z"
+  code.push(u8(sorters.size - 1) + 'a')
+  code + encode_members(sorters)
+}
+
+// Each person's own code is followed by a dash. The last z is there so that marks can't make up
+// the end of a name that was cut off.
+fn encode_members(sorters: [Sorter]) -> Text {
+  first = sorters.first() else return "z"
+  encode(first) + "-" + encode_members(sorters[1..])
+}
+
+fn read_group(text: Str) -> List<Sorter>? {
+  counted = try text.strip_prefix("z")
+  letter = try counted.bytes.first()
+  if letter is not 'a'..='z' { return none }
+  read_members(try counted.strip_prefix(counted.first_bytes(1)), Int(letter - 'a') + 1)
+}
+
+fn read_members(text: Str, count: Size) -> List<Sorter>? {
+  if count == 0 {
+    return if text.starts_with("z") and not runs_on(text, 1) { [] } else { none }
+  }
+
+  first = try read_at_start(text)
+  var sorters = try read_members(try text.strip_prefix(encode(first) + "-"), count - 1)
+  sorters.insert(0, first)
+  sorters
 }
 
 // Each character of a code holds six bits.

@@ -114,3 +114,38 @@ test "every link in a text is found, in order, and each person once" (drawn: Lis
 
   expect find_in(text) == Found { sorters: expected, cut_count: 0 }
 }
+
+const jo = Sorter { ..zoe, name: "Jo?" }
+
+// Links that people have already sent depend on this exact code too.
+expect encode_group([zoe, jo]) == "zbblClaQAtZDIJWm_DqyDwn42L-blClaQAtZDIDSm8_-z"
+
+type Few = List<Sorter> where it.size <= 11
+
+test "a group's link is like each of their links, with any mark after it" (few: Few, more: Text) {
+  sent = few + [jo]
+  each_of_theirs = sent.map(sorter => "#line={encode(sorter)}").join(" ")
+  for tail in ["", "_", "-", "-z", "--see you", ". {more}", "=", "-{encode(zoe)}-z"] {
+    found = find_in("_https://example.com/#line={encode_group(sent)}{tail}")
+    expect found == find_in("{each_of_theirs}{tail}") and found.sorters.has(jo)
+  }
+
+  for tail in ["a", "Z", "0"] {
+    expect find_in("#line={encode_group(sent)}{tail}") == Found { sorters: [], cut_count: 1 }
+  }
+}
+
+test "a group's link that's cut short gives nobody, whatever marks are stuck to it" (
+  drawn: Sorter,
+) {
+  code = encode_group([zoe, drawn, jo])
+  for size in 0..code.size {
+    for tail in ["", "_", "-", "__", "-_", "--see you", "_".repeat(200), "-".repeat(200)] {
+      expect find_in("#line={code.first_bytes(size)}{tail}") == Found { sorters: [], cut_count: 1 }
+    }
+  }
+}
+
+test "a group's link that's cut between two people isn't made whole by the mark that ends one" {
+  expect find_in("#line=zc{encode(zoe)}-{encode(jo)}-z").sorters.is_empty()
+}

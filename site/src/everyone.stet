@@ -5,6 +5,7 @@ import ./dispute { BothLines, Dispute, GroupDispute }
 import ./every_pair { EveryPair }
 import ./friend { Friend, Person }
 import ./friends
+import ./invite { SendGroup }
 import ./link { Sorter }
 
 pub view Everyone() {
@@ -37,6 +38,7 @@ pub view Everyone() {
     </h1>
   } else {
     <GroupDispute people={friends.seated}/>
+    <SendGroup/>
     <EveryPair
       people={friends.seated}
       on.open={

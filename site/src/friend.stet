@@ -26,6 +26,13 @@ pub fn both(first: Str, second: Friend?) -> Text {
   "{first} and {second?.title() else "you"}"
 }
 
+pub fn who_is_waiting(friends: [Friend]) -> Text {
+  require friends.size >= 2
+
+  titles = friends.map(friend => friend.title())
+  "{titles[..titles.size - 1].join(", ")} and {titles[titles.size - 1]} are waiting."
+}
+
 // Where two would have one title, the one who's nearer the front takes the next number that's free.
 pub fn told_apart(friends: [Friend]) -> List<Friend> {
   claim result.size == friends.size

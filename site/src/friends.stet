@@ -4,7 +4,7 @@ import router
 import storage
 import widgets/toasts
 import ./book { Book }
-import ./friend { Friend, Person }
+import ./friend { Friend, Person, who_is_waiting }
 import ./line { Line }
 import ./link { Sorter }
 import ./regulars { regulars }
@@ -90,11 +90,23 @@ pub fn set_name(typed: Str) {
   change(it => it.name = copy tidy)
 }
 
-// The player's link, which the book will know for theirs even if they change their name.
-pub fn make_link(own: Line) -> Text {
+pub fn make_link(own: Line) -> Text { address_of(link.encode(send_self(own))) }
+
+pub fn make_group_link() -> Text {
+  var sorters = List<Sorter>()
+  for person in copy @seated { sorters.push(person.who() else send_self(person.line)) }
+  address_of(link.encode_group(sorters))
+}
+
+// The player as a link has them, which the book will know even if they change their name.
+fn send_self(own: Line) -> Sorter {
   sender = Sorter { name: @name, line: own }
   change(it => it.note_sent(sender))
-  "{window.origin}{window.location.pathname}#{link.marker}{link.encode(sender)}"
+  sender
+}
+
+fn address_of(code: Str) -> Text {
+  "{window.origin}{window.location.pathname}#{link.marker}{code}"
 }
 
 // Takes in the links in a text, and returns what's the matter if there's no friend in them.
@@ -107,6 +119,12 @@ pub fn receive(text: Str) -> Text? {
   @chosen = if others.size > 1 { :everyone } else { :latest }
   @is_comparing = sorting.own_line is not none
   @news = report(new_count, found.cut_count)
+
+  // The first screen says who's waiting, but the counter has no place for it.
+  if others.size > 1 and sorting.current is not none and not @is_comparing {
+    toasts.show(who_is_waiting(@all[..others.size].reversed()), duration: 12s)
+  }
+
   none
 }
 

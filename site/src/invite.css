@@ -14,3 +14,5 @@ h2 { font-size: 1.3rem; }
 .entry { display: flex; gap: 0.5rem; }
 .entry input { flex: 1; width: 0; }
 [role="alert"] { font-size: 0.92rem; font-weight: 700; }
+
+.send-group { display: grid; justify-items: center; gap: 0.5rem; text-align: center; }

@@ -28,15 +28,7 @@ view Send(own: Line) {
 
     // Another tab may have changed the name since it was typed here.
     friends.set_name(@typed)
-    address = friends.make_link(own)
-    if await Clipboard.write(address) {
-      toasts.show("Your link is copied.", kind: :success)
-    } else {
-      toasts.show(
-        "This browser wouldn’t copy it. Here it is to copy by hand: {address}",
-        duration: 0s,
-      )
-    }
+    await copy_or_show(friends.make_link(own), "Your link is copied.")
   }
 
   <form on.submit={copy_link()}>
@@ -56,6 +48,35 @@ view Send(own: Line) {
       <button class="primary"><Icon name={icons.link}/>"Copy my link"</button>
     </div>
   </form>
+}
+
+pub view SendGroup() {
+  action copy_link() {
+    skip if running
+
+    await copy_or_show(friends.make_group_link(), "The group’s link is copied.")
+  }
+
+  <div class="send-group">
+    <button on.click={copy_link()}><Icon name={icons.link}/>"Copy the group’s link"</button>
+    <p class="muted">
+      "It holds just the names and lines of those seated."
+      if friends.is_seated and friends.name.is_blank() {
+        " Give your name below, or you’ll go without one."
+      }
+    </p>
+  </div>
+}
+
+fn copy_or_show(address: Text, success: Text) {
+  if await Clipboard.write(address) {
+    toasts.show(success, kind: :success)
+  } else {
+    toasts.show(
+      "This browser wouldn’t copy it. Here it is to copy by hand: {address}",
+      duration: 0s,
+    )
+  }
 }
 
 view Paste() {

@@ -1,0 +1,104 @@
+import test_tabs { BrowserTab, css, open_tab }
+import ./cast { Cast, link_of, some_lines }
+import ./link { Sorter }
+import ./tables { heading, open_to_compare, open_with_group, paste, toggle, who_is_seated }
+import ./visits { saved_game, sort, start_sorting, turn_shown }
+import ./players
+
+with test_tabs
+
+// Ann, Bo, Cy and Pat are seated, and Di sits out.
+fn open_four() -> BrowserTab {
+  tab = open_with_group([:ann, :bo, :di, :cy])
+  toggle(tab, ["Di"])
+  tab
+}
+
+fn copy_code(tab: BrowserTab) -> Text {
+  tab.click("Copy the group’s link")
+  (tab.copied() else "").cut_text("#line=").1 else panic("the link has no code")
+}
+
+fn pictures(tab: BrowserTab) -> List<(Text?, Text?)> {
+  List.filled_by(6, i => {
+    within = ".camps:nth-child({i + 1})"
+    (tab.attribute(css("{within} .stripes"), "d"), tab.attribute(css("{within} .skin"), "fill"))
+  })
+}
+
+fn figures(tab: BrowserTab) -> List<Text> {
+  tab.texts(css(".dispute > :is(h1, p), .extremes, .pairs tbody tr"))
+}
+
+test "a new player who opens the group's link learns who's waiting, and later has our crate" {
+  set_time_limit(120s)
+  pat = open_four()
+  newcomer = open_tab("/#line={copy_code(pat)}_", browser: "phone")
+  expect newcomer.texts(css(".invitation b")) == ["Ann, Bo, Cy and Pat are waiting."]
+  expect newcomer.count(css(".crate, .chart")) == 0 and not newcomer.screen().contains("%")
+  expect not newcomer.address().contains("line=")
+
+  newcomer.click("Start sorting")
+  sort(newcomer, 40, fruit => fruit.size > 50)
+  for button in ["Show my fruit", "Open the group’s crate", "Seat You"] { newcomer.click(button) }
+  expect newcomer.texts(css(".seats label")) == ["Ann", "Bo", "Cy", "Pat", "You"]
+  expect figures(newcomer) == figures(pat).map(it => it.replace("and you", "and Pat"))
+  expect pictures(newcomer) == pictures(pat) and Set.of(pictures(pat)).size > 1
+}
+
+test "the group's link has just those who are seated, without their numbers" {
+  tab = open_with_group([:ann, :bo])
+  paste(tab, link_of("Ann", Cast.cy.line()))
+  tab.click("Everyone")
+  toggle(tab, ["Ann", "You"])
+  expect who_is_seated(tab) == ["Bo", "Ann 2"]
+  expect copy_code(tab) == link.encode_group([
+    Sorter { name: "Bo", line: Cast.bo.line() },
+    Sorter { name: "Ann", line: Cast.cy.line() },
+  ])
+}
+
+test "the group's link adds nobody on my own device, even once I've changed my name" {
+  tab = open_four()
+  code = copy_code(tab)
+  for given in ["Pat", "Patricia"] {
+    tab.type("Your name", given)
+    paste(tab, "https://fruit.test/#line={code}")
+    expect tab.texts(css(".news")) == ["No new friends."]
+    expect tab.texts(css(".seats label")) == ["Di", "Ann", "Bo", "Cy", "You"]
+    expect who_is_seated(tab) == ["Ann", "Bo", "Cy", "You"]
+  }
+}
+
+test "the group's link is refused wherever it's cut, and adds nobody" {
+  set_time_limit(120s)
+  tab = open_four()
+  code = copy_code(tab)
+  tab.store(:local, "lemon-melon.friends", "\{}")
+  for size in 0..code.size {
+    paste(tab, "https://fruit.test/#line={code.first_bytes(size)}")
+    expect tab.texts(css(".invite [role=alert]"))
+      == ["No new friends. 1 link was cut short, so ask for it again."]
+  }
+
+  expect tab.stored(:local, "lemon-melon.friends") == some("\{}")
+  paste(tab, "https://fruit.test/#line={code}")
+  expect tab.texts(css(".news")) == ["4 new friends."]
+}
+
+test "someone in the middle of a game is told who's waiting, and sees nothing of their lines" {
+  var screens = List<Text>()
+  for seed in [1, 2] {
+    lines = some_lines(seed, 2)
+    sent = [Sorter { name: "Ann", line: lines[0] }, Sorter { name: "", line: lines[1] }]
+    tab = visits.open_with(players.play_up_to(3))
+    tab.store(:local, "lemon-melon.friends", "\{}")
+    tab.visit("/#line={link.encode_group(sent)}")
+    expect tab.has_text(css(".toasts"), "Ann and Somebody are waiting.")
+    expect turn_shown(tab) == "Fruit 4 of 40"
+    screens.push(tab.screen())
+    tab.close()
+  }
+
+  expect screens[0] == screens[1]
+}

@@ -1,8 +1,9 @@
 #!/usr/bin/env python3
-"""Where the browser won't copy, the player is still given their link.
+"""Where the browser won't copy, the player is still given their link, or the group's.
 
 It's a script because a page test's browser always copies.
 """
+import base64
 import json
 import re
 
@@ -84,6 +85,42 @@ def check(tab, refuse):
     tab.wait_for("body:not(:has(.toast))")
 
 
+def check_group(tab):
+    """The longest link of all can be read to its end on a phone, and gives all twelve people."""
+    names = [letter * 72 for letter in "ABCDEFGHIJKL"]
+    codes = [bytes([100, 200, 100, 100, 50, 20 + 5 * i, 50, 50, 72]) + name.encode()
+             for i, name in enumerate(names)]
+    arrive(tab, tab.address + "".join(
+        f"#line={base64.urlsafe_b64encode(code).decode()}" for code in codes))
+    deny_permission(tab)
+    tab.run("document.execCommand = () => false")
+    tab.click("[aria-label='Seat You']")
+    tab.click(f"[aria-label='Seat {names[-1]}']")
+    tab.click(".send-group button")
+    tab.wait_for(".address")
+    link = tab.run("document.querySelector('.address').innerText")
+    assert "copied" not in tab.run("document.body.innerText").lower(), "It's said to be copied."
+
+    tab.send("Emulation.setDeviceMetricsOverride", width=390, height=660, deviceScaleFactor=1,
+             mobile=False)
+    is_whole = tab.run("""[...document.querySelectorAll('.address')].every(shown =>
+      shown.getBoundingClientRect().right <= 390
+        && shown.scrollWidth <= shown.clientWidth && shown.scrollHeight <= shown.clientHeight)""")
+    assert is_whole, "The link is cut off."
+
+    # It goes once it's no longer the link of those who are seated.
+    tab.click(f"[aria-label='Seat {names[0]}']")
+    tab.wait_for("body:not(:has(.address))")
+
+    arrive(tab, link)
+    tab.wait_for(".seats, .toast")
+    seats = tab.run("[...document.querySelectorAll('.seats label')].map(seat => seat.innerText)")
+    assert seats == names + ["You"], f"The link gave: {seats}"
+
+
 for way in (deny_permission, remove_clipboard):
     with chromium.opened() as opened:
         check(opened, way)
+
+with chromium.opened() as opened:
+    check_group(opened)

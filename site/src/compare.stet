@@ -16,7 +16,11 @@ pub view Compare(own: Line) {
     <div class="people">
       if not friends.all.is_empty() { <People title="Friends" people={friends.all}/> }
       if friends.has_group {
-        <button class="person" aria-pressed={friends.is_group_chosen} on.click={friends.choose_group()}>
+        <button
+          class="person"
+          aria-pressed={friends.is_group_chosen}
+          on.click={friends.choose_group()}
+        >
           <Icon name={icons.users}/>"Everyone"
         </button>
       }

@@ -10,7 +10,12 @@ import ./picture { Picture }
 
 // `owner` is the friend whose line `own` is, if it isn't the player's.
 pub view Dispute(own: Line, rival: Friend, owner: Friend? = none) {
-  live pair = if owner is some(first) { both(first.title(), rival) } else { both(rival.title(), none) }
+  live pair = if owner is some(first) {
+    both(first.title(), rival)
+  } else {
+    both(rival.title(), none)
+  }
+
   live names = (owner?.title() else "You", rival.title())
   live stock = crate.stock()
   live my_lemons = crate.pack(@stock, own, rival.line)
@@ -27,7 +32,11 @@ pub view Dispute(own: Line, rival: Friend, owner: Friend? = none) {
       }
     </h1>
     <p class="muted">
-      if owner is none { "Going by your two lines, you’d" } else { "Going by their two lines, they’d" }
+      if owner is none {
+        "Going by your two lines, you’d"
+      } else {
+        "Going by their two lines, they’d"
+      }
       " give opposite labels to {@count.with_commas()} of the {@stock.size.with_commas()} fruit in the shop. The grocer takes no side."
     </p>
     <div class="crate">
@@ -98,7 +107,9 @@ view Camps(fruit: Fruit, people: List<Person>) {
 
 pub view BothLines(own: Line, rival: Friend, owner: Friend? = none) {
   <section class="part">
-    <h2>if owner is none { "Where your lines part" } else { "Where their lines part" }</h2>
+    <h2>
+      if owner is none { "Where your lines part" } else { "Where their lines part" }
+    </h2>
     <p class="muted">
       if owner is some(first) {
         "{first.title()}’s is solid and {rival.title()}’s is dashed."

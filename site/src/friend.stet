@@ -22,9 +22,7 @@ pub fn Person.title(self) -> Text { @friend?.title() else "You" }
 pub fn Person.who(self) -> Sorter? { @friend?.sorter() }
 
 // How a pair is named. The player is always the second.
-pub fn both(first: Str, second: Friend?) -> Text {
-  "{first} and {second?.title() else "you"}"
-}
+pub fn both(first: Str, second: Friend?) -> Text { "{first} and {second?.title() else "you"}" }
 
 pub fn who_is_waiting(friends: [Friend]) -> Text {
   require friends.size >= 2

@@ -16,3 +16,4 @@ h2 { font-size: 1.3rem; }
 [role="alert"] { font-size: 0.92rem; font-weight: 700; }
 
 .send-group { display: grid; justify-items: center; gap: 0.5rem; text-align: center; }
+.address { padding: 0.75rem; border: 1px solid var(--rule); border-radius: var(--radius); background: var(--tag); font-size: 0.85rem; text-align: start; word-break: break-all; user-select: all; }

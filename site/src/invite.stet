@@ -28,7 +28,15 @@ view Send(own: Line) {
 
     // Another tab may have changed the name since it was typed here.
     friends.set_name(@typed)
-    await copy_or_show(friends.make_link(own), "Your link is copied.")
+    address = friends.make_link(own)
+    if await Clipboard.write(address) {
+      toasts.show("Your link is copied.", kind: :success)
+    } else {
+      toasts.show(
+        "This browser wouldn’t copy it. Here it is to copy by hand: {address}",
+        duration: 0s,
+      )
+    }
   }
 
   <form on.submit={copy_link()}>
@@ -51,10 +59,23 @@ view Send(own: Line) {
 }
 
 pub view SendGroup() {
+  // A group's link can be too long for a notice, so one that the browser won't copy is shown here.
+  var uncopied: Text? = none
+
   action copy_link() {
     skip if running
 
-    await copy_or_show(friends.make_group_link(), "The group’s link is copied.")
+    address = friends.make_group_link()
+    is_copied = await Clipboard.write(address)
+    @uncopied = if is_copied { none } else { address }
+    if is_copied { toasts.show("The group’s link is copied.", kind: :success) }
+  }
+
+  // It would be the link of a group that's no longer the one on show.
+  task drop_stale_link {
+    restart on friends.seated, friends.name
+
+    @uncopied = none
   }
 
   <div class="send-group">
@@ -65,18 +86,11 @@ pub view SendGroup() {
         " Give your name below, or you’ll go without one."
       }
     </p>
+    if @uncopied is some(address) {
+      <p role="alert">"This browser wouldn’t copy it. Here it is to copy by hand:"</p>
+      <p class="address">{address}</p>
+    }
   </div>
-}
-
-fn copy_or_show(address: Text, success: Text) {
-  if await Clipboard.write(address) {
-    toasts.show(success, kind: :success)
-  } else {
-    toasts.show(
-      "This browser wouldn’t copy it. Here it is to copy by hand: {address}",
-      duration: 0s,
-    )
-  }
 }
 
 view Paste() {

@@ -25,6 +25,8 @@ pub fn Book.seats_taken(self) -> Int {
 
 // The friends are in the order that they were heard from, and the player is last.
 pub fn Book.seated(self, own: Line) -> List<Person> {
+  claim result.size == @seats_taken()
+
   seated = @friends.filter(friend => friend.is_seated).reversed()
   var people = seated.map(friend => Person { friend, line: friend.line })
   if @is_seated { people.push(Person { friend: none, line: own }) }
@@ -34,16 +36,30 @@ pub fn Book.seated(self, own: Line) -> List<Person> {
 // A book that was saved without numbers gets them here. In one that was saved without seats,
 // everyone asks for a seat, and the most recent get them.
 pub fn Book.settle(edit self) {
+  claim @seats_taken() <= 12 and @friends.size == old @friends.size
+
   @friends = told_apart(@friends)
-  var free = if @is_seated { seat_count - 1 } else { seat_count }
-  for edit friend in @friends {
-    if free == 0 { friend.is_seated = false }
-    if friend.is_seated { free -= 1 }
+  var taken = if @is_seated { 1 } else { 0 }
+  for i in 0..@friends.size {
+    invariant taken <= 12 and @friends.size == old @friends.size and @is_seated == old @is_seated
+    invariant taken
+      == @friends[..i].count(friend => friend.is_seated) + (if @is_seated { 1 } else { 0 })
+
+    if taken == seat_count { @friends[i].is_seated = false }
+    if @friends[i].is_seated { taken += 1 }
   }
 }
 
 // Someone who's in the book already keeps their number, and stays in or out.
 pub fn Book.add(edit self, friend: Friend) {
+  spec is_known = (old @friends).any(other => other.sorter() == friend.sorter())
+  spec has_room = old @seats_taken() < 12
+  claim every other in old @friends { @friends.has(other) }
+  claim @friends.size == old @friends.size + (if is_known { 0 } else { 1 })
+  claim @friends[0].sorter() == friend.sorter() and @is_seated == old @is_seated
+  claim @seats_taken()
+    == old @seats_taken() + (if not is_known and friend.is_seated and has_room { 1 } else { 0 })
+
   if @remove(friend.sorter()) is some(known) {
     @friends.insert(0, known)
     return
@@ -67,6 +83,9 @@ pub fn Book.remove(edit self, sorter: Sorter) -> ignorable Friend? {
 // Seats a friend, or the player if `who` is none, or sits them out. Returns false if they want a
 // seat and the seats are full.
 pub fn Book.set_seated(edit self, who: Sorter?, is_seated: Bool) -> ignorable Bool {
+  claim @seats_taken() <= max(12, old @seats_taken())
+  claim result or (is_seated and @seats_taken() >= 12 and identical(self, old self))
+
   is_full = @seats_taken() >= seat_count
   if who is some(sorter) {
     // Another tab may have forgotten them.

@@ -6,13 +6,13 @@ import ./link
 
 const page = "https://fruit.test/"
 
-pub table Cast | title: Str | code: Str {
-  ann          | "Ann"      | "ZGTIZDIyKDIDQW5u"  // A melon is a fruit whose color is over 40,
-  bo           | "Bo"       | "ZMhkZDI3MjICQm8"   // or whose size is over 55,
-  cy           | "Cy"       | "yGRkZC0yMjICQ3k"   // or whose shape is over 45,
-  di           | "Di"       | "ZGQAZDIyKDICRGk"   // or whose color is under 40,
-  ed           | "Ed"       | "ZMhkZDI2MjICRWQ"   // or whose size is over 54.
-  jo           | "Jo?"      | "ZGTIZDIyKDIDSm8_"  // This is Ann's very line.
+pub table Cast | code: Str {
+  ann          | "ZGTIZDIyKDIDQW5u"  // A melon is a fruit whose color is over 40,
+  bo           | "ZMhkZDI3MjICQm8"   // or whose size is over 55,
+  cy           | "yGRkZC0yMjICQ3k"   // or whose shape is over 45,
+  di           | "ZGQAZDIyKDICRGk"   // or whose color is under 40,
+  ed           | "ZMhkZDI2MjICRWQ"   // or whose size is over 54.
+  jo           | "ZGTIZDIyKDIDSm8_"  // This is Ann's very line.
 }
 
 pub fn Cast.line(self) -> Line { (link.decode(@code) else panic("the code isn't whole")).line }

@@ -40,6 +40,8 @@ pub fn told_apart(friends: [Friend]) -> List<Friend> {
 
   var told = List<Friend>(), titles = Set<Text>()
   for given in reverse friends {
+    invariant every other in told { titles.has(other.title()) }
+
     friend = numbered(given, titles)
     titles.add(friend.title())
     told.insert(0, friend)
@@ -49,6 +51,8 @@ pub fn told_apart(friends: [Friend]) -> List<Friend> {
 }
 
 pub fn numbered(given: Friend, taken: Set<Text>) -> Friend {
+  claim not taken.has(result.title()) and result == Friend { ..given, number: result.number }
+
   var friend = given
   while taken.has(friend.title()) { friend.number += 1 }
   friend

@@ -9,6 +9,7 @@ import ./line { Line }
 import ./link { Sorter }
 import ./regulars { regulars }
 import ./sorting
+import ./group_code
 
 live slot = storage.slot("lemon-melon.friends", Book {})
 live current = settled(@slot.value)
@@ -95,7 +96,7 @@ pub fn make_link(own: Line) -> Text { address_of(link.encode(send_self(own))) }
 pub fn make_group_link() -> Text {
   var sorters = List<Sorter>()
   for person in copy @seated { sorters.push(person.who() else send_self(person.line)) }
-  address_of(link.encode_group(sorters))
+  address_of(group_code.encode(sorters))
 }
 
 // The player as a link has them, which the book will know even if they change their name.

@@ -4,6 +4,7 @@ import ./link { Sorter }
 import ./tables { heading, open_to_compare, open_with_group, paste, toggle, who_is_seated }
 import ./visits { saved_game, sort, start_sorting, turn_shown }
 import ./players
+import ./group_code
 
 with test_tabs
 
@@ -52,7 +53,7 @@ test "the group's link has just those who are seated, without their numbers" {
   tab.click("Everyone")
   toggle(tab, ["Ann", "You"])
   expect who_is_seated(tab) == ["Bo", "Ann 2"]
-  expect copy_code(tab) == link.encode_group([
+  expect copy_code(tab) == group_code.encode([
     Sorter { name: "Bo", line: Cast.bo.line() },
     Sorter { name: "Ann", line: Cast.cy.line() },
   ])
@@ -93,7 +94,7 @@ test "someone in the middle of a game is told who's waiting, and sees nothing of
     sent = [Sorter { name: "Ann", line: lines[0] }, Sorter { name: "", line: lines[1] }]
     tab = visits.open_with(players.play_up_to(3))
     tab.store(:local, "lemon-melon.friends", "\{}")
-    tab.visit("/#line={link.encode_group(sent)}")
+    tab.visit("/#line={group_code.encode(sent)}")
     expect tab.has_text(css(".toasts"), "Ann and Somebody are waiting.")
     expect turn_shown(tab) == "Fruit 4 of 40"
     screens.push(tab.screen())

@@ -4,6 +4,7 @@ import codec
 import json { Json }
 import unicode
 import ./fruit { Fruit, Level }
+import ./group_code
 import ./line { Line, Weights }
 
 pub const marker = "line="
@@ -54,12 +55,18 @@ pub fn find_in(text: Str) -> Found {
   Found { sorters: sorters.keys(), cut_count }
 }
 
-fn read_link(text: Str) -> List<Sorter>? {
-  if read_at_start(text) is some(sorter) { [sorter] } else { read_group(text) }
+pub fn read_link(text: Str) -> List<Sorter>? {
+  // Whoever is found, the text begins with exactly their code.
+  claim if result is some(sorters) {
+    (sorters.size == 1 and text.starts_with(encode(sorters[0])))
+      or (1 <= sorters.size <= 26 and text.starts_with(group_code.encode(sorters)))
+  }
+
+  if text.starts_with("z") { group_code.read_at_start(text) } else { [try read_at_start(text)] }
 }
 
 // A code may hold _ and -, and so may the words after it, so only its header says where it ends.
-fn read_at_start(text: Str) -> Sorter? {
+pub fn read_at_start(text: Str) -> Sorter? {
   // Whoever is found, the text begins with exactly their code.
   claim if result is some(sorter) { text.starts_with(encode(sorter)) }
 
@@ -72,7 +79,7 @@ fn read_at_start(text: Str) -> Sorter? {
 }
 
 // A word that runs on past the end of a code may be standing in for a part that was cut off.
-fn runs_on(text: Str, end: Int) -> Bool {
+pub fn runs_on(text: Str, end: Int) -> Bool {
   text.bytes.get(end) is some('a'..='z' | 'A'..='Z' | '0'..='9')
 }
 
@@ -80,12 +87,15 @@ pub proof fn a_dash_or_underscore_spoils_no_code(sorter: Sorter, text: Str) {
   require text.starts_with(encode(sorter))
   require text.bytes.get(encode(sorter).size) is none | some('_' | '-')
   claim read_at_start(text) == some(sorter)
+  claim read_link(text) is some([found]) and found == sorter
 
   bytes = to_bytes(sorter)
   header = codec.base64_encoded(bytes[..header_size], codec.base64_url_safe)
   a_header_is_coded_alone(bytes)
   codec.base64_round_trip(bytes[..header_size], codec.base64_url_safe)
   prove text.first_bytes(12) == header
+  prove bytes[0] <= 200
+  prove header[0] != 'z'
 }
 
 // The header is a whole number of base64's groups, so what follows can't change its characters.
@@ -97,41 +107,6 @@ proof fn a_header_is_coded_alone(bytes: [u8]) {
   claim whole.starts_with(header)
 
   prove every k in 0..12 { whole[k] == header[k] }
-}
-
-// A group's code is a z, which no one person's begins with, and a letter that says how many they
-// are. So a code that's cut between two people isn't a smaller group's.
-pub fn encode_group(sorters: [Sorter]) -> Text {
-  require 1 <= sorters.size <= 26
-
-  var code: Text = "z"
-  code.push(u8(sorters.size - 1) + 'a')
-  code + encode_members(sorters)
-}
-
-// Each person's own code is followed by a dash. The last z is there so that marks can't make up
-// the end of a name that was cut off.
-fn encode_members(sorters: [Sorter]) -> Text {
-  first = sorters.first() else return "z"
-  encode(first) + "-" + encode_members(sorters[1..])
-}
-
-fn read_group(text: Str) -> List<Sorter>? {
-  counted = try text.strip_prefix("z")
-  letter = try counted.bytes.first()
-  if letter is not 'a'..='z' { return none }
-  read_members(try counted.strip_prefix(counted.first_bytes(1)), Int(letter - 'a') + 1)
-}
-
-fn read_members(text: Str, count: Size) -> List<Sorter>? {
-  if count == 0 {
-    return if text.starts_with("z") and not runs_on(text, 1) { [] } else { none }
-  }
-
-  first = try read_at_start(text)
-  var sorters = try read_members(try text.strip_prefix(encode(first) + "-"), count - 1)
-  sorters.insert(0, first)
-  sorters
 }
 
 // Each character of a code holds six bits.

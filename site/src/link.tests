@@ -118,7 +118,7 @@ test "every link in a text is found, in order, and each person once" (drawn: Lis
 const jo = Sorter { ..zoe, name: "Jo?" }
 
 // Links that people have already sent depend on this exact code too.
-expect encode_group([zoe, jo]) == "zbblClaQAtZDIJWm_DqyDwn42L-blClaQAtZDIDSm8_-z"
+expect group_code.encode([zoe, jo]) == "zbblClaQAtZDIJWm_DqyDwn42L-blClaQAtZDIDSm8_-z"
 
 type Few = List<Sorter> where it.size <= 11
 
@@ -126,19 +126,19 @@ test "a group's link is like each of their links, with any mark after it" (few: 
   sent = few + [jo]
   each_of_theirs = sent.map(sorter => "#line={encode(sorter)}").join(" ")
   for tail in ["", "_", "-", "-z", "--see you", ". {more}", "=", "-{encode(zoe)}-z"] {
-    found = find_in("_https://example.com/#line={encode_group(sent)}{tail}")
+    found = find_in("_https://example.com/#line={group_code.encode(sent)}{tail}")
     expect found == find_in("{each_of_theirs}{tail}") and found.sorters.has(jo)
   }
 
   for tail in ["a", "Z", "0"] {
-    expect find_in("#line={encode_group(sent)}{tail}") == Found { sorters: [], cut_count: 1 }
+    expect find_in("#line={group_code.encode(sent)}{tail}") == Found { sorters: [], cut_count: 1 }
   }
 }
 
 test "a group's link that's cut short gives nobody, whatever marks are stuck to it" (
   drawn: Sorter,
 ) {
-  code = encode_group([zoe, drawn, jo])
+  code = group_code.encode([zoe, drawn, jo])
   for size in 0..code.size {
     for tail in ["", "_", "-", "__", "-_", "--see you", "_".repeat(200), "-".repeat(200)] {
       expect find_in("#line={code.first_bytes(size)}{tail}") == Found { sorters: [], cut_count: 1 }

@@ -5,11 +5,11 @@ import storage
 import widgets/toasts
 import ./book { Book }
 import ./friend { Friend, Person, who_is_waiting }
+import ./group_code
 import ./line { Line }
 import ./link { Sorter }
 import ./regulars { regulars }
 import ./sorting
-import ./group_code
 
 live slot = storage.slot("lemon-melon.friends", Book {})
 live current = settled(@slot.value)

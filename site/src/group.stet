@@ -37,16 +37,7 @@ pub fn pack(stock: [Fruit], lines: [Line]) -> Compartment {
       or (any other in stock { smaller_camp(other, lines) > smaller_camp(fruit, lines) })
   }
 
-  splits = stock.map(fruit => split(fruit, lines))
-  prove every it in splits {
-    stock.has(it.fruit)
-      and it.smaller_camp == smaller_camp(it.fruit, lines)
-      and (it.smaller_camp > 0) == is_disputed(it.fruit, lines)
-  }
-
-  prove every fruit in stock { splits.has(split(fruit, lines)) }
-  prove splits.count(it => it.smaller_camp > 0) == stock.count(fruit => is_disputed(fruit, lines))
-  pack_splits(splits)
+  pack_splits(stock.map(fruit => split(fruit, lines)))
 }
 
 spec fn is_disputed(fruit: Fruit, lines: [Line]) -> Bool {

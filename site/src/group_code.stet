@@ -101,7 +101,6 @@ proof fn what_is_cut_is_not_read(text: Str, sorters: [Sorter]) {
       // The whole code begins with both of their codes, so they're the same person.
       link.a_dash_or_underscore_spoils_no_code(first, members(sorters))
       link.a_dash_or_underscore_spoils_no_code(found, members(sorters))
-      prove found == first
       what_is_cut_is_not_read(rest, sorters[1..])
     }
   }

@@ -94,7 +94,8 @@ pub proof fn a_dash_or_underscore_spoils_no_code(sorter: Sorter, text: Str) {
   a_header_is_coded_alone(bytes)
   codec.base64_round_trip(bytes[..header_size], codec.base64_url_safe)
   prove text.first_bytes(12) == header
-  prove bytes[0] <= 200
+
+  // So it's never taken for a group's code.
   prove header[0] != 'z'
 }
 

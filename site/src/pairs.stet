@@ -21,18 +21,11 @@ pub fn count_all(stock: [Fruit], lines: [Line]) -> List<Pair> {
   leans = lines.map(line => Leans { line, by_fruit: stock.map(fruit => line.lean(fruit)) })
   var pairs = List<Pair>()
   for first in 0..lines.size {
-    invariant every pair in pairs { is_exact(pair, stock, lines) }
-    invariant every a in 0..first {
-      every b in a + 1..lines.size { lists(pairs, a, b) }
-    }
-
     for second in first + 1..lines.size {
       invariant every pair in pairs { is_exact(pair, stock, lines) }
       invariant every a in 0..first {
         every b in a + 1..lines.size { lists(pairs, a, b) }
       }
-
-      invariant every b in first + 1..second { lists(pairs, first, b) }
 
       count = count_opposite(stock, leans[first], leans[second])
       pairs.push(Pair { first, second, count })

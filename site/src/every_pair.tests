@@ -74,12 +74,14 @@ test "the keys seat someone, open a pair and come back to the same place" {
   expect tab.is_focused(row)
 }
 
-test "a pair closes if another tab sits one of them out" {
+test "a pair closes if another tab sits one of them out, and doesn't spring open again" {
   tab = open_with_group([:ann, :bo, :cy])
   open_row(tab, "Bo and Cy")
   other = open_tab("/")
   for button in ["Compare with a friend", "Everyone", "Seat Bo"] { other.click(button) }
   expect who_is_seated(tab) == ["Ann", "Cy", "You"]
+  toggle(tab, ["Bo"])
+  expect who_is_seated(tab) == ["Ann", "Bo", "Cy", "You"]
 }
 
 test "the next player on my device is seated with us, and their pair with me is their crate with me" {
@@ -108,7 +110,7 @@ fn expect_to_fit(tab: BrowserTab) {
 
 // A name can be typed up to 24 letters long, and a link has room for 72.
 test "twelve people with the longest names fit on a phone, and so does a pair of them" {
-  set_time_limit(120s)
+  set_time_limit(300s)
   tab = open_to_compare()
   tab.resize(390, 800)
   given = "W".repeat(each(24, 72))

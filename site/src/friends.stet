@@ -81,6 +81,8 @@ pub fn choose_pair(first: Person, second: Person) {
 
 // `who` is none for the player.
 pub fn set_seated(who: Sorter?, is_in: Bool) {
+  // A pair that closed when another tab sat one of them out mustn't open again.
+  @chosen = :everyone
   if not change(it => it.set_seated(who, is_in)) {
     toasts.show("The seats are full. Sit someone else out first.")
   }

@@ -1,10 +1,10 @@
 // The share that each two in the group would dispute, and who's closest and furthest.
 import fields
 import extra/data_table { Query }
+import ./crate
 import ./friend { Person, both }
 import ./friends
 import ./pairs { Pair }
-import ./crate
 
 table End  | title: Str {
   closest  | "Closest"

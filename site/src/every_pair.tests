@@ -1,8 +1,8 @@
 import test_tabs { BrowserTab, css, open_tab }
 import ./cast { Cast, link_of, links, some_lines }
+import ./crate
 import ./tables { heading, open_to_compare, open_with_group, paste, toggle, who_is_seated }
 import ./visits { shows, sort }
-import ./crate
 
 with test_tabs
 

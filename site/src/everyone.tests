@@ -1,14 +1,15 @@
+import json
 import test_tabs { BrowserTab, css, open_tab }
 import ./cast { Cast, link_of, links, some_lines }
-import ./fruit { Label }
+import ./crate
+import ./fruit
+import ./group
+import ./line
+import ./players
 import ./tables {
   heading, open_to_compare, open_with_group, paste, reopen_everyone, toggle, who_is_seated,
 }
-import ./visits { shows, sort }
-import ./line
-import ./players
-import ./group
-import ./crate
+import ./visits { shows }
 
 with test_tabs
 
@@ -149,4 +150,35 @@ test "two tabs can't both take the last seat" {
   toggle(tab, ["G13"])
   expect tab.has_text(css(".toasts"), "The seats are full")
   expect tab.is_checked("Seat G12") and not tab.is_checked("Seat G13")
+}
+
+test "of thirteen friends who were saved before there were seats, the latest eleven are seated" {
+  set_time_limit(120s)
+  tab = open_to_compare()
+  saved = List.filled_by(13, i => {
+    "\{\"name\":\"G{13 - i}\",\"line\":{json.encode(Cast.ann.line())},\"number\":1}"
+  })
+
+  tab.store(:local, "lemon-melon.friends", "\{\"name\":\"Pat\",\"friends\":[{saved.join(",")}]}")
+  tab.click("Everyone")
+  latest = List.filled_by(11, i => "G{i + 3}")
+  expect who_is_seated(tab) == latest + ["You"]
+  toggle(tab, ["You"])
+  reopen_everyone(tab)
+  expect who_is_seated(tab) == latest and friend_count(tab) == 13
+}
+
+test "nobody in a group is called wrong or the odd one out, even if they stand alone" {
+  tab = open_with_group([:ann, :jo, :di])
+  toggle(tab, ["You"])
+  screen = tab.screen().lower_ascii()
+  expect screen.contains("the group would dispute") and screen.contains("furthest")
+  for word in ["wrong", "correct", "mistake", "should", "odd", "majority", "minority", "wins"] {
+    expect not screen.contains(word)
+  }
+}
+
+test "no run of clicks, keys and reloads breaks a group" {
+  set_time_limit(240s)
+  open_with_group([:ann, :bo, :cy]).run_random_steps(40)
 }

@@ -1,10 +1,10 @@
 import test_tabs { BrowserTab, css, open_tab }
 import ./cast { Cast, link_of, some_lines }
-import ./link { Sorter }
-import ./tables { heading, open_to_compare, open_with_group, paste, toggle, who_is_seated }
-import ./visits { saved_game, sort, start_sorting, turn_shown }
-import ./players
 import ./group_code
+import ./link { Sorter }
+import ./players
+import ./tables { open_with_group, paste, toggle, who_is_seated }
+import ./visits { sort, turn_shown }
 
 with test_tabs
 
@@ -102,4 +102,13 @@ test "someone in the middle of a game is told who's waiting, and sees nothing of
   }
 
   expect screens[0] == screens[1]
+}
+
+test "all twelve in a group's link are waiting, and their names fit on a phone" {
+  sent = some_lines(1, 12).map(line => Sorter { name: link.tidy_name("W".repeat(24)), line })
+  tab = open_tab("/#line={group_code.encode(sent)}")
+  tab.resize(390, 800)
+  expect tab.has_text(css(".invitation"), "W 11 and {sent[0].name} 12 are waiting.")
+  box = tab.bounding_box(css(".invitation"))
+  expect box.x >= 0.0 and box.x + box.width <= 390.0
 }

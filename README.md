@@ -32,7 +32,8 @@ It's written in Stet, whose pages are experimental and have been tried mostly in
 - **The stock's levels go in tens.** For two friends who go by the same one feature, the share in dispute can be five points off the share of all fruit, and the crate can be empty though the map shows a thin purple strip.
 - **A player can cheat themselves.** They can read or edit the guesses in the browser's storage. And if the browser can't save, which the page tells them, a reload goes back to a fruit whose guess they've seen. No score goes in a link.
 - **A link with a letter or a digit stuck to its end is refused** as cut short. One that's followed by `_`, `-` or any other mark is taken.
-- **A link has no checksum.** If one loses just the end of its name, and what's stuck to it happens to fill the gap, it's a whole link for a name that ends differently. The line is still the one that was sent.
+- **A link has no checksum.** If one person's loses just the end of its name, and what's stuck to it happens to fill the gap, it's a whole link for a name that ends differently. The line is still the one that was sent. A group's link ends in a letter, so marks alone can't make it whole.
+- **Your own link is known only by its name and line.** The page remembers the names that you've copied it with, but not those from before there were groups, or from another browser. Under a name that it doesn't know, your link is a friend with your very line.
 
 ## Its rules
 
@@ -55,11 +56,15 @@ Distances are in levels, on features that run from 0 to 100. A fruit is 12 from 
 | **Your fruit is the most ambiguous possible.** | It's exactly on your estimated line, so no fruit is closer. Of those on the line it's the nearest to half turned, but for rounding: no other's squared distance is more than 4 smaller. The others that are shown are less than a level off the line. The calls that the line matches are counted exactly. A line is said to run along the end of the range just when one of its sides has no fruit. | That it's near a simulated player's true line, that there are any others, and that they look unlike each other. The caption says that a touch tips it either way only if one does. |
 | **You're told what sways you only if your line sets fruit apart.** | The check for that is exact: it passes just when some fruit is on each side of the line. | That the heading, the shares and "says melon" show just when it passes, and that anyone who gave both labels is told how many calls their line matches. |
 | **The crate holds real disputes.** | One line calls each of its fruit a lemon, and the other a melon. A side has up to six of the stock, and none twice. Each side's count is exact for the stock that it's given, and a side is empty only if that's 0. | The stock is the 14,641 fruit whose levels are multiples of ten. Both friends see the same crate. Only someone with your very line has "nothing to dispute". |
-| **A link gives just what was sent.** | A link's code reads back as the same name and line, alone or with `_` or `-` and then anything at all after it. A name and line are read only from text that begins with exactly their code. No pasted text crashes or hangs the search for one. | Finding where the code begins, among other words or in the address. A link, or a device that's passed on, carries your own line. If the browser won't copy your link, a notice shows all of it until you close it. A link that's cut short is refused, and sticking `_` or `-` to it never gives another line. |
+| **A link gives just what was sent.** | A link's code reads back as the same name and line, alone or with `_` or `-` and then anything at all after it. A name and line are read only from text that begins with exactly their code, or their group's. No pasted text crashes or hangs the search for links. | Finding where each code begins, among other words or in the address. That each person is taken once and in order, that your own link is skipped, and the counts of new friends and cut links. A link, or a device that's passed on, carries your own line. If the browser won't copy your link, a notice shows all of it until you close it. A link that's cut short is refused, and sticking `_` or `-` to it never gives another line. |
+| **A group's crate holds its most even disputes.** | The count is exact for the stock that it's given. Each fruit is from that stock, is a lemon to one line and a melon to another, and has a smaller camp as large as any there. There are six different ones, or else every such fruit. The check for "nothing to dispute" passes just when all the lines are the same. | That the fruit are ones that people are sure of, and look unlike each other. Each shows each seated person once, where their line puts them. Nobody is called wrong or the odd one out. |
+| **A group sees the same on every device.** | The same lines give the same count and the same fruit in the same order, whatever order they come in. Those rules aren't given any names. Every pair is listed, with the count that the two sides of their own crate add up to. The closest and furthest are just those with the least and the most, and there are none just when all tie. | That the page passes exactly the seated lines, and puts the right names to each pair. A pair opens the fruit that those two would see. |
+| **A group's link gives everyone or nobody.** | Its code reads back as exactly the names and lines that were sent, in order, unless a letter or a digit is stuck to it. One that stops short of its end, anywhere, gives nobody. A group is read only from text that begins with exactly its code. | That it holds just those who are seated, and is shown whole if the browser won't copy it. A cut one gives nobody with marks stuck to it either. Someone who's still sorting sees only names. |
+| **There are twelve seats.** | A book of friends that's been read has at most twelve people seated, whatever was saved. Adding a new friend takes a seat only if one is free, and changes nobody else's seat or number. A known friend keeps theirs. Seating someone never makes thirteen, and is refused only if the seats are full. | Who ends up seated, against a plain model, and for friends who were saved before there were seats. Reloads, two tabs, forgetting, Undo and passing the device on. |
 | **Friends aren't mixed up.** | Numbering those who share a name leaves no two called the same. | Each keeps their number, whoever else comes or goes, and is called by it everywhere. A double click forgets only one. |
 | **A game is cleared only if you say so.** | The step that clears it runs only after a yes in a dialog. | That it clears only the game that you were asked about. A tab that's out of date can't replace, clear or take back a game that it hasn't shown. Passing the device on keeps your line, even when storage is full. |
 
-Page tests also read back the figures, the pictures and the map, and try double clicks, held keys, interrupted swipes, two tabs, full or damaged storage, and a phone's screen.
+Page tests also read back the figures, the pictures and the map, and try double clicks, held keys, interrupted swipes, two tabs, full or damaged storage, the keyboard, and a phone's screen, upright and sideways. Speed was measured by hand, in Chromium: changing one of twelve seats took about 40 ms, and pasting 1,000 different people's links took under half a second.
 
 ## Choices that the brief left open
 
@@ -68,13 +73,19 @@ Page tests also read back the figures, the pictures and the map, and try double 
 - The guesses are within 12 of the line, and not as close as the last doubtful cases, where any guess would be a coin toss.
 - If you give everything one label, your line runs along the very end of the range. So does a fitted line that would miss the range altogether. Such a line sets no fruit apart, so you aren't told what sways you. If you gave both labels, you're still told how many of your calls it matches.
 - Your line is hidden until the end, so that it can't steer you. No call is taken for 0.3 seconds after another, so that a double click can't label a fruit unseen.
+- In a group's crate, the first fruit is the one that people are surest of, where someone who's near their line counts most. The rest are as unlike each other as they can be, and come from the surest quarter while that lasts.
+- When the device is passed on, the next player is seated first, and the last one then takes a seat if there's another. If twelve friends are seated, nobody is moved, and both sit out.
+- Undo brings a forgotten friend back in or out as they were, or out if the seats have filled.
+- After you start over, a link to your earlier line isn't your own, so you can compare with it.
+- Only `#line=` without a whole code counts as a link that's cut short, and not a word such as "deadline=".
+- The first screen names all of your friends as waiting, seated or not.
 
 ## The code
 
 It's all in site/src, where each file's tests and styles are next to it. The scripts in test/ drive the built page in Chromium.
 
-- **Rules:** `fruit`, `line`, `fit`, `schedule`, `specimens`, `game`, `tally`, `portrait`, `crate`, `link` and `friend`. `sketch` and `slice` are geometry.
-- **State:** `sorting` has the game, and `friends` has the names and lines. `keys` and `fresh_start` act on them.
+- **Rules:** `fruit`, `line`, `fit`, `schedule`, `specimens`, `game`, `tally`, `portrait`, `crate`, `group`, `pairs`, `link`, `group_code`, `friend` and `book`. `sketch` and `slice` are geometry.
+- **State:** `sorting` has the game, and `friends` has the names, lines and seats. `keys` and `fresh_start` act on them.
 - **Screens:** `app` chooses among `welcome`, `counter` and `ending`. The rest are their parts.
 
-It uses Stet's look, icons, tabs, dialog, toasts, shortcuts and gestures. It leaves extra/undo, since taking back is a proved rule of the game and has to stop at the first guess; extra/zoomable, since a press on the map picks a fruit and there's nothing to zoom into; and extra/data_table, since its lists are rows of pictures and not tables.
+It uses Stet's look, icons, tabs, dialog, toasts, shortcuts and gestures, and extra/data_table for a group's pairs. It leaves extra/undo, since taking back is a proved rule of the game and has to stop at the first guess; extra/zoomable, since a press on the map picks a fruit and there's nothing to zoom into; and the combobox's MultiSelect, since the seats are a few checkboxes that should all stay in view.

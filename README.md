@@ -27,6 +27,13 @@ It's written in Stet, whose pages are experimental and have been tried mostly in
 - **Pasting** takes every whole link in order, and each person once, and says how many friends are new and how many links were cut short. It skips your own link, under any name that you've copied it with. Several friends open Everyone, and one opens your crate with them.
 - **The group's link** has the names and lines of those seated, and works as their own links would. If it's cut short, it adds nobody. Someone who's still sorting is told only who's waiting.
 
+## Renaming a friend
+
+- **Rename** is beside Forget, on a friend's crate, and not on a regular's. Its field starts with what they're called now, and takes the same names as "Your name", without spaces at the ends. Enter or Save keeps what you typed, and Escape or Cancel changes nothing. Saving it blank goes back to the name that they sent.
+- **The page calls them that everywhere,** after a reload, Start over or passing the device on too. They keep their place in the list, and stay in or out of their seat.
+- **The name stays in this browser.** The group's link has the name that they sent, and their own link still adds nobody. Forgetting them forgets the name, and Undo brings it back.
+- **No two friends are called the same.** If another friend is called what you typed, the one that you're renaming gets the first number that's free, as in "Ann 2", and the other is left alone. That goes for a return to the name that they sent, too.
+
 ## Limits
 
 - **The stock's levels go in tens.** For two friends who go by the same one feature, the share in dispute can be five points off the share of all fruit, and the crate can be empty though the map shows a thin purple strip.

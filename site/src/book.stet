@@ -66,7 +66,7 @@ pub fn Book.add(edit self, friend: Friend) {
   }
 
   arrival = Friend { ..friend, is_seated: friend.is_seated and @seats_taken() < seat_count }
-  @friends.insert(0, numbered(arrival, Set.of(@friends.map(other => other.title()))))
+  @friends.insert(0, numbered(arrival, @titles()))
 }
 
 // Returns how many of them are new.
@@ -79,6 +79,17 @@ pub fn Book.add_all(edit self, sorters: [Sorter]) -> Int {
 pub fn Book.remove(edit self, sorter: Sorter) -> ignorable Friend? {
   @friends.remove(try @friends.find_where(friend => friend.sorter() == sorter))
 }
+
+// A blank nickname goes back to the name that they sent. If another friend is called that already,
+// it's this one who takes a number.
+pub fn Book.rename(edit self, sorter: Sorter, nickname: Name) {
+  // Another tab may have forgotten them.
+  at = @friends.find_where(friend => friend.sorter() == sorter) else return
+  renamed = Friend { ..@friends.remove(at), nickname, number: 1 }
+  @friends.insert(at, numbered(renamed, @titles()))
+}
+
+fn Book.titles(self) -> Set<Text> { Set.of(@friends.map(friend => friend.title())) }
 
 // Seats a friend, or the player if `who` is none, or sits them out. Returns false if they want a
 // seat and the seats are full.

@@ -96,3 +96,33 @@ test "the seats match a plain model" (steps: List<Step>) {
     }
   }
 }
+
+fn titles_in(book: Book) -> List<Text> { book.friends.map(it => it.title()).reversed() }
+
+test "a friend who's given a name that's taken gets a number, and nobody else does" {
+  var book = with_guests(3)
+  book.rename(guest(0), "G2")
+  book.rename(guest(1), "G2")
+  book.settle()
+  expect titles_in(book) == ["G2 2", "G2 3", "G2"]
+
+  // The name that they sent can be taken while they aren't using it.
+  book.rename(guest(2), "G0")
+  book.rename(guest(0), "")
+  book.rename(guest(1), "")
+  book.settle()
+  expect titles_in(book) == ["G0 2", "G1", "G0"]
+}
+
+test "a newcomer is numbered by what the others are called now, and not by what they sent" {
+  var book = with_guests(1)
+  book.rename(guest(0), "G1")
+  _ = book.add_all([guest(1), Sorter { name: "G0", line: by_rind(70) }])
+  expect titles_in(book) == ["G1", "G1 2", "G0"]
+}
+
+test "renaming someone who's been forgotten changes nothing" {
+  var book = with_guests(2)
+  book.rename(guest(2), "Kim")
+  expect book == with_guests(2)
+}

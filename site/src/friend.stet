@@ -4,13 +4,24 @@ import ./line { Line }
 import ./link { Name, Sorter }
 
 // Someone who has sorted twice, or two people who share a name, are told apart by a number.
-pub data Friend { name: Name, line: Line, number: Int = 1, is_seated: Bool = true }
+pub data Friend {
+  // The name that they sent, by which links know them.
+  name: Name,
+  line: Line,
+  number: Int = 1,
+  is_seated: Bool = true,
+
+  // What the player has renamed them to, if it isn't blank. It never goes in a link.
+  nickname: Name = "",
+}
+
 pub Friend is Json
 
 pub fn Friend.sorter(self) -> Sorter { Sorter { name: @name, line: @line } }
 
 pub fn Friend.title(self) -> Text {
-  name = if @name.is_blank() { "Somebody" } else { @name }
+  given = if @nickname.is_blank() { @name } else { @nickname }
+  name = if given.is_blank() { "Somebody" } else { given }
   if @number == 1 { name } else { "{name} {@number}" }
 }
 

@@ -80,12 +80,15 @@ pub fn Book.remove(edit self, sorter: Sorter) -> ignorable Friend? {
   @friends.remove(try @friends.find_where(friend => friend.sorter() == sorter))
 }
 
-// A blank nickname goes back to the name that they sent. If another friend is called that already,
-// it's this one who takes a number.
-pub fn Book.rename(edit self, sorter: Sorter, nickname: Name) {
+// A blank goes back to the name that they sent. If another friend has the new name already, it's
+// this one who takes a number.
+pub fn Book.rename(edit self, sorter: Sorter, typed: Str) {
   // Another tab may have forgotten them.
   at = @friends.find_where(friend => friend.sorter() == sorter) else return
-  renamed = Friend { ..@friends.remove(at), nickname, number: 1 }
+
+  // A title with its number can be too long for a name, so one that's left as it was isn't cut.
+  if typed == @friends[at].title() { return }
+  renamed = Friend { ..@friends.remove(at), nickname: link.tidy_name(typed), number: 1 }
   @friends.insert(at, numbered(renamed, @titles()))
 }
 

@@ -6,7 +6,9 @@ import ./friend { Friend }
 import ./friends
 import ./invite { Invite }
 import ./line { Line }
+import ./link
 import ./regulars { regulars }
+import ./rename { Rename }
 
 pub view Compare(own: Line) {
   <div class="compare">
@@ -30,15 +32,14 @@ pub view Compare(own: Line) {
     if not friends.all.is_empty() { <Invite own={own}/> }
     if not friends.is_group_chosen { <BothLines own={own} rival={friends.rival}/> }
     if not friends.is_group_chosen and friends.all.has(friends.rival) {
-      // With the key, the next friend gets a new button, which the rest of a double click can't
-      // press.
-      <button
-        key={friends.rival.title()}
-        class="ghost small forget"
-        on.click={friends.forget(friends.rival)}
-      >
-        "Forget {friends.rival.title()}"
-      </button>
+      // With the key, the next friend gets new buttons, which the rest of a double click can't
+      // press, and no name that was being typed for the last one.
+      <div key={link.encode(friends.rival.sorter())} class="friend-actions">
+        <Rename friend={friends.rival}/>
+        <button class="ghost small forget" on.click={friends.forget(friends.rival)}>
+          "Forget {friends.rival.title()}"
+        </button>
+      </div>
     }
   </div>
 }

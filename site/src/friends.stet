@@ -93,6 +93,8 @@ pub fn set_name(typed: Str) {
   change(it => it.name = copy tidy)
 }
 
+pub fn rename(friend: Friend, typed: Str) { change(it => it.rename(friend.sorter(), typed)) }
+
 pub fn make_link(own: Line) -> Text { address_of(link.encode(send_self(own))) }
 
 pub fn make_group_link() -> Text {

@@ -1,0 +1,2 @@
+h2 { overflow-wrap: anywhere; }
+.muted { font-size: 0.92rem; }

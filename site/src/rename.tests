@@ -1,0 +1,152 @@
+import test_tabs { BrowserTab, css, open_tab, role, wait }
+import ./cast { Cast, link_of, links }
+import ./tables { heading, open_to_compare, open_with_group, paste, toggle, who_is_seated }
+
+with test_tabs
+
+// These came with no name, and have Bo's line and Cy's.
+const by_size = "https://fruit.test/#line=ZMhkZDI3MjIA"
+const by_shape = "https://fruit.test/#line=yGRkZC0yMjIA"
+
+fn listed(tab: BrowserTab) -> List<Text> { tab.texts(css("[aria-label=Friends] button")) }
+
+fn saved_book(tab: BrowserTab) -> Text? { tab.stored(:local, "lemon-melon.friends") }
+
+fn begin(tab: BrowserTab, title: Str, typed: Str) {
+  for button in [title, "Rename"] { tab.click(button) }
+  tab.type("Their name", typed)
+}
+
+fn save_as(tab: BrowserTab, title: Str, typed: Str) {
+  begin(tab, title, typed)
+  tab.click("Save")
+}
+
+// Ann, Somebody and Somebody 2 are seated, and Pat sits out.
+fn open_three() -> BrowserTab {
+  tab = open_to_compare()
+  tab.type("Your name", "Pat")
+  paste(tab, "{links([:ann])} {by_size} {by_shape}")
+  toggle(tab, ["You"])
+  tab
+}
+
+fn pictures(tab: BrowserTab, rows: Str) -> List<(Text?, Text?)> {
+  expect tab.count(css(rows)) == 6
+  List.filled_by(6, i => {
+    within = "{rows}:nth-child({i + 1})"
+    (tab.attribute(css("{within} .stripes"), "d"), tab.attribute(css("{within} .skin"), "fill"))
+  })
+}
+
+fn our_fruit(tab: BrowserTab) -> List<(Text?, Text?)> {
+  pictures(tab, ".my-lemons li") + pictures(tab, ".my-melons li")
+}
+
+test "the keys alone rename a friend, whose crate and map change only in name" {
+  set_time_limit(120s)
+  tab = open_three()
+  expect listed(tab) == ["Somebody 2", "Somebody", "Ann"]
+  tab.press_in("Somebody 2", "enter")
+  (words, fruit) = (tab.texts(css(".dispute, .part")), our_fruit(tab))
+
+  tab.focus("Forget Somebody 2")
+  for key in ["shift+tab", "enter"] { tab.press(key) }
+  expect tab.is_focused("Their name") and tab.value("Their name") == "Somebody 2"
+  for key in ["space", "K", "i", "m", "space", "enter"] { tab.press(key) }
+  expect tab.is_focused("Rename") and tab.count(css("dialog")) == 0
+
+  expect heading(tab).starts_with("Kim and you would dispute")
+  expect tab.texts(css(".dispute, .part")) == words.map(it => it.replace("Somebody 2", "Kim"))
+  expect our_fruit(tab) == fruit
+  expect tab.texts(css(".labels .tag")) == ["You: lemon", "Kim: melon", "You: melon", "Kim: lemon"]
+  expect tab.texts(css(".verdicts .tag"))[1].starts_with("Kim: ")
+  expect tab.texts(css(".forget")) == ["Forget Kim"]
+
+  save_as(tab, "Somebody", "Lee")
+  tab.reload()
+  tab.click("Open your crate with Kim")
+  expect listed(tab) == ["Kim", "Lee", "Ann"]
+}
+
+test "Escape and Cancel change nothing, and a blank goes back to the name that they sent" {
+  set_time_limit(120s)
+  tab = open_three()
+  before = saved_book(tab)
+  for is_by_key in [true, false] {
+    begin(tab, "Ann", "Annie")
+    if is_by_key { tab.press("escape") } else { tab.click("Cancel") }
+    expect saved_book(tab) == before and heading(tab).starts_with("Ann and you")
+    expect tab.is_focused("Rename") and tab.count(css("dialog")) == 0
+  }
+
+  tab.click("Rename")
+  expect tab.value("Their name") == "Ann"
+  tab.press("escape")
+  for blank in ["   ", "", "\u{a0}\u{3000}"] {
+    save_as(tab, "Ann", "Annie")
+    expect listed(tab) == ["Somebody 2", "Somebody", "Annie"]
+    save_as(tab, "Annie", blank)
+    expect listed(tab) == ["Somebody 2", "Somebody", "Ann"]
+  }
+}
+
+test "the regulars can't be renamed" {
+  tab = open_with_group([:ann])
+  expect tab.is_visible("Rename")
+  for regular in ["The painter", "The porter", "The juggler"] {
+    tab.click(regular)
+    expect heading(tab).starts_with(regular) and not tab.is_visible("Rename")
+  }
+}
+
+test "the field takes just what Your name does" {
+  typed = each("Zoë <b>&", "x".repeat(25), "瓜".repeat(25), "🍋".repeat(12), " a  b ")
+  tab = open_with_group([:ann])
+  tab.type("Your name", typed)
+  save_as(tab, "Ann", typed)
+  renamed = listed(tab)
+  for button in ["Forget {renamed[0]}", "Pass this device", "Pass it on"] { tab.click(button) }
+  expect tab.texts(css(".invitation b")) == ["{renamed[0]} has drawn a line."]
+}
+
+test "saving the field as it opened changes nothing, even if that's more than it would take" {
+  given = "W".repeat(each(3, 24, 71))
+  tab = open_to_compare()
+  paste(tab, "{link_of(given, Cast.ann.line())} {link_of(given, Cast.bo.line())}")
+  before = saved_book(tab)
+  for button in ["{given} 2", "Rename", "Save"] { tab.click(button) }
+  expect saved_book(tab) == before and tab.count(css("dialog")) == 0
+}
+
+test "a double click opens the field once, and one on Save presses nothing behind it" {
+  tab = open_with_group([:ann])
+  tab.double_click("Rename")
+  tab.type("Their name", "Annie")
+  tab.double_click("Save")
+  expect listed(tab) == ["Annie"] and tab.count(css("dialog, .toast")) == 0
+}
+
+test "a name that's being typed goes only to that friend, whatever another tab does meanwhile" {
+  tab = open_with_group([:ann])
+  tab.click("Rename")
+  tab.type("Their name", "Annie")
+  other = open_tab("/#line={Cast.bo.code}")
+  save_as(other, "Bo", "Bob")
+  tab.click("Save")
+  expect listed(tab) == ["Bob", "Annie"] and listed(other) == listed(tab)
+
+  begin(tab, "Annie", "Anna")
+  for button in ["Annie", "Forget Annie"] { other.click(button) }
+  expect listed(tab) == ["Bob"] and tab.count(css("dialog")) == 0
+}
+
+test "a tab that's out of date saves what's in its field, and keeps the rest of the newer book" {
+  tab = open_with_group([:ann, :bo])
+  for (title, typed) in [("Ann", "Annie"), ("Bo", "Bob")] { save_as(tab, title, typed) }
+  newer = saved_book(tab)
+  for title in ["Annie", "Bob"] { save_as(tab, title, "") }
+  tab.store(:local, "lemon-melon.friends", newer, is_heard: false)
+  save_as(tab, "Ann", "Ann")
+  expect listed(tab) == ["Bob", "Ann"]
+}

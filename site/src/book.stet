@@ -80,6 +80,14 @@ pub fn Book.remove(edit self, sorter: Sorter) -> ignorable Friend? {
   @friends.remove(try @friends.find_where(friend => friend.sorter() == sorter))
 }
 
+// Undoes forgetting a friend. If their link has come again meanwhile, it came without the nickname.
+pub fn Book.bring_back(edit self, friend: Friend) {
+  @add(friend)
+  if not friend.nickname.is_blank() and @friends[0].nickname != friend.nickname {
+    @rename(friend.sorter(), friend.nickname)
+  }
+}
+
 // A blank goes back to the name that they sent. If another friend has the new name already, it's
 // this one who takes a number.
 pub fn Book.rename(edit self, sorter: Sorter, typed: Str) {

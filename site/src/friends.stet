@@ -157,7 +157,7 @@ fn report(new_count: Int, cut_count: Int) -> Text {
 }
 
 fn remember(friend: Friend) {
-  change(it => it.add(friend))
+  change(it => it.bring_back(friend))
   @chosen = :latest
 }
 

@@ -150,3 +150,49 @@ test "a tab that's out of date saves what's in its field, and keeps the rest of 
   save_as(tab, "Ann", "Ann")
   expect listed(tab) == ["Bob", "Ann"]
 }
+
+fn open_renamed() -> BrowserTab {
+  tab = open_three()
+  for (title, typed) in [("Somebody 2", "Kim"), ("Somebody", "Lee")] { save_as(tab, title, typed) }
+  tab
+}
+
+test "a renamed friend's link adds nobody, and opens our crate under my name for them" {
+  tab = open_renamed()
+  paste(tab, by_shape)
+  expect tab.texts(css(".news")) == ["No new friends."] and listed(tab) == ["Kim", "Lee", "Ann"]
+  expect heading(tab).starts_with("Kim and you would dispute")
+}
+
+test "a friend's new name is forgotten with them, comes back by Undo, and is passed on" {
+  set_time_limit(120s)
+  tab = open_renamed()
+  for button in ["Kim", "Forget Kim"] { tab.click(button) }
+  expect tab.is_visible("Kim is forgotten.") and listed(tab) == ["Lee", "Ann"]
+  for button in ["Undo", "Everyone"] { tab.click(button) }
+  expect who_is_seated(tab) == ["Ann", "Lee", "Kim"]
+
+  for button in ["Lee", "Forget Lee"] { tab.click(button) }
+  paste(tab, by_size)
+  expect tab.texts(css(".news")) == ["1 new friend."] and listed(tab) == ["Somebody", "Kim", "Ann"]
+
+  for button in ["Pass this device", "Pass it on"] { tab.click(button) }
+  expect tab.texts(css(".invitation b")) == ["Ann, Kim, Somebody and Pat are waiting."]
+}
+
+test "Undo brings back my name for a friend even if their link has come again meanwhile" {
+  tab = open_renamed()
+  tab.click("Forget Lee")
+  paste(tab, by_size)
+  expect listed(tab) == ["Somebody", "Kim", "Ann"]
+  tab.click("Undo")
+  expect listed(tab) == ["Lee", "Kim", "Ann"]
+}
+
+test "a friend whose name was taken while they were forgotten comes back with a number" {
+  tab = open_renamed()
+  tab.click("Forget Lee")
+  save_as(tab, "Ann", "Lee")
+  tab.click("Undo")
+  expect listed(tab) == ["Lee 2", "Kim", "Lee"] and heading(tab).starts_with("Lee 2 and you")
+}

@@ -1,7 +1,9 @@
 import test_tabs { BrowserTab, css, open_tab }
 import ./cast { Cast, link_of, links, some_lines }
 import ./crate
-import ./tables { heading, open_to_compare, open_with_group, paste, toggle, who_is_seated }
+import ./tables {
+  expect_to_fit, heading, open_to_compare, open_with_group, paste, toggle, who_is_seated,
+}
 import ./visits { shows, sort }
 
 with test_tabs
@@ -97,15 +99,6 @@ test "the next player on my device is seated with us, and their pair with me is 
   expect share.ends_with("%") and rows(tab).any(it => it.starts_with("Pat and you {share} ("))
   open_row(tab, "Pat and you")
   expect tab.texts(css(".dispute, .part")) == crate_with_pat
-}
-
-fn expect_to_fit(tab: BrowserTab) {
-  expect not tab.overflows_horizontally(css("html, .pairs, .camps, .seats"))
-
-  // The page clips what's too wide for it, so each thing has to be measured.
-  for box in tab.bounding_boxes(css("main :is(button, label, h1, p, dt, dd, td, .tag)")) {
-    expect box.x >= 0.0 and box.x + box.width <= 390.0
-  }
 }
 
 // A name can be typed up to 24 letters long, and a link has room for 72.

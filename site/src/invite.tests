@@ -112,3 +112,13 @@ test "all twelve in a group's link are waiting, and their names fit on a phone" 
   box = tab.bounding_box(css(".invitation"))
   expect box.x >= 0.0 and box.x + box.width <= 390.0
 }
+
+test "a new player who opens a link of twelve takes a seat, so the last in it sits out" {
+  set_time_limit(120s)
+  lines = some_lines(1, 12)
+  sent = List.filled_by(12, i => Sorter { name: link.tidy_name("G{i + 1}"), line: lines[i] })
+  tab = tables.open_to_compare()
+  tab.visit("/#line={group_code.encode(sent)}")
+  expect who_is_seated(tab) == List.filled_by(11, i => "G{i + 1}") + ["You"]
+  expect not tab.is_checked("Seat G12")
+}

@@ -1,6 +1,9 @@
 import test_tabs { BrowserTab, css, open_tab, role, wait }
 import ./cast { Cast, link_of, links }
-import ./tables { heading, open_to_compare, open_with_group, paste, toggle, who_is_seated }
+import ./tables {
+  expect_to_fit, heading, open_to_compare, open_with_group, paste, reopen_everyone, toggle,
+  who_is_seated,
+}
 
 with test_tabs
 
@@ -101,6 +104,7 @@ test "the regulars can't be renamed" {
 }
 
 test "the field takes just what Your name does" {
+  set_time_limit(120s)
   typed = each("Zoë <b>&", "x".repeat(25), "瓜".repeat(25), "🍋".repeat(12), " a  b ")
   tab = open_with_group([:ann])
   tab.type("Your name", typed)
@@ -195,4 +199,93 @@ test "a friend whose name was taken while they were forgotten comes back with a 
   save_as(tab, "Ann", "Lee")
   tab.click("Undo")
   expect listed(tab) == ["Lee 2", "Kim", "Lee"] and heading(tab).starts_with("Lee 2 and you")
+}
+
+fn copy_group_link(tab: BrowserTab) -> Text {
+  tab.set_clipboard("")
+  tab.click("Copy the group’s link")
+  tab.copied() else panic("nothing was copied")
+}
+
+test "a group has its friends' new names, and the figures, the fruit and the link that it had" {
+  set_time_limit(120s)
+  tab = open_three()
+  (address, fruit) = (copy_group_link(tab), pictures(tab, ".camps"))
+  camps = tab.texts(css(".camps"))
+
+  // This tab's Everyone is open all along.
+  other = open_tab("/")
+  other.click("Compare with a friend")
+  for (title, typed) in [("Somebody 2", "Kim"), ("Somebody", "Lee")] {
+    save_as(other, title, typed)
+  }
+
+  for _ in 0..2 {
+    expect who_is_seated(tab) == ["Ann", "Lee", "Kim"] and not tab.screen().contains("Somebody")
+    expect heading(tab) == "The group would dispute 73% of the stock"
+    expect tab.has_text(css(".dispute"), "opposite labels to 10,681 of the 14,641 fruit")
+    expect pictures(tab, ".camps") == fruit and copy_group_link(tab) == address
+    expect tab.texts(css(".camps"))
+      == camps.map(it => it.replace("Somebody 2", "Kim").replace("Somebody", "Lee"))
+    expect tab.texts(css(".pairs tbody tr"))
+      == ["Ann and Lee 46% (6,776)", "Ann and Kim 45% (6,534)", "Lee and Kim 50% (7,381)"]
+    expect tab.texts(css(".closest dd")) == ["Ann and Kim"]
+    expect tab.texts(css(".furthest dd")) == ["Lee and Kim"]
+    reopen_everyone(tab)
+  }
+
+  tab.click(css(".furthest button"))
+  expect tab.texts(css(".my-lemons .tag")) == ["Lee: lemon", "Kim: melon"]
+  expect tab.texts(css(".my-melons .tag")) == ["Lee: melon", "Kim: lemon"]
+  expect tab.has_text(css(".part"), "Lee’s is solid and Kim’s is dashed.")
+  expect not tab.screen().contains("Somebody")
+}
+
+test "renaming moves nobody in the list, or in or out of their seat" {
+  tab = open_with_group([:ann, :bo, :cy])
+  toggle(tab, ["Bo"])
+  for (title, typed) in [("Bo", "Zed"), ("Ann", "Cy")] { save_as(tab, title, typed) }
+  tab.click("Everyone")
+  expect listed(tab) == ["Cy", "Zed", "Cy 2"] and who_is_seated(tab) == ["Cy 2", "Cy", "You"]
+}
+
+test "after Start over, friends are waiting under their new names" {
+  tab = open_renamed()
+  for button in ["Your fruit", "Start over", "Clear my calls"] { tab.click(button) }
+  expect tab.texts(css(".invitation b")) == ["Ann, Lee and Kim are waiting."]
+  tab.click("Start sorting")
+  tab.visit("/#line=ZMhkZDI3MjIA#line=yGRkZC0yMjIA")
+  expect tab.has_text(css(".toasts"), "Lee and Kim are waiting.")
+}
+
+test "the longest new name fits on a phone, while it's typed and in a group of twelve" {
+  set_time_limit(300s)
+  tab = open_to_compare()
+  eleven = List.filled_by(11, i => link_of("P{i + 1}", Cast.ann.line()))
+  paste(tab, "{eleven.join(" ")} {links([:bo])}")
+  toggle(tab, ["You", "Bo"])
+  figure = "opposite labels to 6,776 of the 14,641 fruit"
+  expect tab.has_text(css(".dispute"), figure)
+
+  tab.resize(390, 800)
+  longest = "W".repeat(24)
+
+  // The second time, the dialog has it in its heading too.
+  for title in ["Bo", longest] {
+    begin(tab, title, longest)
+    expect not tab.overflows_horizontally(css("html, dialog"))
+    for box in tab.bounding_boxes(css("dialog, dialog :is(h2, input, button)")) {
+      expect box.x >= 0.0 and box.x + box.width <= 390.0
+    }
+
+    tab.click("Save")
+    expect heading(tab).starts_with("{longest} and you")
+    expect_to_fit(tab)
+  }
+
+  tab.click("Everyone")
+  expect heading(tab) == "The group would dispute 46% of the stock"
+  expect tab.has_text(css(".dispute"), figure) and tab.count(css(".camps dd")) == 6 * 12
+  expect tab.texts(css(".camps dd:only-of-type")) == List.filled(6, longest)
+  expect_to_fit(tab)
 }

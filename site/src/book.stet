@@ -1,6 +1,6 @@
 // What's kept about the player and their friends, and which of them have a seat in the group.
 import json { Json }
-import ./friend { Friend, Person, numbered, told_apart }
+import ./friend { Friend, Person, are_told_apart, numbered, told_apart }
 import ./line { Line }
 import ./link { Name, Sorter }
 
@@ -91,13 +91,65 @@ pub fn Book.bring_back(edit self, friend: Friend) {
 // A blank goes back to the name that they sent. If another friend has the new name already, it's
 // this one who takes a number.
 pub fn Book.rename(edit self, sorter: Sorter, typed: Str) {
+  spec before = old @friends
+  claim identical(self, Book { ..old self, friends: @friends }) and @friends.size == before.size
+
+  // Everyone keeps their place, their line, their seat and the name that they sent.
+  claim every i, friend in @friends {
+    friend == Friend { ..before[i], nickname: friend.nickname, number: friend.number }
+  }
+
+  claim every i, friend in before { friend.sorter() == sorter or @friends[i] == friend }
+  claim if are_told_apart(before) { are_told_apart(@friends) }
+
+  // They have what was typed, with a number only if someone else is called that.
+  claim if before.find_where(friend => friend.sorter() == sorter) is some(i) {
+    spec plain = Friend { ..before[i], nickname: link.tidy_name(typed), number: 1 }
+    if typed == before[i].title() {
+      @friends[i] == before[i]
+    } else {
+      @friends[i].nickname == plain.nickname
+        and (@friends[i] == plain
+          or any j in 0..before.size { j != i and before[j].title() == plain.title() })
+    }
+  }
+
   // Another tab may have forgotten them.
   at = @friends.find_where(friend => friend.sorter() == sorter) else return
 
   // A title with its number can be too long for a name, so one that's left as it was isn't cut.
   if typed == @friends[at].title() { return }
-  renamed = Friend { ..@friends.remove(at), nickname: link.tidy_name(typed), number: 1 }
-  @friends.insert(at, numbered(renamed, @titles()))
+  wanted = Friend { ..@friends.remove(at), nickname: link.tidy_name(typed), number: 1 }
+  @friends.insert(at, numbered(wanted, @titles()))
+}
+
+// So renaming changes none of what a group's figures, its crate and its link are made from.
+pub proof fn new_names_seat_the_same_lines(before: Book, after: Book, own: Line) {
+  require after.is_seated == before.is_seated and after.friends.size == before.friends.size
+  require every i, friend in after.friends {
+    friend == Friend { ..before.friends[i], nickname: friend.nickname, number: friend.number }
+  }
+
+  spec (was, now) = (before.seated(own), after.seated(own))
+  claim now.size == was.size
+  claim every i, person in now { person.who() == was[i].who() and person.line == was[i].line }
+
+  the_same_are_seated(before.friends, after.friends)
+}
+
+proof fn the_same_are_seated(before: [Friend], after: [Friend]) {
+  require after.size == before.size
+  require every i, friend in after {
+    friend.sorter() == before[i].sorter() and friend.is_seated == before[i].is_seated
+  }
+
+  spec was = before.filter(friend => friend.is_seated)
+  spec now = after.filter(friend => friend.is_seated)
+  claim now.size == was.size and every i, friend in now { friend.sorter() == was[i].sorter() }
+
+  if before.size > 0 {
+    the_same_are_seated(before[..before.size - 1], after[..after.size - 1])
+  }
 }
 
 fn Book.titles(self) -> Set<Text> { Set.of(@friends.map(friend => friend.title())) }

@@ -20,6 +20,9 @@ pub Friend is Json
 pub fn Friend.sorter(self) -> Sorter { Sorter { name: @name, line: @line } }
 
 pub fn Friend.title(self) -> Text {
+  claim if @number == 1 and not @nickname.is_blank() { result == @nickname }
+  claim if @number == 1 and @nickname.is_blank() and not @name.is_blank() { result == @name }
+
   given = if @nickname.is_blank() { @name } else { @nickname }
   name = if given.is_blank() { "Somebody" } else { given }
   if @number == 1 { name } else { "{name} {@number}" }
@@ -42,16 +45,22 @@ pub fn who_is_waiting(friends: [Friend]) -> Text {
   "{titles[..titles.size - 1].join(", ")} and {titles[titles.size - 1]} are waiting."
 }
 
+pub spec fn are_told_apart(friends: [Friend]) -> Bool {
+  every later in 0..friends.size {
+    every earlier in 0..later { friends[earlier].title() != friends[later].title() }
+  }
+}
+
 // Where two would have one title, the one who's nearer the front takes the next number that's free.
 pub fn told_apart(friends: [Friend]) -> List<Friend> {
-  claim result.size == friends.size
-  claim every later in 0..result.size {
-    every earlier in 0..later { result[earlier].title() != result[later].title() }
-  }
+  claim result.size == friends.size and are_told_apart(result)
+  claim if are_told_apart(friends) { result == friends }
 
   var told = List<Friend>(), titles = Set<Text>()
-  for given in reverse friends {
+  for at, given in reverse friends {
     invariant every other in told { titles.has(other.title()) }
+    invariant every title in titles { told.any(other => other.title() == title) }
+    invariant if are_told_apart(friends) { told == friends[at..] }
 
     friend = numbered(given, titles)
     titles.add(friend.title())
@@ -63,6 +72,7 @@ pub fn told_apart(friends: [Friend]) -> List<Friend> {
 
 pub fn numbered(given: Friend, taken: Set<Text>) -> Friend {
   claim not taken.has(result.title()) and result == Friend { ..given, number: result.number }
+  claim taken.has(given.title()) or result == given
 
   var friend = given
   while taken.has(friend.title()) { friend.number += 1 }

@@ -20,7 +20,7 @@ It's written in Stet, whose pages are experimental and have been tried mostly in
 
 ## Groups
 
-- **Seats.** There are twelve, and you start in one. A new friend takes a free seat or else sits out, however they arrive. Of friends who were saved before there were seats, the eleven most recent have one. Anyone can be sat out or back in, and a forgotten friend leaves their seat. The regulars never sit.
+- **Seats.** There are twelve, and you start in one. A new friend takes a free seat or else sits out, however they arrive. Of friends who were saved before there were seats, the eleven most recent have one. So if a new player opens a link of twelve, the last in it sits out. Anyone can be sat out or back in, and a forgotten friend leaves their seat. The regulars never sit.
 - **The figure** counts the fruit that one seated line calls a lemon and another a melon. Someone whose line runs through a fruit is in neither camp.
 - **The crate** has six of the disputed fruit whose smaller camp is largest, or all of them if there are fewer. No majority wins.
 - **Every pair** has its share, and opens its own crate and map. The closest and furthest are named by exact count, with all ties, unless every pair ties.
@@ -68,10 +68,11 @@ Distances are in levels, on features that run from 0 to 100. A fruit is 12 from 
 | **A group sees the same on every device.** | The same lines give the same count and the same fruit in the same order, whatever order they come in. Those rules aren't given any names. Every pair is listed, with the count that the two sides of their own crate add up to. The closest and furthest are just those with the least and the most, and there are none just when all tie. | That the page passes exactly the seated lines, and puts the right names to each pair. A pair opens the fruit that those two would see. |
 | **A group's link gives everyone or nobody.** | Its code reads back as exactly the names and lines that were sent, in order, unless a letter or a digit is stuck to it. One that stops short of its end, anywhere, gives nobody. A group is read only from text that begins with exactly its code. | That it holds just those who are seated, and is shown whole if the browser won't copy it. A cut one gives nobody with marks stuck to it either. Someone who's still sorting sees only names. |
 | **There are twelve seats.** | A book of friends that's been read has at most twelve people seated, whatever was saved. Adding a new friend takes a seat only if one is free, and changes nobody else's seat or number. A known friend keeps theirs. Seating someone never makes thirteen, and is refused only if the seats are full. | Who ends up seated, against a plain model, and for friends who were saved before there were seats. Reloads, two tabs, forgetting, Undo and passing the device on. |
-| **Friends aren't mixed up.** | Numbering those who share a name leaves no two called the same. | Each keeps their number, whoever else comes or goes, and is called by it everywhere. A double click forgets only one. |
+| **Friends aren't mixed up.** | Numbering those who share a name leaves no two called the same, and changes nothing if no two were. Renaming one of them keeps it so. | Each keeps their number, whoever else comes or goes, and is called by it everywhere. A double click forgets only one. |
+| **Renaming changes only a name.** | It changes just what that one friend is called. Everyone keeps their place, their line, their seat and the name that they sent, so the same lines and sent names are seated, in the same order. The friend gets the name that was typed, once it's tidied, or the one that they sent if that's blank, with a number only if another friend is called the same. Saving what they're called already changes nothing. | That tidying drops just the spaces at the ends, and that the field takes what "Your name" does. That the figures, the crates and the group's link are the same afterward, and that every screen has the new name. Escape, Cancel, reloads, two tabs, pasting their link again, forgetting, Undo, Start over and passing the device on. |
 | **A game is cleared only if you say so.** | The step that clears it runs only after a yes in a dialog. | That it clears only the game that you were asked about. A tab that's out of date can't replace, clear or take back a game that it hasn't shown. Passing the device on keeps your line, even when storage is full. |
 
-Page tests also read back the figures, the pictures and the map, and try double clicks, held keys, interrupted swipes, two tabs, full or damaged storage, the keyboard, and a phone's screen, upright and sideways. Speed was measured by hand, in Chromium: changing one of twelve seats took about 40 ms, and pasting 1,000 different people's links took under half a second.
+Page tests also read back the figures, the pictures and the map, and try double clicks, held keys, interrupted swipes, two tabs, full or damaged storage, the keyboard, and a phone's screen, upright and sideways. Speed was measured by hand, in Chromium: changing one of twelve seats took about 40 ms, pasting 1,000 different people's links took under half a second, and renaming one of those took about 50 ms.
 
 ## Choices that the brief left open
 
@@ -82,7 +83,8 @@ Page tests also read back the figures, the pictures and the map, and try double 
 - Your line is hidden until the end, so that it can't steer you. No call is taken for 0.3 seconds after another, so that a double click can't label a fruit unseen.
 - In a group's crate, the first fruit is the one that people are surest of, where someone who's near their line counts most. The rest are as unlike each other as they can be, and come from the surest quarter while that lasts.
 - When the device is passed on, the next player is seated first, and the last one then takes a seat if there's another. If twelve friends are seated, nobody is moved, and both sit out.
-- Undo brings a forgotten friend back in or out as they were, or out if the seats have filled.
+- Undo brings a forgotten friend back in or out as they were, or out if the seats have filled. It brings back your name for them even if their link has come again meanwhile, with a number if another friend has taken it.
+- Renaming is in a dialog, with the old name selected so that typing replaces it. Only other friends' names count as taken, so a friend can be called "You" or "The painter", as they can by their own link.
 - After you start over, a link to your earlier line isn't your own, so you can compare with it.
 - Only `#line=` without a whole code counts as a link that's cut short, and not a word such as "deadline=".
 - The first screen names all of your friends as waiting, seated or not.

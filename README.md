@@ -39,7 +39,7 @@ It's written in Stet, whose pages are experimental and have been tried mostly in
 - **The stock's levels go in tens.** For two friends who go by the same one feature, the share in dispute can be five points off the share of all fruit, and the crate can be empty though the map shows a thin purple strip.
 - **A player can cheat themselves.** They can read or edit the guesses in the browser's storage. And if the browser can't save, which the page tells them, a reload goes back to a fruit whose guess they've seen. No score goes in a link.
 - **A link with a letter or a digit stuck to its end is refused** as cut short. One that's followed by `_`, `-` or any other mark is taken.
-- **A link has no checksum.** If one person's loses just the end of its name, and what's stuck to it happens to fill the gap, it's a whole link for a name that ends differently. The line is still the one that was sent. A group's link ends in a letter, so marks alone can't make it whole.
+- **A link has no checksum.** So one with a changed letter may be taken, and give another line or name. If one person's loses just the end of its name, and what's stuck to it happens to fill the gap, it's a whole link for a name that ends differently. In that case the line is still the one that was sent. A group's link ends in a letter, so marks alone can't make it whole.
 - **Your own link is known only by its name and line.** The page remembers the names that you've copied it with, but not those from before there were groups, or from another browser. Under a name that it doesn't know, your link is a friend with your very line.
 
 ## Its rules
@@ -47,30 +47,30 @@ It's written in Stet, whose pages are experimental and have been tried mostly in
 The proofs are about the rules' code, and take for granted that the page's runtime behaves as Stet's model says. They stop in three places:
 
 - **The screens.** What they draw, and what they pass to the rules, is only tested.
-- **The regression.** It's proved to be handed every call and to give back a line, but not to give the right one. Tests compare it with a separately written fit at every turn, and the two agree to about a point in each share and a level in position.
-- **Saved games.** The proofs follow a game from its start. When one is read back, it's checked at run time for its number of calls and for which of them have guesses, but not for guesses that someone has edited.
+- **The regression.** This is what fits your line. It's proved to be handed every call and to give back a line, but not to give the right one. Tests compare it with a separately written fit at every turn, and the two agree to about a point in each share and a level in position.
+- **Saved games.** The proofs follow a game from its start. When one is read back, it's checked at run time for its number of calls and for which of them have guesses, but not for guesses that someone has edited. A saved game or list of friends that can't be read is dropped, without asking.
 
-Distances are in levels, on features that run from 0 to 100. A fruit is 12 from the line if its lean is what 12 levels in each of the four features add up to. The formula for that is proved too.
+Each feature runs from level 0 to level 100. A fruit is 12 from the line if moving all four of its features 12 levels toward the line would put it there. That measure is proved too.
 
 | Rule | Proved | Only tested |
 |-|-|-|
-| **A guess is fixed before you answer.** | Exactly the last ten of forty fruit come with a guess, which is the side of the line fitted to all your earlier calls. Answering records that very guess, and changes no earlier call. Once a guess is sealed, all that any of a game's methods can do is to answer it. A call counts only for the turn and the fruit that it names. | The page's whole markup is the same whichever guess is sealed, but for the waiting fruit and its weight. It's compared after every change: as the page loads, partway through a swipe, and while a fruit flies to its crate and lands. A reload keeps the guess, if the browser could save it. The compiler keeps screens from reading its field, but it's in the browser's storage, so you could peek. |
+| **A guess is fixed before you answer.** | Exactly the last ten of forty fruit come with a guess, which is the side of the line fitted to all your earlier calls. Answering records that very guess, and changes no earlier call. Once a guess is sealed, the only move left in that game is to answer it. A call counts only for the turn and the fruit that it was made on. | The page's whole markup is the same whichever guess is sealed, but for the waiting fruit and its weight. It's compared after every change: as the page loads, partway through a swipe, and while a fruit flies to its crate and lands. A reload keeps the guess, if the browser could save it. The compiler keeps screens from reading its field, but it's in the browser's storage, so you could peek. |
 | **Guesses are counted exactly.** | A hit is a guess that equals your answer. Hits and misses add up to the guesses that you've answered. | The envelopes and the totals on the screen. |
 | **New specimens are near your estimated line.** | After the first eight, for which there's no estimate yet, each new fruit is within a set reach of the line fitted so far, whatever was taken back. In the second round that's at most 20, and it shrinks at every turn. For the guesses it's 12. | That the fit is any good: it finds the lines of simulated players, and guesses at least 80% of a wavering one's calls. That new fruit differ from each other and fall on both sides, and that the guessed ones aren't right on the line. |
 | **A few repeats check consistency.** | There are four, and each shows exactly the fruit of a different earlier turn, at least 11 turns back. Each is listed with your two calls on it. | The count of those that you held to. |
 | **No line is marked wrong.** | Either label is accepted for any fruit, and recording it never crashes or hangs. If you give only one label, your line never gives the other. | A backward line is fitted like any other. Backward, alternating and one-label players all get their fruit. The counter, the results and the crate have none of seven words of blame. |
 | **Your line is hidden until the end.** | A game gives out no line until its fortieth call, and then the one that's fitted to all forty. | Apart from the two heaps, the counter is the same for a player whose line runs backward. |
-| **Your fruit is the most ambiguous possible.** | It's exactly on your estimated line, so no fruit is closer. Of those on the line it's the nearest to half turned, but for rounding: no other's squared distance is more than 4 smaller. The others that are shown are less than a level off the line. The calls that the line matches are counted exactly. A line is said to run along the end of the range just when one of its sides has no fruit. | That it's near a simulated player's true line, that there are any others, and that they look unlike each other. The caption says that a touch tips it either way only if one does. |
+| **Your fruit is the most ambiguous possible.** | It's exactly on your estimated line, so no fruit is closer. Of those on the line, it's the nearest to having 50 in every feature, to within two levels. The others that are shown are less than a level off the line. The calls that the line matches are counted exactly. A line is said to run along the end of the range just when one of its sides has no fruit. | That it's near a simulated player's true line, that there are any others, and that they look unlike each other. The caption says that a touch tips it either way only if one does. |
 | **You're told what sways you only if your line sets fruit apart.** | The check for that is exact: it passes just when some fruit is on each side of the line. | That the heading, the shares and "says melon" show just when it passes, and that anyone who gave both labels is told how many calls their line matches. |
 | **The crate holds real disputes.** | One line calls each of its fruit a lemon, and the other a melon. A side has up to six of the stock, and none twice. Each side's count is exact for the stock that it's given, and a side is empty only if that's 0. | The stock is the 14,641 fruit whose levels are multiples of ten. Both friends see the same crate. Only someone with your very line has "nothing to dispute". |
-| **A link gives just what was sent.** | A link's code reads back as the same name and line, alone or with `_` or `-` and then anything at all after it. A name and line are read only from text that begins with exactly their code, or their group's. No pasted text crashes or hangs the search for links. | Finding where each code begins, among other words or in the address. That each person is taken once and in order, that your own link is skipped, and the counts of new friends and cut links. A link, or a device that's passed on, carries your own line. If the browser won't copy your link, a notice shows all of it until you close it. A link that's cut short is refused, and sticking `_` or `-` to it never gives another line. |
+| **A link gives just what was sent.** | A link's code reads back as the same name and line, alone or with `_` or `-` and then anything at all after it. A name and line are read only from text that begins with exactly their code, or their group's. No pasted text crashes or hangs the search for links. | Finding where each code begins, among other words or in the address, and reading one that's followed by a space or another mark. That each person is taken once and in order, that your own link is skipped, and the counts of new friends and cut links. A link, or a device that's passed on, carries your own line. If the browser won't copy your link, a notice shows all of it until you close it. A link that's cut short is refused, and sticking `_` or `-` to it never gives another line. |
 | **A group's crate holds its most even disputes.** | The count is exact for the stock that it's given. Each fruit is from that stock, is a lemon to one line and a melon to another, and has a smaller camp as large as any there. There are six different ones, or else every such fruit. The check for "nothing to dispute" passes just when all the lines are the same. | That the fruit are ones that people are sure of, and look unlike each other. Each shows each seated person once, where their line puts them. Nobody is called wrong or the odd one out. |
 | **A group sees the same on every device.** | The same lines give the same count and the same fruit in the same order, whatever order they come in. Those rules aren't given any names. Every pair is listed, with the count that the two sides of their own crate add up to. The closest and furthest are just those with the least and the most, and there are none just when all tie. | That the page passes exactly the seated lines, and puts the right names to each pair. A pair opens the fruit that those two would see. |
 | **A group's link gives everyone or nobody.** | Its code reads back as exactly the names and lines that were sent, in order, unless a letter or a digit is stuck to it. One that stops short of its end, anywhere, gives nobody. A group is read only from text that begins with exactly its code. | That it holds just those who are seated, and is shown whole if the browser won't copy it. A cut one gives nobody with marks stuck to it either. Someone who's still sorting sees only names. |
 | **There are twelve seats.** | A book of friends that's been read has at most twelve people seated, whatever was saved. Adding a new friend takes a seat only if one is free, and changes nobody else's seat or number. A known friend keeps theirs. Seating someone never makes thirteen, and is refused only if the seats are full. | Who ends up seated, against a plain model, and for friends who were saved before there were seats. Reloads, two tabs, forgetting, Undo and passing the device on. |
-| **Friends aren't mixed up.** | Numbering those who share a name leaves no two called the same, and changes nothing if no two were. Renaming one of them keeps it so. | Each keeps their number, whoever else comes or goes, and is called by it everywhere. A double click forgets only one. |
+| **Friends aren't mixed up.** | Numbering a list of friends leaves no two with exactly the same name, and changes nothing if no two had one. Renaming one of them keeps it so. Names are compared character by character, so two that only look the same, as with a doubled space, get no number. | That saved and newly arrived friends are put through that numbering. Each keeps their number, whoever else comes or goes, and is called by it everywhere. A double click forgets only one. |
 | **Renaming changes only a name.** | It changes just what that one friend is called. Everyone keeps their place, their line, their seat and the name that they sent, so the same lines and sent names are seated, in the same order. The friend gets the name that was typed, once it's tidied, or the one that they sent if that's blank, with a number only if another friend is called the same. Saving what they're called already changes nothing. | That tidying drops just the spaces at the ends, and that the field takes what "Your name" does. That the figures, the crates and the group's link are the same afterward, and that every screen has the new name. Escape, Cancel, reloads, two tabs, pasting their link again, forgetting, Undo, Start over and passing the device on. |
-| **A game is cleared only if you say so.** | The step that clears it runs only after a yes in a dialog. | That it clears only the game that you were asked about. A tab that's out of date can't replace, clear or take back a game that it hasn't shown. Passing the device on keeps your line, even when storage is full. |
+| **A game is cleared only if you say so.** | Start over and passing the device on clear it only after a yes in a dialog. | That nothing else clears it, and that a yes clears only the game that you were asked about. A tab that's out of date can't replace, clear or take back a game that it hasn't shown. Passing the device on keeps your line, even when storage is full. |
 
 Page tests also read back the figures, the pictures and the map, and try double clicks, held keys, interrupted swipes, two tabs, full or damaged storage, the keyboard, and a phone's screen, upright and sideways. Speed was measured by hand, in Chromium: changing one of twelve seats took about 40 ms, pasting 1,000 different people's links took under half a second, and renaming one of those took about 50 ms.
 

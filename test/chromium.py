@@ -29,7 +29,7 @@ class Tab:
     def start(self):
         target = self.send("Target.createTarget", url=self.address)["targetId"]
         self.session = self.send("Target.attachToTarget", targetId=target, flatten=True)["sessionId"]
-        self.wait_for(".welcome")
+        self.wait_for(".welcome, .ending")
 
     def close(self):
         os.killpg(self.process.pid, signal.SIGKILL)
@@ -68,6 +68,16 @@ class Tab:
     def click(self, selector):
         self.wait_for(selector)
         self.run(f"document.querySelector({selector!r}).click()")
+
+
+def finished_game(feature):
+    """The saved game of someone who goes by size or by color."""
+    calls = []
+    for turn in range(40):
+        fruit = {"shape": 50, "size": turn * 37 % 101, "color": turn * 61 % 101, "rind": 50}
+        question = {"fruit": fruit, "guess": "lemon" if turn >= 30 else None}
+        calls.append({"question": question, "answer": "melon" if fruit[feature] > 40 else "lemon"})
+    return json.dumps({"game": {"seed": 1, "calls": calls, "waiting": None}})
 
 
 class QuietFiles(http.server.SimpleHTTPRequestHandler):

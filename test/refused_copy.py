@@ -12,20 +12,10 @@ import chromium
 NOTICES = "[...document.querySelectorAll('.toast')].map(toast => toast.innerText)"
 
 
-def finished_game():
-    """The saved game of someone who goes by color."""
-    calls = []
-    for turn in range(40):
-        fruit = {"shape": 50, "size": turn * 37 % 101, "color": turn * 61 % 101, "rind": 50}
-        question = {"fruit": fruit, "guess": "lemon" if turn >= 30 else None}
-        calls.append({"question": question, "answer": "melon" if fruit["color"] > 40 else "lemon"})
-    return json.dumps({"game": {"seed": 1, "calls": calls, "waiting": None}})
-
-
 def arrive(tab, address):
     """Opens the page as someone who has finished that game, and has no name or friends yet."""
     tab.run(f"""localStorage.clear()
-      localStorage['lemon-melon.game'] = {json.dumps(finished_game())}
+      localStorage['lemon-melon.game'] = {json.dumps(chromium.finished_game("color"))}
       history.replaceState(null, '', {json.dumps(address)})
       window.isOld = true""")
     tab.send("Page.reload")

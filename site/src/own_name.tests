@@ -1,10 +1,14 @@
 // The player's own name, as several tabs see it.
+import json
+import random
 import test_tabs { BrowserTab, css, open_tab }
+import ./book { Book }
 import ./cast { Cast, links }
+import ./game { Game }
 import ./link { Sorter }
 import ./players { line_of, play }
 import ./tables { open_to_compare, paste }
-import ./visits { saved_game, sort }
+import ./visits { save_game, save_unheard, saved_game, sort }
 
 with test_tabs
 
@@ -60,4 +64,89 @@ test "copying my link in a tab whose field I've left blank doesn't erase my name
   first.click("Copy my link")
   pass_on(second)
   expect second.texts(css(".invitation b")) == ["Ann and Pat are waiting."]
+}
+
+fn saved_book(tab: BrowserTab) -> Book {
+  json.try_decode<Book>(tab.stored(:local, "lemon-melon.friends") else "") else panic("no book")
+}
+
+// The player is the last in a group's link, and the only one in their own.
+fn sender(tab: BrowserTab, button: Str) -> Sorter? {
+  link.find_in(copy_by(tab, button)).sorters.last()
+}
+
+const copy_buttons: List<Text> = ["Copy my link", "Copy the group’s link"]
+
+fn game_of(player: Int) -> Game {
+  play(u32(player), (fruit, _) => fruit.size > 20 + 2 * player)
+}
+
+type Deed = type_name | copy_link | reload | paste_link | start_over | pass_on
+
+test "whatever two tabs do, both show, send and save the name that was last typed for this player" {
+  set_time_limit(300s)
+  tabs = [open_to_compare(), open_tab("/")]
+  paste(tabs[0], links([:ann, :bo]))
+  var rng = random.new(1), given = "", deeds = List.filled_by(24, i => Deed.all[i % Deed.all.size])
+  rng.shuffle(edit deeds)
+  for turn, deed in deeds {
+    tab = tabs[rng.below(2)]
+    for button in ["Compare with a friend", "Everyone"] { tab.click(button) }
+    own = Sorter { name: link.tidy_name(given), line: line_of(saved_game(tab)) }
+    match deed {
+      :type_name => {
+        given = ["Pat", "Sam Lee", "Jo ", ""][rng.below(4)]
+        tab.type("Your name", given)
+        expect tab.value("Your name") == given
+      }
+      :copy_link => for button in copy_buttons { expect sender(tab, button) == own }
+      :reload => tab.reload()
+      :paste_link => paste(tab, links([:cy]))
+      :start_over => {
+        for button in ["Your fruit", "Start over", "Clear my calls"] { tab.click(button) }
+        save_game(tab, game_of(turn))
+      }
+      :pass_on => {
+        pass_on(tab)
+        expect saved_book(tab).friends[0].sorter() == own
+        given = ""
+        save_game(tab, game_of(turn))
+      }
+    }
+
+    expect (deed, saved_book(tab).name) == (deed, given.trim())
+    for either in tabs {
+      either.click("Compare with a friend")
+      expect (deed, either.value("Your name").trim()) == (deed, given.trim())
+    }
+  }
+}
+
+test "a tab that hasn't heard of a change sends only the line and the name of whoever has the device" {
+  set_time_limit(120s)
+  button = each(copy_buttons)
+  for game in [play(3, (fruit, _) => fruit.rind > 50), game_of(1), players.play_up_to(5)] {
+    tab = tables.open_with_group([:ann, :bo])
+    newer = Book { ..saved_book(tab), name: "Sam" }
+    tab.store(:local, "lemon-melon.friends", json.encode(newer), is_heard: false)
+    save_unheard(tab, game)
+
+    // Someone who's still sorting has no line to send.
+    own = game.own_line().map(line => Sorter { name: "Sam", line })
+    expect sender(tab, button) == own
+    expect saved_book(tab).name == "Sam" and saved_book(tab).sent.last() == own
+    if own is not none { expect tab.value("Your name") == "Sam" }
+    tab.store(:local, "lemon-melon.friends", none)
+    tab.close()
+  }
+}
+
+test "a name and a game that the browser couldn't save are still the ones that are sent" {
+  tab = visits.open_with(players.play_up_to(39))
+  tab.visit("/#line={Cast.ann.code}#line={Cast.bo.code}")
+  tab.set_storage_full(true)
+  for button in ["Lemon", "Show my fruit", "Open the group’s crate"] { tab.click(button) }
+  tab.type("Your name", "Pat")
+  for button in copy_buttons { expect sender(tab, button)?.name == "Pat" }
+  expect tab.value("Your name") == "Pat"
 }

@@ -32,6 +32,11 @@ pub fn sort(tab: BrowserTab, count: Int, is_melon: fn(Fruit) -> Bool) {
   }
 }
 
+// Saves a game as another tab would.
+pub fn save_game(tab: BrowserTab, game: Game) {
+  tab.store(:local, "lemon-melon.game", json.encode(Saved { game }))
+}
+
 // Saves a game as another tab would, while this one is frozen and doesn't hear of it.
 pub fn save_unheard(tab: BrowserTab, game: Game) {
   tab.store(:local, "lemon-melon.game", json.encode(Saved { game }), is_heard: false)
@@ -40,7 +45,7 @@ pub fn save_unheard(tab: BrowserTab, game: Game) {
 // Opens the page on a game that's been played already.
 pub fn open_with(game: Game) -> BrowserTab {
   tab = open_tab("/")
-  tab.store(:local, "lemon-melon.game", json.encode(Saved { game }))
+  save_game(tab, game)
   tab.reload()
   tab
 }

@@ -18,6 +18,10 @@ It's written in Stet, whose pages are experimental and have been tried mostly in
     stet prove          # proves the claims
     stet release        # writes a site that works in any folder to site/dist
 
+## Your name
+
+Every tab shows the name that was last typed for this player, also after Back or after being frozen. Your link, the group's link and passing the device on all use that name. Only typing changes it, or passing the device on, which clears it. If a tab has missed a change, copying a link brings it up to date first, and copies nothing if the game has been put away.
+
 ## Groups
 
 - **Seats.** There are twelve, and you start in one. A new friend takes a free seat or else sits out, however they arrive. Of friends who were saved before there were seats, the eleven most recent have one. So if a new player opens a link of twelve, the last in it sits out. Anyone can be sat out or back in, and a forgotten friend leaves their seat. The regulars never sit.
@@ -70,6 +74,7 @@ Each feature runs from level 0 to level 100. A fruit is 12 from the line if movi
 | **There are twelve seats.** | A book of friends that's been read has at most twelve people seated, whatever was saved. Adding a new friend takes a seat only if one is free, and changes nobody else's seat or number. A known friend keeps theirs. Seating someone never makes thirteen, and is refused only if the seats are full. | Who ends up seated, against a plain model, and for friends who were saved before there were seats. Reloads, two tabs, forgetting, Undo and passing the device on. |
 | **Friends aren't mixed up.** | Numbering a list of friends leaves no two with exactly the same name, and changes nothing if no two had one. Renaming one of them keeps it so. Names are compared character by character, so two that only look the same, as with a doubled space, get no number. | That saved and newly arrived friends are put through that numbering. Each keeps their number, whoever else comes or goes, and is called by it everywhere. A double click forgets only one. |
 | **Renaming changes only a name.** | It changes just what that one friend is called. Everyone keeps their place, their line, their seat and the name that they sent, so the same lines and sent names are seated, in the same order. The friend gets the name that was typed, once it's tidied, or the one that they sent if that's blank, with a number only if another friend is called the same. Saving what they're called already changes nothing. | That tidying drops just the spaces at the ends, and that the field takes what "Your name" does. That the figures, the crates and the group's link are the same afterward, and that every screen has the new name. Escape, Cancel, reloads, two tabs, pasting their link again, forgetting, Undo, Start over and passing the device on. |
+| **Your line goes only under your name.** | Nothing. | After any run of typing, copying, pasting, reloading, starting over and passing on in two tabs, both show, send and save the name that was last typed. So does a tab that was frozen, is reached by Back, or has missed a change. |
 | **A game is cleared only if you say so.** | Start over and passing the device on clear it only after a yes in a dialog. | That nothing else clears it, and that a yes clears only the game that you were asked about. A tab that's out of date can't replace, clear or take back a game that it hasn't shown. Passing the device on keeps your line, even when storage is full. |
 
 Page tests also read back the figures, the pictures and the map, and try double clicks, held keys, interrupted swipes, two tabs, full or damaged storage, the keyboard, and a phone's screen, upright and sideways. Speed was measured by hand, in Chromium: changing one of twelve seats took about 40 ms, pasting 1,000 different people's links took under half a second, and renaming one of those took about 50 ms.

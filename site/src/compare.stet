@@ -13,7 +13,7 @@ import ./rename { Rename }
 pub view Compare(own: Line) {
   <div class="compare">
     // Until there's a friend, finding one comes before the crate.
-    if friends.all.is_empty() { <Invite own={own}/> }
+    if friends.all.is_empty() { <Invite/> }
     <p class="news" role="status">{friends.news}</p>
     <div class="people">
       if not friends.all.is_empty() { <People title="Friends" people={friends.all}/> }
@@ -29,7 +29,7 @@ pub view Compare(own: Line) {
       <People title="Made-up regulars" people={regulars}/>
     </div>
     if friends.is_group_chosen { <Everyone/> } else { <Dispute own={own} rival={friends.rival}/> }
-    if not friends.all.is_empty() { <Invite own={own}/> }
+    if not friends.all.is_empty() { <Invite/> }
     if not friends.is_group_chosen { <BothLines own={own} rival={friends.rival}/> }
     if not friends.is_group_chosen and friends.all.has(friends.rival) {
       // With the key, the next friend gets new buttons, which the rest of a double click can't

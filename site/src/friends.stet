@@ -95,12 +95,26 @@ pub fn set_name(typed: Str) {
 
 pub fn rename(friend: Friend, typed: Str) { change(it => it.rename(friend.sorter(), typed)) }
 
-pub fn make_link(own: Line) -> Text { address_of(link.encode(send_self(own))) }
+// Returns none if another tab has put the game away.
+pub fn make_link() -> Text? {
+  catch_up()
+  address_of(link.encode(send_self(try sorting.own_line)))
+}
 
-pub fn make_group_link() -> Text {
+// Returns none if another tab has put the game away, or left no group.
+pub fn make_group_link() -> Text? {
+  catch_up()
+  if @seated.size < 2 { return none }
   var sorters = List<Sorter>()
   for person in copy @seated { sorters.push(person.who() else send_self(person.line)) }
   address_of(group_code.encode(sorters))
+}
+
+// The name and the line are saved apart, and a tab that had missed a change to either could send
+// one player's line under another's name.
+fn catch_up() {
+  sorting.read_again()
+  @slot.read_again()
 }
 
 // The player as a link has them, which the book will know even if they change their name.

@@ -191,11 +191,11 @@ test "the link has the name on show and the player's line" {
   tab = open_finished()
   expect copy_link(tab, "Ada") == address
 
-  // Another tab changes the name, and this one's field still says Ada.
+  // Another tab changes the name.
   tab.store(:local, "lemon-melon.friends", `{"name":"Ben"}`)
-  tab.set_clipboard("")
   tab.click("Copy my link")
-  expect tab.value("Your name") == "Ada" and (tab.copied() else "").ends_with(address)
+  expect tab.value("Your name") == "Ben"
+  expect (tab.copied() else "").ends_with("/#line={link.encode(Sorter { name: "Ben", line: own })}")
 }
 
 test "a friend can be forgotten, and brought back" {

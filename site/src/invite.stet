@@ -3,12 +3,11 @@ import icons { Icon }
 import widgets/toasts
 import ./fresh_start
 import ./friends
-import ./line { Line }
 import ./link
 
-pub view Invite(own: Line) {
+pub view Invite() {
   <section class="invite">
-    <Send own={own}/>
+    <Send/>
     <Paste/>
     <div>
       <h2>"Side by side?"</h2>
@@ -20,15 +19,16 @@ pub view Invite(own: Line) {
   </section>
 }
 
-view Send(own: Line) {
-  var typed = friends.name
+view Send() {
+  var typed = ""
+
+  // The saved name has no spaces at its ends, but the field has to keep one that was just typed.
+  live shown = if link.tidy_name(@typed) == friends.name { @typed } else { friends.name }
 
   action copy_link() {
     skip if running
 
-    // Another tab may have changed the name since it was typed here.
-    friends.set_name(@typed)
-    address = friends.make_link(own)
+    address = friends.make_link() else return
     if await Clipboard.write(address) {
       toasts.show("Your link is copied.", kind: :success)
     } else {
@@ -50,8 +50,11 @@ view Send(own: Line) {
         placeholder="Your name"
         autocomplete="given-name"
         maxlength={link.max_name_length}
-        value={edit @typed}
-        on.input={friends.set_name(value)}
+        value={@shown}
+        on.input={
+          @typed = value
+          friends.set_name(value)
+        }
       />
       <button class="primary"><Icon name={icons.link}/>"Copy my link"</button>
     </div>
@@ -65,7 +68,7 @@ pub view SendGroup() {
   action copy_link() {
     skip if running
 
-    address = friends.make_group_link()
+    address = friends.make_group_link() else return
     is_copied = await Clipboard.write(address)
     @uncopied = if is_copied { none } else { address }
     if is_copied { toasts.show("The group’s link is copied.", kind: :success) }

@@ -36,6 +36,8 @@ pub fn discard(shown: Game) -> Bool {
   })
 }
 
+pub fn read_again() { @saved.read_again() }
+
 pub fn carry_on() { @finished_round = none }
 
 // No call is taken while the next fruit is landing, or a double click would label it unseen.

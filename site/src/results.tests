@@ -39,6 +39,36 @@ test "the shares are the line's, largest first, each with its direction" {
   )
 }
 
+test "someone who goes by size alone isn't told for sure that shape sways them" {
+  tab = open_with(play(22, (fruit, _) => fruit.size > 50))
+  expect tab.texts(css(".sway li"))[1] == "Shape 11% pointed may say melon, or it may be chance"
+}
+
+test "a share from 10% to 19% may be chance, and all of those words fit on a phone" {
+  (seed, size, color, of_color) = each(
+    (1656, 61, 20, "green says melon"),
+    (1448, 62, 19, "green may say melon, or it may be chance"),
+  )
+
+  tab = open_with(play(u32(seed), (fruit, _) => {
+    61 * fruit.size + 20 * fruit.color - 10 * fruit.shape + 9 * fruit.rind > 4000
+  }))
+
+  tab.resize(390, 800)
+  expect tab.texts(css(".sway h2")) == ["You go by size"]
+  expect tab.texts(css(".sway li")) == [
+    "Size {size}% large says melon",
+    "Color {color}% {of_color}",
+    "Shape 10% pointed may say melon, or it may be chance",
+    "Rind 9% hardly matters",
+  ]
+
+  expect not tab.overflows_horizontally(css("html, .sway li, .sway small"))
+  for box in tab.bounding_boxes(css(".sway small")) {
+    expect box.x >= 0.0 and box.x + box.width <= 390.0
+  }
+}
+
 test "the guesses and the repeats are listed as they went" {
   // This player says lemon until the very last call, so the grocer guesses lemon every time.
   tab = open_with(play(3, (_, turn) => turn == 39))

@@ -44,6 +44,22 @@ test "someone who goes by size alone isn't told for sure that shape sways them" 
   expect tab.texts(css(".sway li"))[1] == "Shape 11% pointed may say melon, or it may be chance"
 }
 
+test "players who go by one feature are told for sure of that one, and of no other" {
+  set_time_limit(300s)
+  var rng = random.new(1), doubts = 0
+  for seed in 0..32 {
+    (used, limit, is_forward) = (Feature.all[seed % 4], rng.between(20, 80), rng.chance(0.5))
+    tab = open_with(play(u32(seed), (fruit, _) => (fruit.level(used) > limit) == is_forward))
+    said = tab.texts(css(".sway li small"))
+    expect (seed, said.filter(it => it.ends_with("says melon")))
+      == (seed, ["{if is_forward { used.high } else { used.low }} says melon"].list())
+    doubts += said.count(it => it.ends_with("or it may be chance"))
+    tab.close()
+  }
+
+  expect doubts > 0
+}
+
 test "a share from 10% to 19% may be chance, and all of those words fit on a phone" {
   (seed, size, color, of_color) = each(
     (1656, 61, 20, "green says melon"),

@@ -41,6 +41,7 @@ Every tab shows the name that was last typed for this player, also after Back or
 ## Limits
 
 - **The stock's levels go in tens.** For two friends who go by the same one feature, the share in dispute can be five points off the share of all fruit, and the crate can be empty though the map shows a thin purple strip.
+- **Forty calls can't settle a small share.** So under 10% a feature "hardly matters", from 10% to 19% it "may say melon, or it may be chance", and only from 20% it "says melon". That's a simple rule, and not a test of your calls. A feature that does sway you a little gets the same doubt, and chance can still pass 20%, above all if your calls waver. Of 3,000 simulated players who kept to one feature, with a limit from 20 to 80, none had another above 18%.
 - **A player can cheat themselves.** They can read or edit the guesses in the browser's storage. And if the browser can't save, which the page tells them, a reload goes back to a fruit whose guess they've seen. No score goes in a link.
 - **A link with a letter or a digit stuck to its end is refused** as cut short. One that's followed by `_`, `-` or any other mark is taken.
 - **A link has no checksum.** So one with a changed letter may be taken, and give another line or name. If one person's loses just the end of its name, and what's stuck to it happens to fill the gap, it's a whole link for a name that ends differently. In that case the line is still the one that was sent. A group's link ends in a letter, so marks alone can't make it whole.
@@ -65,7 +66,7 @@ Each feature runs from level 0 to level 100. A fruit is 12 from the line if movi
 | **No line is marked wrong.** | Either label is accepted for any fruit, and recording it never crashes or hangs. If you give only one label, your line never gives the other. | A backward line is fitted like any other. Backward, alternating and one-label players all get their fruit. The counter, the results and the crate have none of seven words of blame. |
 | **Your line is hidden until the end.** | A game gives out no line until its fortieth call, and then the one that's fitted to all forty. | Apart from the two heaps, the counter is the same for a player whose line runs backward. |
 | **Your fruit is the most ambiguous possible.** | It's exactly on your estimated line, so no fruit is closer. Of those on the line, it's the nearest to having 50 in every feature, to within two levels. The others that are shown are less than a level off the line. The calls that the line matches are counted exactly. A line is said to run along the end of the range just when one of its sides has no fruit. | That it's near a simulated player's true line, that there are any others, and that they look unlike each other. The caption says that a touch tips it either way only if one does. |
-| **You're told what sways you only if your line sets fruit apart.** | The check for that is exact: it passes just when some fruit is on each side of the line. | That the heading, the shares and "says melon" show just when it passes, and that anyone who gave both labels is told how many calls their line matches. |
+| **You're told what sways you only if your line sets fruit apart.** | The check for that is exact: it passes just when some fruit is on each side of the line. | That the heading, the shares and "says melon" show just when it passes, and that anyone who gave both labels is told how many calls their line matches. The words for shares of 9%, 10%, 19% and 20%, and that simulated players who go by one feature are told for sure of no other. |
 | **The crate holds real disputes.** | One line calls each of its fruit a lemon, and the other a melon. A side has up to six of the stock, and none twice. Each side's count is exact for the stock that it's given, and a side is empty only if that's 0. | The stock is the 14,641 fruit whose levels are multiples of ten. Both friends see the same crate. Only someone with your very line has "nothing to dispute". |
 | **A link gives just what was sent.** | A link's code reads back as the same name and line, alone or with `_` or `-` and then anything at all after it. A name and line are read only from text that begins with exactly their code, or their group's. No pasted text crashes or hangs the search for links. | Finding where each code begins, among other words or in the address, and reading one that's followed by a space or another mark. That each person is taken once and in order, that your own link is skipped, and the counts of new friends and cut links. A link, or a device that's passed on, carries your own line. If the browser won't copy your link, a notice shows all of it until you close it. A link that's cut short is refused, and sticking `_` or `-` to it never gives another line. |
 | **A group's crate holds its most even disputes.** | The count is exact for the stock that it's given. Each fruit is from that stock, is a lemon to one line and a melon to another, and has a smaller camp as large as any there. There are six different ones, or else every such fruit. The check for "nothing to dispute" passes just when all the lines are the same. | That the fruit are ones that people are sure of, and look unlike each other. Each shows each seated person once, where their line puts them. Nobody is called wrong or the odd one out. |

@@ -87,7 +87,12 @@ view Sway(line: Line, calls: List<Call>) {
 // A share this small is as likely to be chance, so no direction is given for it.
 const faint_share = 10
 
+// Forty calls can't settle a share below this, which a feature that was never looked at can get.
+const firm_share = 20
+
 view Share(feature: Feature, weight: Int) {
+  melon_end = if weight > 0 { feature.high } else { feature.low }
+
   <li>
     <b>{feature.title}</b>
     <span class="bar"><i style.width="{weight.abs()}%"></i></span>
@@ -95,8 +100,10 @@ view Share(feature: Feature, weight: Int) {
     <small>
       if weight.abs() < faint_share {
         "hardly matters"
+      } else if weight.abs() < firm_share {
+        "{melon_end} may say melon, or it may be chance"
       } else {
-        "{if weight > 0 { feature.high } else { feature.low }} says melon"
+        "{melon_end} says melon"
       }
     </small>
   </li>

@@ -1,4 +1,5 @@
 // Fingers and the mouse on a map.
+import random
 import test_tabs { BrowserTab, css }
 import ./cast { links }
 import ./players { play }
@@ -53,4 +54,64 @@ test "on a phone, a tap or a sideways drag moves the fruit, and a scroll doesn't
   expect spot(tab) == "80, 50"
   tab.finger_up()
   expect spot(tab) == "80, 50"
+}
+
+fn levels(tab: BrowserTab) -> List<Text> {
+  ["Shape", "Size", "Color", "Rind"].map(feature => tab.value(feature))
+}
+
+test "a touch that scrolls leaves the fruit as it was, however it starts, and any other moves it" {
+  set_time_limit(300s)
+  tab = open_map(:own)
+  var rng = random.new(1), scrolls = 0
+  for round in 0..24 {
+    for feature in ["Size", "Color", "Rind"] { tab.type(feature, "{rng.below(101)}") }
+    tab.hover(map())
+    (found, top) = (levels(tab), tab.bounding_box(map()).y)
+
+    // A finger often wavers before it sets off, and it seldom goes straight.
+    (across, up) = (rng.between(35, 65), rng.between(35, 65))
+    touch(tab, F64(across), F64(up))
+    slide(tab, F64(across + rng.between(-4, 4)), F64(up + rng.between(-1, 1)))
+    (far, near) = (if rng.chance(0.5) { 30 } else { -30 }, rng.between(-15, 15))
+    to = if round % 3 == 0 { (across + far, up + near) } else { (across + near, up + far) }
+    slide(tab, F64(to.0), F64(to.1))
+    tab.finger_up()
+
+    if tab.bounding_box(map()).y == top {
+      expect (round, spot(tab)) == (round, "{to.0}, {to.1}")
+    } else {
+      expect (round, levels(tab)) == (round, found)
+      scrolls += 1
+    }
+  }
+
+  expect 8 <= scrolls <= 16
+}
+
+test "the fruit doesn't stir while a finger sets off up the map, or up a slider" {
+  tab = open_map(:own)
+  found = levels(tab)
+  for target in [map(), "Size"] {
+    tab.finger_down(target, 20.0, 8.0)
+    for y in [7.0, 4.0, -60.0] {
+      tab.finger_move(target, 20.0, y)
+      expect levels(tab) == found
+    }
+
+    tab.finger_up()
+    expect levels(tab) == found
+  }
+}
+
+test "the fruit follows the mouse at once, in any direction" {
+  tab = open_map(:own)
+  tab.point_at(map(), 80.0, 35.0)
+  tab.pointer_down()
+  for up in [66, 90] {
+    tab.point_at(map(), 80.0, F64(100 - up))
+    expect spot(tab) == "80, {up}"
+  }
+
+  tab.pointer_up()
 }

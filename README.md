@@ -78,7 +78,7 @@ Each feature runs from level 0 to level 100. A fruit is 12 from the line if movi
 | **Your line goes only under your name.** | Nothing. | After any run of typing, copying, pasting, reloading, starting over and passing on in two tabs, both show, send and save the name that was last typed. So does a tab that was frozen, is reached by Back, or has missed a change. |
 | **A game is cleared only if you say so.** | Start over and passing the device on clear it only after a yes in a dialog. | That nothing else clears it, and that a yes clears only the game that you were asked about. A tab that's out of date can't replace, clear or take back a game that it hasn't shown. Passing the device on keeps your line, even when storage is full. |
 
-Page tests also read back the figures, the pictures and the map, and try double clicks, held keys, interrupted swipes, two tabs, full or damaged storage, the keyboard, and a phone's screen, upright and sideways. Speed was measured by hand, in Chromium: changing one of twelve seats took about 40 ms, pasting 1,000 different people's links took under half a second, and renaming one of those took about 50 ms.
+Page tests also read back the figures, the pictures and the map, and try double clicks, held keys, interrupted swipes, taps, drags and scrolls on each map, two tabs, full or damaged storage, the keyboard, and a phone's screen, upright and sideways. Speed was measured by hand, in Chromium: changing one of twelve seats took about 40 ms, pasting 1,000 different people's links took under half a second, and renaming one of those took about 50 ms.
 
 ## Choices that the brief left open
 
@@ -86,6 +86,7 @@ Page tests also read back the figures, the pictures and the map, and try double 
 - Many fruit lie exactly on a line. Yours is the one that's about nearest to half turned in every feature, and up to four more that are within a level of the line are shown too.
 - The guesses are within 12 of the line, and not as close as the last doubtful cases, where any guess would be a coin toss.
 - If you give everything one label, your line runs along the very end of the range. So does a fitted line that would miss the range altogether. Such a line sets no fruit apart, so you aren't told what sways you. If you gave both labels, you're still told how many of your calls it matches.
+- On a map, a finger or a pen moves the fruit by a tap, or once it has gone further sideways than up or down. If the browser takes the touch, for a scroll or an incoming call, the fruit is left as it was. That goes for the sliders beside it too.
 - Your line is hidden until the end, so that it can't steer you. No call is taken for 0.3 seconds after another, so that a double click can't label a fruit unseen.
 - In a group's crate, the first fruit is the one that people are surest of, where someone who's near their line counts most. The rest are as unlike each other as they can be, and come from the surest quarter while that lasts.
 - When the device is passed on, the next player is seated first, and the last one then takes a seat if there's another. If twelve friends are seated, nobody is moved, and both sit out.

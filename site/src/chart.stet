@@ -1,4 +1,5 @@
 // Draws a slice as a tray of fruit, with one or two lines running through it.
+import extra/gestures
 import ./fruit { Fruit, Label, Level, top_level }
 import ./line { Line }
 import ./picture { Drawing }
@@ -6,8 +7,13 @@ import ./slice { Point, Slice }
 
 const sample_levels: [Level; 6] = [8, 25, 42, 58, 75, 92]
 
+// How far a finger or a pen has gone, and the fruit as it found it.
+data Touch { dx: F64 = 0.0, dy: F64 = 0.0, found: Fruit }
+
 pub view Chart(slice: Slice, own: Line, other: Line?, on.pick: Fruit) {
   var is_dragging = false
+  var fingers = gestures.Pointers()
+  var touch: Touch? = none
   live second = other else own
 
   // This leaves out the two features that vary, so the tray isn't redrawn while the ring moves.
@@ -17,19 +23,51 @@ pub view Chart(slice: Slice, own: Line, other: Line?, on.pick: Fruit) {
     on.pick(slice.fruit_at(level_at(event.x / event.width), level_at(1.0 - event.y / event.height)))
   }
 
+  // A finger may be about to scroll, so it drags only once it has gone sideways.
+  fn press(event: PointerEvent) {
+    (@is_dragging, @touch) = (false, none)
+    if event.button != 0 { return }
+    if event.touch or event.pen {
+      @fingers.press(event)
+      @touch = Touch { found: slice.through }
+    } else {
+      @is_dragging = true
+    }
+  }
+
+  fn follow(event: PointerEvent) {
+    if @fingers.move(event) is some(motion) and edit @touch is some(touch) {
+      touch.dx += motion.dx
+      touch.dy += motion.dy
+      if touch.dx.abs() > touch.dy.abs() { @is_dragging = true }
+    }
+
+    if @is_dragging { pick(event) }
+  }
+
+  fn lift(event: PointerEvent) {
+    is_tap = @fingers.lift(event)
+    if is_tap or @is_dragging { pick(event) }
+    @is_dragging = false
+  }
+
+  // The browser can still take a finger for a scroll after it has wavered to one side.
+  fn cancel(event: PointerEvent) {
+    @fingers.cancel(event)
+    if @is_dragging and @touch is some(touch) { on.pick(touch.found) }
+    @is_dragging = false
+  }
+
   <div class="chart">
     <div class="axis up"><span>{slice.up.low}</span><span>{slice.up.high}</span></div>
     <svg
       viewBox="0 0 100 100"
       role="img"
       aria-label="A map of fruit, by {slice.across.name} and {slice.up.name}"
-      on.pointerdown={@is_dragging = event.button == 0}
-      on.pointermove={if @is_dragging { pick(event) }}
-      on.pointerup={
-        if @is_dragging { pick(event) }
-        @is_dragging = false
-      }
-      on.pointercancel={@is_dragging = false}
+      on.pointerdown={press(event)}
+      on.pointermove={follow(event)}
+      on.pointerup={lift(event)}
+      on.pointercancel={cancel(event)}
     >
       for mine in Label.all {
         for theirs in Label.all if other is not none or theirs == mine {

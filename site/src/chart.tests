@@ -89,19 +89,33 @@ test "a touch that scrolls leaves the fruit as it was, however it starts, and an
   expect 8 <= scrolls <= 16
 }
 
-test "the fruit doesn't stir while a finger sets off up the map, or up a slider" {
+test "the fruit doesn't stir while a finger sets off up the map" {
   tab = open_map(:own)
   found = levels(tab)
-  for target in [map(), "Size"] {
-    tab.finger_down(target, 20.0, 8.0)
-    for y in [7.0, 4.0, -60.0] {
-      tab.finger_move(target, 20.0, y)
-      expect levels(tab) == found
-    }
-
-    tab.finger_up()
+  touch(tab, 20.0, 30.0)
+  for up in [31.0, 34.0, 90.0] {
+    slide(tab, 20.0, up)
     expect levels(tab) == found
   }
+}
+
+test "a scroll that starts on a slider leaves the fruit as it was, and a tap or a drag moves it" {
+  set_time_limit(120s)
+  tab = open_map(:own)
+  tab.type("Size", "77")
+  tab.hover("Size")
+  (found, box) = (levels(tab), tab.bounding_box("Size"))
+  tab.finger_down("Size", 20.0, 8.0)
+  for y in [7.0, 4.0, -60.0] { tab.finger_move("Size", 20.0, y) }
+  tab.finger_up()
+  expect tab.bounding_box("Size").y < box.y and levels(tab) == found
+
+  tab.tap("Size")
+  expect tab.value("Size") == "50"
+  tab.finger_down("Size", 20.0, 8.0)
+  tab.finger_move("Size", box.width - 1.0, 8.0)
+  tab.finger_up()
+  expect tab.value("Size") == "100"
 }
 
 test "the fruit follows the mouse at once, in any direction" {

@@ -67,6 +67,9 @@ view Axis(title: Str, feature: Feature, on.choose: Feature) {
 }
 
 view Slider(feature: Feature, level: Level, on.slide: Level) {
+  // The browser moves a slider as soon as it's touched, even by a finger that goes on to scroll.
+  var found = level
+
   <div class="slider">
     <small>{feature.low}</small>
     <input
@@ -77,6 +80,8 @@ view Slider(feature: Feature, level: Level, on.slide: Level) {
       aria-valuetext="{level}, {words.grade(feature, level)}"
       value={level}
       on.input={on.slide(value)}
+      on.pointerdown={@found = level}
+      on.pointercancel={on.slide(@found)}
     />
     <small>{feature.high}</small>
   </div>

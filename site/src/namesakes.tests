@@ -1,0 +1,72 @@
+// Friends whose names look like someone else's.
+import json
+import test_tabs { BrowserTab, css }
+import ./book { Book }
+import ./cast { Cast }
+import ./friend { Friend }
+import ./tables { open_to_compare, paste, toggle }
+
+with test_tabs
+
+fn paste_codes(tab: BrowserTab, codes: [Str]) {
+  for code in codes { paste(tab, "https://fruit.test/#line={code}") }
+}
+
+fn listed(tab: BrowserTab) -> List<Text> { tab.texts(css("[aria-label=Friends] button")) }
+
+// The friend's place is in the list, from 1.
+fn rename(tab: BrowserTab, place: Int, typed: Str) {
+  tab.click(css("[aria-label=Friends] button:nth-of-type({place})"))
+  tab.click("Rename")
+  tab.type("Their name", typed)
+  tab.click("Save")
+}
+
+const ann_lee = "ZMhkZDI3MjIHQW5uIExlZQ"
+const with_two_spaces = "yGRkZC0yMjIIQW5uICBMZWU"
+
+test "two Ann Lees who differ by a space are numbered, and their link has what they sent" {
+  set_time_limit(120s)
+  tab = open_to_compare()
+  paste_codes(tab, [ann_lee, with_two_spaces])
+  tab.click("Everyone")
+  toggle(tab, ["You"])
+  expect tab.texts(css(".seats label")) == ["Ann Lee", "Ann Lee 2", "You"]
+  expect tab.has_text(css(".dispute"), "opposite labels to 7,381 of the 14,641 fruit")
+  tab.click("Copy the group’s link")
+  expect (tab.copied() else "").ends_with("#line=zb{ann_lee}-{with_two_spaces}-z")
+
+  for (code, title) in [(ann_lee, "Ann Lee"), (with_two_spaces, "Ann Lee 2")] {
+    paste_codes(tab, [code])
+    expect tab.texts(css(".news")) == ["No new friends."]
+    expect listed(tab).size == 2 and listed(tab)[0] == title
+  }
+}
+
+test "two Ann Lees who were saved with no number get one" {
+  tab = open_to_compare()
+  friends: List<Friend> = [
+    Friend { name: "Ann  Lee", line: Cast.cy.line() },
+    Friend { name: "Ann Lee", line: Cast.bo.line() },
+  ]
+
+  tab.store(:local, "lemon-melon.friends", json.encode(Book { friends }))
+  expect listed(tab) == ["Ann Lee 2", "Ann Lee"]
+}
+
+test "a new name gets a number if it only looks like another, and none if it looks different" {
+  set_time_limit(120s)
+  tab = open_to_compare()
+  paste_codes(tab, ["ZMhkZDI3MjIA", "yGRkZC0yMjIA"])
+  rename(tab, 2, "Zo\u{eb}")
+  rename(tab, 1, "Zoe\u{308}")
+  expect listed(tab) == ["Zoe\u{308} 2", "Zo\u{eb}"]
+  rename(tab, 1, "Zoe")
+  expect listed(tab) == ["Zoe", "Zo\u{eb}"]
+
+  rename(tab, 2, "Kim")
+  rename(tab, 1, "Kim\u{200b}")
+  expect listed(tab).map(it => it.replace("\u{200b}", "")) == ["Kim 2", "Kim"]
+  rename(tab, 1, "kim")
+  expect listed(tab) == ["kim", "Kim"]
+}

@@ -2,6 +2,7 @@
 import json { Json }
 import ./line { Line }
 import ./link { Name, Sorter }
+import ./names
 
 // Someone who has sorted twice, or two people who share a name, are told apart by a number.
 pub data Friend {
@@ -28,6 +29,8 @@ pub fn Friend.title(self) -> Text {
   if @number == 1 { name } else { "{name} {@number}" }
 }
 
+pub fn Friend.seen_title(self) -> Text { names.as_seen(@title()) }
+
 // Someone in the group: a friend, or the player if `friend` is none.
 pub data Person { friend: Friend?, line: Line }
 
@@ -47,7 +50,7 @@ pub fn who_is_waiting(friends: [Friend]) -> Text {
 
 pub spec fn are_told_apart(friends: [Friend]) -> Bool {
   every later in 0..friends.size {
-    every earlier in 0..later { friends[earlier].title() != friends[later].title() }
+    every earlier in 0..later { friends[earlier].seen_title() != friends[later].seen_title() }
   }
 }
 

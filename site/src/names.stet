@@ -1,0 +1,28 @@
+// When two names count as the same.
+import unicode
+
+// What a reader can make out of a name. Two names are the same if this is.
+pub fn as_seen(name: Str) -> Text {
+  var seen = "", is_after_gap = false
+  for char in name.chars {
+    if is_gap(char) {
+      is_after_gap = not seen.is_empty()
+    } else if not is_hidden(char) {
+      if is_after_gap { seen.push(' ') }
+      seen.push_char(char)
+      is_after_gap = false
+    }
+  }
+
+  // This comes last, since a hidden character may have stood between a letter and its accent.
+  unicode.nfd(seen)
+}
+
+// U+2800 is a braille cell with no dots.
+fn is_gap(char: Char) -> Bool { char.is_space() or char == '\u{2800}' }
+
+// Browsers draw nothing for U+FFF9 to U+FFFC either, though Unicode doesn't list them as invisible.
+fn is_hidden(char: Char) -> Bool {
+  unicode.is_default_ignorable(char)
+    or char is '\u{0}'..='\u{1f}' | '\u{7f}'..='\u{9f}' | '\u{fff9}'..='\u{fffc}'
+}

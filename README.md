@@ -38,10 +38,16 @@ Every tab shows the name that was last typed for this player, also after Back or
 - **The name stays in this browser.** The group's link has the name that they sent, and their own link still adds nobody. Forgetting them forgets the name, and Undo brings it back.
 - **No two friends are called the same.** If another friend is called what you typed, the one that you're renaming gets the first number that's free, as in "Ann 2", and the other is left alone. That goes for a return to the name that they sent, too.
 
+## Names that count as the same
+
+- **Names are the same if they differ only** in the number or kind of spaces, in characters that don't show (such as U+200B), or in whether an accent is a character of its own. Capitals, a missing accent or having no space at all, as in "AnnLee", still tell them apart. A name in which nothing shows counts as blank.
+- **The second to have a name gets the first number that's free,** whether it came by link, by Rename or by passing the device on, or was already saved. A link still has the name exactly as it was sent.
+
 ## Limits
 
 - **The stock's levels go in tens.** For two friends who go by the same one feature, the share in dispute can be five points off the share of all fruit, and the crate can be empty though the map shows a thin purple strip.
 - **Forty calls can't settle a small share.** So under 10% a feature "hardly matters", from 10% to 19% it "may say melon, or it may be chance", and only from 20% it "says melon". That's a simple rule, and not a test of your calls. A feature that does sway you a little gets the same doubt, and chance can still pass 20%, above all if your calls waver. Of 3,000 simulated players who kept to one feature, with a limit from 20 to 80, none had another above 18%.
+- **Some names look alike and still get no number.** Letters of two alphabets, such as a Latin and a Cyrillic "A", count as different, and so do "l" and "I", and a name that's written backward behind a mark that turns it around. Rename tells such friends apart. In the other direction, two emoji that differ only by a hidden character count as the same.
 - **A player can cheat themselves.** They can read or edit the guesses in the browser's storage. And if the browser can't save, which the page tells them, a reload goes back to a fruit whose guess they've seen. No score goes in a link.
 - **A link with a letter or a digit stuck to its end is refused** as cut short. One that's followed by `_`, `-` or any other mark is taken.
 - **A link has no checksum.** So one with a changed letter may be taken, and give another line or name. If one person's loses just the end of its name, and what's stuck to it happens to fill the gap, it's a whole link for a name that ends differently. In that case the line is still the one that was sent. A group's link ends in a letter, so marks alone can't make it whole.

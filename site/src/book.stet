@@ -1,8 +1,9 @@
 // What's kept about the player and their friends, and which of them have a seat in the group.
 import json { Json }
-import ./friend { Friend, Person, are_told_apart, numbered, told_apart }
+import ./friend { Friend, Person, are_told_apart, numbered, seen_titles, told_apart }
 import ./line { Line }
 import ./link { Name, Sorter }
+import ./names
 
 pub const seat_count = 12
 
@@ -66,7 +67,7 @@ pub fn Book.add(edit self, friend: Friend) {
   }
 
   arrival = Friend { ..friend, is_seated: friend.is_seated and @seats_taken() < seat_count }
-  @friends.insert(0, numbered(arrival, @titles()))
+  @friends.insert(0, numbered(arrival, seen_titles(@friends)))
 }
 
 // Returns how many of them are new.
@@ -83,7 +84,7 @@ pub fn Book.remove(edit self, sorter: Sorter) -> ignorable Friend? {
 // Undoes forgetting a friend. If their link has come again meanwhile, it came without the nickname.
 pub fn Book.bring_back(edit self, friend: Friend) {
   @add(friend)
-  if not friend.nickname.is_blank() and @friends[0].nickname != friend.nickname {
+  if not names.shows_nothing(friend.nickname) and @friends[0].nickname != friend.nickname {
     @rename(friend.sorter(), friend.nickname)
   }
 }
@@ -110,7 +111,7 @@ pub fn Book.rename(edit self, sorter: Sorter, typed: Str) {
     } else {
       @friends[i].nickname == plain.nickname
         and (@friends[i] == plain
-          or any j in 0..before.size { j != i and before[j].title() == plain.title() })
+          or any j in 0..before.size { j != i and before[j].seen_title() == plain.seen_title() })
     }
   }
 
@@ -120,7 +121,7 @@ pub fn Book.rename(edit self, sorter: Sorter, typed: Str) {
   // A title with its number can be too long for a name, so one that's left as it was isn't cut.
   if typed == @friends[at].title() { return }
   wanted = Friend { ..@friends.remove(at), nickname: link.tidy_name(typed), number: 1 }
-  @friends.insert(at, numbered(wanted, @titles()))
+  @friends.insert(at, numbered(wanted, seen_titles(@friends)))
 }
 
 // So renaming changes none of what a group's figures, its crate and its link are made from.
@@ -151,8 +152,6 @@ proof fn the_same_are_seated(before: [Friend], after: [Friend]) {
     the_same_are_seated(before[..before.size - 1], after[..after.size - 1])
   }
 }
-
-fn Book.titles(self) -> Set<Text> { Set.of(@friends.map(friend => friend.title())) }
 
 // Seats a friend, or the player if `who` is none, or sits them out. Returns false if they want a
 // seat and the seats are full.

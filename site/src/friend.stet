@@ -2,7 +2,7 @@
 import json { Json }
 import ./line { Line }
 import ./link { Name, Sorter }
-import ./names
+import ./names { shows_nothing }
 
 // Someone who has sorted twice, or two people who share a name, are told apart by a number.
 pub data Friend {
@@ -21,11 +21,11 @@ pub Friend is Json
 pub fn Friend.sorter(self) -> Sorter { Sorter { name: @name, line: @line } }
 
 pub fn Friend.title(self) -> Text {
-  claim if @number == 1 and not @nickname.is_blank() { result == @nickname }
-  claim if @number == 1 and @nickname.is_blank() and not @name.is_blank() { result == @name }
+  claim if @number == 1 and not shows_nothing(@nickname) { result == @nickname }
+  claim if @number == 1 and shows_nothing(@nickname) and not shows_nothing(@name) { result == @name }
 
-  given = if @nickname.is_blank() { @name } else { @nickname }
-  name = if given.is_blank() { "Somebody" } else { given }
+  given = if shows_nothing(@nickname) { @name } else { @nickname }
+  name = if shows_nothing(given) { "Somebody" } else { given }
   if @number == 1 { name } else { "{name} {@number}" }
 }
 
@@ -54,30 +54,39 @@ pub spec fn are_told_apart(friends: [Friend]) -> Bool {
   }
 }
 
-// Where two would have one title, the one who's nearer the front takes the next number that's free.
+// Where two would be seen as one, the one who's nearer the front takes the next number that's free.
 pub fn told_apart(friends: [Friend]) -> List<Friend> {
   claim result.size == friends.size and are_told_apart(result)
   claim if are_told_apart(friends) { result == friends }
 
+  // A title that someone has further on isn't free either, or it would pass to another person.
+  var in_use = seen_titles(friends)
   var told = List<Friend>(), titles = Set<Text>()
   for at, given in reverse friends {
-    invariant every other in told { titles.has(other.title()) }
-    invariant every title in titles { told.any(other => other.title() == title) }
+    invariant every other in told { titles.has(other.seen_title()) }
+    invariant every title in titles { told.any(other => other.seen_title() == title) }
+    invariant every title in titles { in_use.has(title) }
     invariant if are_told_apart(friends) { told == friends[at..] }
 
-    friend = numbered(given, titles)
-    titles.add(friend.title())
+    friend = if titles.has(given.seen_title()) { numbered(given, in_use) } else { given }
+    title = friend.seen_title()
+    titles.add(title)
+    in_use.add(title)
     told.insert(0, friend)
   }
 
   told
 }
 
+pub fn seen_titles(friends: [Friend]) -> Set<Text> {
+  Set.of(friends.map(friend => friend.seen_title()))
+}
+
 pub fn numbered(given: Friend, taken: Set<Text>) -> Friend {
-  claim not taken.has(result.title()) and result == Friend { ..given, number: result.number }
-  claim taken.has(given.title()) or result == given
+  claim not taken.has(result.seen_title()) and result == Friend { ..given, number: result.number }
+  claim taken.has(given.seen_title()) or result == given
 
   var friend = given
-  while taken.has(friend.title()) { friend.number += 1 }
+  while taken.has(friend.seen_title()) { friend.number += 1 }
   friend
 }

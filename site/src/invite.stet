@@ -4,6 +4,7 @@ import widgets/toasts
 import ./fresh_start
 import ./friends
 import ./link
+import ./names
 
 pub view Invite() {
   <section class="invite">
@@ -85,7 +86,7 @@ pub view SendGroup() {
     <button on.click={copy_link()}><Icon name={icons.link}/>"Copy the group’s link"</button>
     <p class="muted">
       "It holds just the names and lines of those seated."
-      if friends.is_seated and friends.name.is_blank() {
+      if friends.is_seated and names.shows_nothing(friends.name) {
         " Give your name below, or you’ll go without one."
       }
     </p>

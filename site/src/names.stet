@@ -18,6 +18,8 @@ pub fn as_seen(name: Str) -> Text {
   unicode.nfd(seen)
 }
 
+pub fn shows_nothing(name: Str) -> Bool { name.chars.all(char => is_gap(char) or is_hidden(char)) }
+
 // U+2800 is a braille cell with no dots.
 fn is_gap(char: Char) -> Bool { char.is_space() or char == '\u{2800}' }
 

@@ -54,6 +54,18 @@ test "two Ann Lees who were saved with no number get one" {
   expect listed(tab) == ["Ann Lee 2", "Ann Lee"]
 }
 
+test "a saved friend who needs a number doesn't take one that another is known by" {
+  tab = open_to_compare()
+  friends: List<Friend> = [
+    Friend { name: "Ann Lee", line: Cast.di.line(), number: 2 },
+    Friend { name: "Ann  Lee", line: Cast.cy.line() },
+    Friend { name: "Ann Lee", line: Cast.bo.line() },
+  ]
+
+  tab.store(:local, "lemon-melon.friends", json.encode(Book { friends }))
+  expect listed(tab) == ["Ann Lee 2", "Ann Lee 3", "Ann Lee"]
+}
+
 test "a new name gets a number if it only looks like another, and none if it looks different" {
   set_time_limit(120s)
   tab = open_to_compare()

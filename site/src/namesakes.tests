@@ -2,9 +2,10 @@
 import json
 import test_tabs { BrowserTab, css }
 import ./book { Book }
-import ./cast { Cast }
+import ./cast { Cast, link_of }
 import ./friend { Friend }
-import ./tables { open_to_compare, paste, toggle }
+import ./regulars { regulars }
+import ./tables { heading, open_to_compare, paste, toggle }
 
 with test_tabs
 
@@ -81,4 +82,36 @@ test "a new name gets a number if it only looks like another, and none if it loo
   expect listed(tab).map(it => it.replace("\u{200b}", "")) == ["Kim 2", "Kim"]
   rename(tab, 1, "kim")
   expect listed(tab) == ["kim", "Kim"]
+}
+
+test "friends who are called You and The painter get a number, and the regular doesn't" {
+  set_time_limit(120s)
+  tab = open_to_compare()
+  paste_codes(tab, ["ZMhkZDI3MjIDWW91", "ZGTIZDIyKDILVGhlIHBhaW50ZXI"])
+  expect listed(tab) == ["The painter 2", "You 2"]
+  expect tab.texts(css("[aria-label='Made-up regulars'] button"))[0] == "The painter"
+  tab.click("Everyone")
+  expect tab.texts(css(".seats label")) == ["You 2", "The painter 2", "You"]
+  expect tab.texts(css(".pairs tbody button"))
+    == ["You 2 and The painter 2", "You 2 and you", "The painter 2 and you"]
+  expect tab.texts(css(".pairs tbody tr"))[0].ends_with("(6,776)")
+
+  for (typed, title) in [
+    ("you", "you 2"), ("Everyone", "Everyone 2"), ("Young", "Young"), ("", "You 2"),
+  ] {
+    rename(tab, 2, typed)
+    expect listed(tab) == ["The painter 2", title]
+    expect heading(tab).starts_with("{title} and you would dispute")
+  }
+}
+
+test "a friend who has a regular's name and very line is still someone else" {
+  tab = open_to_compare()
+  paste(tab, link_of("The painter", regulars[0].line))
+  for title in ["The painter", "The painter 2"] {
+    tab.click(title)
+    expect heading(tab).starts_with("{title} and you")
+    expect tab.texts(css(".person[aria-pressed=true]")) == [title]
+    expect tab.is_visible("Rename") == (title != "The painter")
+  }
 }

@@ -50,7 +50,8 @@ pub fn who_is_waiting(friends: [Friend]) -> Text {
 
 pub spec fn are_told_apart(friends: [Friend]) -> Bool {
   every later in 0..friends.size {
-    every earlier in 0..later { friends[earlier].seen_title() != friends[later].seen_title() }
+    not names.is_reserved(friends[later].seen_title())
+      and every earlier in 0..later { friends[earlier].seen_title() != friends[later].seen_title() }
   }
 }
 

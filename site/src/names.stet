@@ -1,5 +1,6 @@
-// When two names count as the same.
+// When two names count as the same, and which are never a friend's.
 import unicode
+import ./regulars { regulars }
 
 // What a reader can make out of a name. Two names are the same if this is.
 pub fn as_seen(name: Str) -> Text {
@@ -16,6 +17,11 @@ pub fn as_seen(name: Str) -> Text {
 
   // This comes last, since a hidden character may have stood between a letter and its accent.
   unicode.nfd(seen)
+}
+
+// Whether the page already calls the player, the group or a regular this, which is a name as seen.
+pub fn is_reserved(seen: Str) -> Bool {
+  seen.equals_no_case_ascii("you") or seen == "Everyone" or regulars.any(it => it.name == seen)
 }
 
 pub fn shows_nothing(name: Str) -> Bool { name.chars.all(char => is_gap(char) or is_hidden(char)) }

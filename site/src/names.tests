@@ -18,10 +18,13 @@ const hidden: List<Text> = [
   "\u{fffc}",
 ]
 
-// No two of these look alike. The first shows nothing, and the last is what it's called then.
-const plain_names: List<Text> = [
-  "", "Ann Lee", "AnnLee", "Ann Lee 2", "ann lee", "Zoë", "Zoe", "Zoë 2", "2", "Somebody",
-]
+const reserved: List<Text> =
+  ["You", "you", "yOU", "Everyone", "The painter", "The porter", "The juggler"]
+
+// No two of these look alike.
+const plain_names: List<Text> = reserved
+  + ["", "Somebody", "Ann Lee", "AnnLee", "Ann Lee 2", "ann lee", "Zoë", "Zoe", "Zoë 2", "2"]
+  + ["You 2", "Young", "everyone", "The Painter"]
 
 fn one_of(texts: [Text], edit rng: random.Rng) -> Text { texts[rng.below(texts.size)] }
 
@@ -49,7 +52,7 @@ fn undisguised(title: Str) -> Text {
   plain.replace("e\u{308}", "ë").words().list().join(" ")
 }
 
-type Which = Int where 0 <= it < 10
+type Which = Int where 0 <= it < plain_names.size
 
 test "two names are the same just when they're disguises of one" (a: Which, b: Which, seed: u32) {
   var rng = random.new(seed)
@@ -61,7 +64,7 @@ test "two names are the same just when they're disguises of one" (a: Which, b: W
 fn first_free(plain: Str, taken: [Text]) -> Text {
   name = if plain.is_empty() { "Somebody" } else { plain }
   var title: Text = name, number = 1
-  while taken.has(title) {
+  while taken.has(title) or reserved.has(title) {
     number += 1
     title = "{name} {number}"
   }

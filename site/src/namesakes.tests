@@ -115,3 +115,16 @@ test "a friend who has a regular's name and very line is still someone else" {
     expect tab.is_visible("Rename") == (title != "The painter")
   }
 }
+
+fn everyone_named(tab: BrowserTab) -> List<Text> {
+  tab.texts(css(".person, .seats label:last-child"))
+}
+
+test "friends who take every name on the page are still shown apart from everyone" {
+  set_time_limit(120s)
+  tab = tables.open_with_group([:ann, :bo])
+  taken = everyone_named(tab)
+  expect taken.has("You") and taken.has("Everyone") and taken.has("The juggler")
+  paste(tab, taken.map(name => link_of(name, Cast.cy.line())).join(" "))
+  expect everyone_named(tab).sorted() == (taken + taken.map(name => "{name} 2")).sorted()
+}

@@ -36,11 +36,12 @@ Every tab shows the name that was last typed for this player, also after Back or
 - **Rename** is beside Forget, on a friend's crate, and not on a regular's. Its field starts with what they're called now, and takes the same names as "Your name", without spaces at the ends. Enter or Save keeps what you typed, and Escape or Cancel changes nothing. Saving it blank goes back to the name that they sent.
 - **The page calls them that everywhere,** after a reload, Start over or passing the device on too. They keep their place in the list, and stay in or out of their seat.
 - **The name stays in this browser.** The group's link has the name that they sent, and their own link still adds nobody. Forgetting them forgets the name, and Undo brings it back.
-- **No two friends are called the same.** If another friend is called what you typed, the one that you're renaming gets the first number that's free, as in "Ann 2", and the other is left alone. That goes for a return to the name that they sent, too.
+- **No two friends are called the same.** If what you typed is taken, the one that you're renaming gets the first number that's free, as in "Ann 2", and the other is left alone. That goes for a return to the name that they sent, too.
 
 ## Names that count as the same
 
 - **Names are the same if they differ only** in the number or kind of spaces, in characters that don't show (such as U+200B), or in whether an accent is a character of its own. Capitals, a missing accent or having no space at all, as in "AnnLee", still tell them apart. A name in which nothing shows counts as blank.
+- **"You", in any capitals, "Everyone" and the three regulars' names are always taken,** by that comparison. So a friend who has one is "You 2" or "The painter 2". The name in "Your name" isn't taken, since the page always calls you "You".
 - **The second to have a name gets the first number that's free,** whether it came by link, by Rename or by passing the device on, or was already saved. A link still has the name exactly as it was sent.
 
 ## Limits
@@ -97,7 +98,7 @@ Page tests also read back the figures, the pictures and the map, and try double 
 - In a group's crate, the first fruit is the one that people are surest of, where someone who's near their line counts most. The rest are as unlike each other as they can be, and come from the surest quarter while that lasts.
 - When the device is passed on, the next player is seated first, and the last one then takes a seat if there's another. If twelve friends are seated, nobody is moved, and both sit out.
 - Undo brings a forgotten friend back in or out as they were, or out if the seats have filled. It brings back your name for them even if their link has come again meanwhile, with a number if another friend has taken it.
-- Renaming is in a dialog, with the old name selected so that typing replaces it. Only other friends' names count as taken, so a friend can be called "You" or "The painter", as they can by their own link.
+- Renaming is in a dialog, with the old name selected so that typing replaces it.
 - After you start over, a link to your earlier line isn't your own, so you can compare with it.
 - Only `#line=` without a whole code counts as a link that's cut short, and not a word such as "deadline=".
 - The first screen names all of your friends as waiting, seated or not.

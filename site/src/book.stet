@@ -103,7 +103,7 @@ pub fn Book.rename(edit self, sorter: Sorter, typed: Str) {
   claim every i, friend in before { friend.sorter() == sorter or @friends[i] == friend }
   claim if are_told_apart(before) { are_told_apart(@friends) }
 
-  // They have what was typed, with a number only if someone else is called that.
+  // They have what was typed, with a number only if that's reserved or someone else is called it.
   claim if before.find_where(friend => friend.sorter() == sorter) is some(i) {
     spec plain = Friend { ..before[i], nickname: link.tidy_name(typed), number: 1 }
     if typed == before[i].title() {
@@ -111,6 +111,7 @@ pub fn Book.rename(edit self, sorter: Sorter, typed: Str) {
     } else {
       @friends[i].nickname == plain.nickname
         and (@friends[i] == plain
+          or names.is_reserved(plain.seen_title())
           or any j in 0..before.size { j != i and before[j].seen_title() == plain.seen_title() })
     }
   }

@@ -56,6 +56,7 @@ pub spec fn are_told_apart(friends: [Friend]) -> Bool {
 }
 
 // Where two would be seen as one, the one who's nearer the front takes the next number that's free.
+// So does anyone whose title is reserved.
 pub fn told_apart(friends: [Friend]) -> List<Friend> {
   claim result.size == friends.size and are_told_apart(result)
   claim if are_told_apart(friends) { result == friends }
@@ -65,11 +66,12 @@ pub fn told_apart(friends: [Friend]) -> List<Friend> {
   var told = List<Friend>(), titles = Set<Text>()
   for at, given in reverse friends {
     invariant every other in told { titles.has(other.seen_title()) }
+    invariant are_told_apart(told)
     invariant every title in titles { told.any(other => other.seen_title() == title) }
     invariant every title in titles { in_use.has(title) }
     invariant if are_told_apart(friends) { told == friends[at..] }
 
-    friend = if titles.has(given.seen_title()) { numbered(given, in_use) } else { given }
+    friend = if given.is_distinct(titles) { given } else { numbered(given, in_use) }
     title = friend.seen_title()
     titles.add(title)
     in_use.add(title)
@@ -84,10 +86,15 @@ pub fn seen_titles(friends: [Friend]) -> Set<Text> {
 }
 
 pub fn numbered(given: Friend, taken: Set<Text>) -> Friend {
-  claim not taken.has(result.seen_title()) and result == Friend { ..given, number: result.number }
-  claim taken.has(given.seen_title()) or result == given
+  claim result.is_distinct(taken) and result == Friend { ..given, number: result.number }
+  claim if given.is_distinct(taken) { result == given }
 
   var friend = given
-  while taken.has(friend.seen_title()) { friend.number += 1 }
+  while not friend.is_distinct(taken) { friend.number += 1 }
   friend
+}
+
+fn Friend.is_distinct(self, taken: Set<Text>) -> Bool {
+  title = @seen_title()
+  not taken.has(title) and not names.is_reserved(title)
 }

@@ -35,11 +35,13 @@ fn change<R: Owned>(make_change: pure fn(edit Book) -> R) -> R {
 
 pub var is_comparing = false
 
-type Choice = latest | one(Sorter) | everyone | pair(Sorter?, Sorter?)
+// A friend's link may have a regular's very name and line, so those don't say which was chosen.
+type Choice = latest | one(Sorter) | regular(Sorter) | everyone | pair(Sorter?, Sorter?)
 var chosen = Choice.latest
 
 // Whoever was chosen, unless they've been forgotten since, perhaps in another tab.
-pub live rival = (@all + regulars).first_where(it => @chosen == :one(it.sorter()))
+pub live rival = @all.first_where(it => @chosen == :one(it.sorter()))
+  else regulars.first_where(it => @chosen == :regular(it.sorter()))
   else @all.first()
   else regulars[0]
 
@@ -65,7 +67,7 @@ pub fn set_comparing(is_on: Bool) {
 }
 
 pub fn choose(friend: Friend) {
-  @chosen = :one(friend.sorter())
+  @chosen = if regulars.has(friend) { :regular(friend.sorter()) } else { :one(friend.sorter()) }
   @news = ""
 }
 

@@ -51,8 +51,14 @@ pub fn Book.settle(edit self) {
   }
 }
 
-// Someone who's in the book already keeps their number, and stays in or out.
 pub fn Book.add(edit self, friend: Friend) {
+  var titles = seen_titles(@friends)
+  @admit(friend, edit titles)
+}
+
+// Someone who's in the book already keeps their number, and stays in or out. `titles` has the
+// friends' titles as seen, which are too slow to work out again for each link in a long paste.
+fn Book.admit(edit self, friend: Friend, edit titles: Set<Text>) {
   spec is_known = (old @friends).any(other => other.sorter() == friend.sorter())
   spec has_room = old @seats_taken() < 12
   claim every other in old @friends { @friends.has(other) }
@@ -67,13 +73,18 @@ pub fn Book.add(edit self, friend: Friend) {
   }
 
   arrival = Friend { ..friend, is_seated: friend.is_seated and @seats_taken() < seat_count }
-  @friends.insert(0, numbered(arrival, seen_titles(@friends)))
+  @friends.insert(0, numbered(arrival, titles))
+  titles.add(@friends[0].seen_title())
 }
 
 // Returns how many of them are new.
 pub fn Book.add_all(edit self, sorters: [Sorter]) -> Int {
   before = @friends.size
-  for sorter in sorters { @add(Friend { name: sorter.name, line: sorter.line }) }
+  var titles = seen_titles(@friends)
+  for sorter in sorters {
+    @admit(Friend { name: sorter.name, line: sorter.line }, edit titles)
+  }
+
   @friends.size - before
 }
 

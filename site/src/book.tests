@@ -121,6 +121,15 @@ test "a newcomer is numbered by what the others are called now, and not by what 
   expect titles_in(book) == ["G1", "G1 2", "G0"]
 }
 
+test "namesakes in one paste are numbered as they come, among those who were there" {
+  var book = with_guests(1)
+  _ = book.add_all([
+    Sorter { name: "G0 ", line: by_rind(60) },
+    Sorter { name: "G0", line: by_rind(70) },
+  ])
+  expect titles_in(book) == ["G0", "G0  2", "G0 3"]
+}
+
 test "renaming someone who's been forgotten changes nothing" {
   var book = with_guests(2)
   book.rename(guest(2), "Kim")

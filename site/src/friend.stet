@@ -22,7 +22,9 @@ pub fn Friend.sorter(self) -> Sorter { Sorter { name: @name, line: @line } }
 
 pub fn Friend.title(self) -> Text {
   claim if @number == 1 and not shows_nothing(@nickname) { result == @nickname }
-  claim if @number == 1 and shows_nothing(@nickname) and not shows_nothing(@name) { result == @name }
+  claim if @number == 1 and shows_nothing(@nickname) and not shows_nothing(@name) {
+    result == @name
+  }
 
   given = if shows_nothing(@nickname) { @name } else { @nickname }
   name = if shows_nothing(given) { "Somebody" } else { given }
@@ -55,11 +57,22 @@ pub spec fn are_told_apart(friends: [Friend]) -> Bool {
   }
 }
 
+spec fn is_renumbered_fairly(friends: [Friend], at: Int, after: Friend) -> Bool {
+  before = friends[at]
+  after == Friend { ..before, number: after.number }
+    and (after == before
+      or names.is_reserved(before.seen_title())
+      or any k in at + 1..friends.size { friends[k].seen_title() == before.seen_title() })
+}
+
 // Where two would be seen as one, the one who's nearer the front takes the next number that's free.
 // So does anyone whose title is reserved.
 pub fn told_apart(friends: [Friend]) -> List<Friend> {
   claim result.size == friends.size and are_told_apart(result)
   claim if are_told_apart(friends) { result == friends }
+
+  // Only numbers change, and only for those whose title was taken to begin with.
+  claim every i, friend in result { is_renumbered_fairly(friends, i, friend) }
 
   // A title that someone has further on isn't free either, or it would pass to another person.
   var in_use = seen_titles(friends)
@@ -70,6 +83,14 @@ pub fn told_apart(friends: [Friend]) -> List<Friend> {
     invariant every title in titles { told.any(other => other.seen_title() == title) }
     invariant every title in titles { in_use.has(title) }
     invariant if are_told_apart(friends) { told == friends[at..] }
+    invariant told.size == friends.size - at
+    invariant every friend in friends { in_use.has(friend.seen_title()) }
+    invariant every i, friend in told { is_renumbered_fairly(friends, at + i, friend) }
+    invariant every j in 0..at {
+      if titles.has(friends[j].seen_title()) {
+        any k in at..friends.size { friends[k].seen_title() == friends[j].seen_title() }
+      }
+    }
 
     friend = if given.is_distinct(titles) { given } else { numbered(given, in_use) }
     title = friend.seen_title()

@@ -18,8 +18,9 @@ const hidden: List<Text> = [
   "\u{fffc}",
 ]
 
-const reserved: List<Text> =
-  ["You", "you", "yOU", "Everyone", "The painter", "The porter", "The juggler"]
+const reserved: List<Text> = [
+  "You", "you", "yOU", "Everyone", "The painter", "The porter", "The juggler",
+]
 
 // No two of these look alike.
 const plain_names: List<Text> = reserved

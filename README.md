@@ -80,12 +80,12 @@ Each feature runs from level 0 to level 100. A fruit is 12 from the line if movi
 | **A group sees the same on every device.** | The same lines give the same count and the same fruit in the same order, whatever order they come in. Those rules aren't given any names. Every pair is listed, with the count that the two sides of their own crate add up to. The closest and furthest are just those with the least and the most, and there are none just when all tie. | That the page passes exactly the seated lines, and puts the right names to each pair. A pair opens the fruit that those two would see. |
 | **A group's link gives everyone or nobody.** | Its code reads back as exactly the names and lines that were sent, in order, unless a letter or a digit is stuck to it. One that stops short of its end, anywhere, gives nobody. A group is read only from text that begins with exactly its code. | That it holds just those who are seated, and is shown whole if the browser won't copy it. A cut one gives nobody with marks stuck to it either. Someone who's still sorting sees only names. |
 | **There are twelve seats.** | A book of friends that's been read has at most twelve people seated, whatever was saved. Adding a new friend takes a seat only if one is free, and changes nobody else's seat or number. A known friend keeps theirs. Seating someone never makes thirteen, and is refused only if the seats are full. | Who ends up seated, against a plain model, and for friends who were saved before there were seats. Reloads, two tabs, forgetting, Undo and passing the device on. |
-| **Friends aren't mixed up.** | Numbering a list of friends leaves no two with exactly the same name, and changes nothing if no two had one. Renaming one of them keeps it so. Names are compared character by character, so two that only look the same, as with a doubled space, get no number. | That saved and newly arrived friends are put through that numbering. Each keeps their number, whoever else comes or goes, and is called by it everywhere. A double click forgets only one. |
-| **Renaming changes only a name.** | It changes just what that one friend is called. Everyone keeps their place, their line, their seat and the name that they sent, so the same lines and sent names are seated, in the same order. The friend gets the name that was typed, once it's tidied, or the one that they sent if that's blank, with a number only if another friend is called the same. Saving what they're called already changes nothing. | That tidying drops just the spaces at the ends, and that the field takes what "Your name" does. That the figures, the crates and the group's link are the same afterward, and that every screen has the new name. Escape, Cancel, reloads, two tabs, pasting their link again, forgetting, Undo, Start over and passing the device on. |
+| **Friends aren't mixed up.** | Numbering a list of friends leaves no two whose names count as the same, and none with a name that's always taken. It changes only numbers, and only for someone whose name is always taken or is an earlier friend's. Renaming one of them keeps them apart. | Which names count as the same or as blank, and which are always taken, on drawn disguises of plain names and on every name that the list and the seats show. That the number is the first that's free. That saved and newly arrived friends are put through that numbering. Each keeps their number, whoever else comes or goes, and is called by it everywhere. A double click forgets only one. |
+| **Renaming changes only a name.** | It changes just what that one friend is called. Everyone keeps their place, their line, their seat and the name that they sent, so the same lines and sent names are seated, in the same order. The friend gets the name that was typed, once it's tidied, or the one that they sent if that's blank, with a number only if that name is taken. Saving what they're called already changes nothing. | That tidying drops just the spaces at the ends, and that the field takes what "Your name" does. That the figures, the crates and the group's link are the same afterward, and that every screen has the new name. Escape, Cancel, reloads, two tabs, pasting their link again, forgetting, Undo, Start over and passing the device on. |
 | **Your line goes only under your name.** | Nothing. | After any run of typing, copying, pasting, reloading, starting over and passing on in two tabs, both show, send and save the name that was last typed. So does a tab that was frozen, is reached by Back, or has missed a change. |
 | **A game is cleared only if you say so.** | Start over and passing the device on clear it only after a yes in a dialog. | That nothing else clears it, and that a yes clears only the game that you were asked about. A tab that's out of date can't replace, clear or take back a game that it hasn't shown. Passing the device on keeps your line, even when storage is full. |
 
-Page tests also read back the figures, the pictures and the map, and try double clicks, held keys, interrupted swipes, taps, drags and scrolls on each map, two tabs, full or damaged storage, the keyboard, and a phone's screen, upright and sideways. Speed was measured by hand, in Chromium: changing one of twelve seats took about 40 ms, pasting 1,000 different people's links took under half a second, and renaming one of those took about 50 ms.
+Page tests also read back the figures, the pictures and the map, and try double clicks, held keys, interrupted swipes, taps, drags and scrolls on each map, two tabs, full or damaged storage, the keyboard, and a phone's screen, upright and sideways. Speed was measured by hand, in Chromium: changing one of twelve seats took about 40 ms, pasting 1,000 different people's links took about half a second, and renaming one of those took about 50 ms.
 
 ## Choices that the brief left open
 
@@ -97,7 +97,7 @@ Page tests also read back the figures, the pictures and the map, and try double 
 - Your line is hidden until the end, so that it can't steer you. No call is taken for 0.3 seconds after another, so that a double click can't label a fruit unseen.
 - In a group's crate, the first fruit is the one that people are surest of, where someone who's near their line counts most. The rest are as unlike each other as they can be, and come from the surest quarter while that lasts.
 - When the device is passed on, the next player is seated first, and the last one then takes a seat if there's another. If twelve friends are seated, nobody is moved, and both sit out.
-- Undo brings a forgotten friend back in or out as they were, or out if the seats have filled. It brings back your name for them even if their link has come again meanwhile, with a number if another friend has taken it.
+- Undo brings a forgotten friend back in or out as they were, or out if the seats have filled. If their link has come again meanwhile, it leaves them in or out as they are now. Either way it brings back your name for them, with a number if another friend has taken it.
 - Renaming is in a dialog, with the old name selected so that typing replaces it.
 - After you start over, a link to your earlier line isn't your own, so you can compare with it.
 - Only `#line=` without a whole code counts as a link that's cut short, and not a word such as "deadline=".
@@ -107,7 +107,7 @@ Page tests also read back the figures, the pictures and the map, and try double 
 
 It's all in site/src, where each file's tests and styles are next to it. The scripts in test/ drive the built page in Chromium.
 
-- **Rules:** `fruit`, `line`, `fit`, `schedule`, `specimens`, `game`, `tally`, `portrait`, `crate`, `group`, `pairs`, `link`, `group_code`, `friend` and `book`. `sketch` and `slice` are geometry.
+- **Rules:** `fruit`, `line`, `fit`, `schedule`, `specimens`, `game`, `tally`, `portrait`, `crate`, `group`, `pairs`, `link`, `group_code`, `names`, `friend` and `book`. `sketch` and `slice` are geometry.
 - **State:** `sorting` has the game, and `friends` has the names, lines and seats. `keys` and `fresh_start` act on them.
 - **Screens:** `app` chooses among `welcome`, `counter` and `ending`. The rest are their parts.
 

@@ -193,6 +193,15 @@ test "Undo brings back my name for a friend even if their link has come again me
   expect listed(tab) == ["Lee", "Kim", "Ann"]
 }
 
+test "Undo leaves a friend whose link has come again in or out as they are now" {
+  tab = open_with_group([:ann, :bo])
+  toggle(tab, ["Ann"])
+  for button in ["Ann", "Forget Ann"] { tab.click(button) }
+  paste(tab, links([:ann]))
+  for button in ["Undo", "Everyone"] { tab.click(button) }
+  expect who_is_seated(tab) == ["Bo", "Ann", "You"]
+}
+
 test "a friend whose name was taken while they were forgotten comes back with a number" {
   tab = open_renamed()
   tab.click("Forget Lee")

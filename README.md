@@ -42,7 +42,7 @@ Every tab shows the name that was last typed for this player, also after Back or
 
 - **Names are the same if they differ only** in the number or kind of spaces, in characters that don't show (such as U+200B), or in whether an accent is a character of its own. Capitals, a missing accent or having no space at all, as in "AnnLee", still tell them apart. A name in which nothing shows counts as blank.
 - **"You", in any capitals, "Everyone" and the three regulars' names are always taken,** by that comparison. So a friend who has one is "You 2" or "The painter 2". The name in "Your name" isn't taken, since the page always calls you "You".
-- **The second to have a name gets the first number that's free,** whether it came by link, by Rename or by passing the device on, or was already saved. A link still has the name exactly as it was sent.
+- **The second to have a name gets the first number that's free,** whether it came by link, by Rename or by passing the device on, or was already saved. A saved friend never takes a number that another has, so of a saved "You" and "You 2", the first becomes "You 3". A link still has the name exactly as it was sent.
 
 ## Limits
 

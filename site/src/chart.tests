@@ -3,8 +3,8 @@ import random
 import test_tabs { BrowserTab, css }
 import ./cast { links }
 import ./players { play }
-import ./tables { paste }
-import ./visits { open_with }
+import ./compare_steps { paste }
+import ./game_steps { open_with }
 
 with test_tabs
 

@@ -1,7 +1,7 @@
 import test_tabs { BrowserTab, css, open_tab, wait }
 import ./players
 import ./sketch
-import ./visits { saved_game, sort, start_sorting, turn_shown }
+import ./game_steps { saved_game, sort, start_sorting, turn_shown }
 import ./words
 
 with test_tabs
@@ -31,9 +31,9 @@ test "a double click labels only one fruit" {
 }
 
 test "no call is taken for 0.3 seconds after another, while that fruit is on its way" {
-  tab = visits.open_with(players.play_up_to(3))
+  tab = game_steps.open_with(players.play_up_to(3))
   tab.click("Melon")
-  expect visits.shows(tab, ".leaving.to-melon", saved_game(tab).calls[3].question.fruit)
+  expect game_steps.shows(tab, ".leaving.to-melon", saved_game(tab).calls[3].question.fruit)
   wait(250ms)
   tab.press("left")
   expect turn_shown(tab) == "Fruit 5 of 40"
@@ -45,7 +45,7 @@ test "no call is taken for 0.3 seconds after another, while that fruit is on its
 
 test "each crate holds the fruit that were given its label, in order" {
   played = players.play_up_to(7)
-  tab = visits.open_with(played)
+  tab = game_steps.open_with(played)
   for (bin, turns) in [("lemon", [0, 3, 6].list()), ("melon", [1, 2, 4, 5].list())] {
     for i, turn in turns {
       expect tab.attribute(css(".bin.{bin} > svg > g:nth-of-type({i + 1}) .skin"), "d")
@@ -98,24 +98,24 @@ test "two tabs share one game, and calls made in both at once each go to the fru
 test "a tab that's out of date labels no fruit that it hasn't shown, and then catches up" {
   // The first is a turn further on, and the second has started over and got to the same turn.
   for newer in [players.play_up_to(34), players.play_up_to(33, seed: 2)] {
-    tab = visits.open_with(players.play_up_to(33))
-    visits.save_unheard(tab, newer)
+    tab = game_steps.open_with(players.play_up_to(33))
+    game_steps.save_unheard(tab, newer)
     tab.click("Lemon")
     expect saved_game(tab) == newer
-    expect visits.shows(tab, ".specimen", newer.next_fruit() else panic("the game is over"))
+    expect game_steps.shows(tab, ".specimen", newer.next_fruit() else panic("the game is over"))
     tab.close()
   }
 }
 
 test "a tab that's out of date joins the game that's under way, and doesn't replace it" {
   tab = open_tab("/")
-  visits.save_unheard(tab, players.play_up_to(33))
+  game_steps.save_unheard(tab, players.play_up_to(33))
   tab.click("Start sorting")
   expect saved_game(tab) == players.play_up_to(33) and turn_shown(tab) == "Fruit 34 of 40"
 }
 
 test "a tab's slate goes once another tab has gone past it" {
-  first = visits.open_with(players.play_up_to(29))
+  first = game_steps.open_with(players.play_up_to(29))
   first.click("Lemon")
   expect first.is_visible("Try me")
   open_tab("/").click("Melon")
@@ -213,7 +213,7 @@ test "a swipe that the phone interrupts labels nothing, even at the next touch" 
 }
 
 test "on a small phone the fruit and both crates are in view, even under the envelopes" {
-  tab = visits.open_with(players.play_up_to(33))
+  tab = game_steps.open_with(players.play_up_to(33))
   tab.resize(360, 660)
   crate = tab.bounding_box("Melon")
   expect crate.y + crate.height <= 660.0 and not tab.overflows_horizontally(css("html"))
@@ -237,7 +237,7 @@ test "on a phone held sideways the counter is in view, though the first screen w
 
 test "on a phone held sideways the counter is in view in each round, and at each slate" {
   set_time_limit(120s)
-  tab = visits.open_with(players.play_up_to(each(7, 29, 39)))
+  tab = game_steps.open_with(players.play_up_to(each(7, 29, 39)))
   tab.resize(844, 390)
   expect_all_in_view(tab, 390.0)
   tab.click("Lemon")
@@ -247,9 +247,9 @@ test "on a phone held sideways the counter is in view in each round, and at each
 
 test "the scale draws and weighs the fruit that's waiting" {
   played = players.play_up_to(17)
-  tab = visits.open_with(played)
+  tab = game_steps.open_with(played)
   fruit = played.next_fruit() else panic("the game is over")
-  expect visits.shows(tab, ".specimen", fruit)
+  expect game_steps.shows(tab, ".specimen", fruit)
   expect tab.texts(css(".machine text")) == ["{words.grams(fruit).with_commas()} g"]
   expect (tab.attribute(css(".needle"), "style") else "").contains(
     "rotate: {2 * fruit.size - 100}deg"
@@ -257,7 +257,7 @@ test "the scale draws and weighs the fruit that's waiting" {
 }
 
 test "Backspace after the thirtieth call doesn't bring out a fruit as if it had been taken back" {
-  tab = visits.open_with(players.play_up_to(29))
+  tab = game_steps.open_with(players.play_up_to(29))
   tab.press("left")
   tab.press("backspace")
   expect tab.is_visible("Try me") and turn_shown(tab) == "30 of 40 sorted"
@@ -269,7 +269,7 @@ test "a key does just what its button does, and nothing if that's disabled" {
   for (key, button) in [("left", "Lemon"), ("right", "Melon"), ("backspace", "Take that back")] {
     var screens = List<Text>()
     for is_by_key in [true, false] {
-      tab = visits.open_with(players.play_up_to(turn))
+      tab = game_steps.open_with(players.play_up_to(turn))
       tab.click("Lemon")
       wait(400ms)
       if is_by_key { tab.press(key) } else if tab.is_enabled(button) { tab.click(button) }

@@ -3,7 +3,7 @@ import ./fruit { Fruit }
 import ./game { Game }
 import ./players { play }
 import ./regulars { regulars }
-import ./visits { open_with }
+import ./game_steps { open_with }
 
 with test_tabs
 
@@ -41,7 +41,7 @@ test "the crate's pictures are of the fruit that were packed for each side" {
     packed = crate.pack(crate.stock(), lemons, melons).fruits
     expect packed.size == 6 and tab.count(css("{side} li")) == 6
     for i, fruit in packed {
-      expect visits.shows(tab, "{side} li:nth-child({i + 1})", fruit)
+      expect game_steps.shows(tab, "{side} li:nth-child({i + 1})", fruit)
     }
   }
 }

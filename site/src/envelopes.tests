@@ -1,7 +1,7 @@
 import test_tabs { css, wait }
 import ./fruit { Label }
 import ./players
-import ./visits { saved_game, sort, start_sorting }
+import ./game_steps { saved_game, sort, start_sorting }
 import ./words
 
 with test_tabs
@@ -38,7 +38,7 @@ test "the screen reads the same whichever guess is sealed, until the envelope op
     played = players.play_up_to(turn)
     var before = Set<Text>(), after = Set<Text>()
     for world in [played, players.with_other_guess(played)] {
-      tab = visits.open_with(world)
+      tab = game_steps.open_with(world)
       before.add(tab.screen())
       tab.click("Lemon")
       after.add(tab.texts(css(".opened")).last() else "")
@@ -58,7 +58,7 @@ test "while a fruit is in flight, the screen reads the same whichever guess is s
   var screens = Map<Label, Text>()
   for seed in 0..40 {
     if screens.size == 2 { break }
-    tab = visits.open_with(players.with_seed(played, u32(seed)))
+    tab = game_steps.open_with(players.with_seed(played, u32(seed)))
     tab.click(label.title)
     expect tab.count(css(".leaving")) == 1
     next = saved_game(tab).next_fruit() else panic("the game is over")
@@ -86,7 +86,7 @@ test "neither a reload nor taking back gets another guess" {
 }
 
 test "the call that seals the first guess can't be taken back" {
-  tab = visits.open_with(players.play_up_to(29))
+  tab = game_steps.open_with(players.play_up_to(29))
   expect tab.is_enabled("Take that back")
   tab.click("Lemon")
   before = saved_game(tab)

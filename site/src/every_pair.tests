@@ -1,10 +1,10 @@
 import test_tabs { BrowserTab, css, open_tab }
 import ./cast { Cast, link_of, links, some_lines }
 import ./crate
-import ./tables {
+import ./compare_steps {
   expect_to_fit, heading, open_to_compare, open_with_group, paste, toggle, who_is_seated,
 }
-import ./visits { shows, sort }
+import ./game_steps { shows, sort }
 
 with test_tabs
 

@@ -6,10 +6,10 @@ import ./fruit
 import ./group
 import ./line
 import ./players
-import ./tables {
+import ./compare_steps {
   heading, open_to_compare, open_with_group, paste, reopen_everyone, toggle, who_is_seated,
 }
-import ./visits { shows }
+import ./game_steps { shows }
 
 with test_tabs
 
@@ -68,7 +68,7 @@ test "each fruit in the crate shows each seated person once, where their own lin
     (line.Line { ..ann, pivot: fruit.blend(35) }, line.Line { ..ann, pivot: fruit.blend(45) })
   tab = open_with_group([:ann, :bo, :di])
   paste(tab, "{link_of("Al", al)} {link_of("Flo", flo)}")
-  own = players.line_of(visits.saved_game(tab))
+  own = players.line_of(game_steps.saved_game(tab))
   var people = [("Ann", ann), ("Bo", Cast.bo.line()), ("Al", al), ("Flo", flo), ("You", own)].list()
   for leavers in [["Di"].list(), ["Bo", "You"].list()] {
     toggle(tab, leavers)

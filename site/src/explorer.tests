@@ -2,7 +2,7 @@ import test_tabs { BrowserTab, css }
 import ./game
 import ./players { play }
 import ./sketch
-import ./visits { open_with }
+import ./game_steps { open_with }
 
 with test_tabs
 

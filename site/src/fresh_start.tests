@@ -2,7 +2,7 @@ import json
 import test_tabs { BrowserTab, css, open_tab }
 import ./friend { Friend }
 import ./players { play }
-import ./visits { open_with, saved_game, sort, start_sorting, turn_shown }
+import ./game_steps { open_with, saved_game, sort, start_sorting, turn_shown }
 
 with test_tabs
 

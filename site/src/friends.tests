@@ -4,7 +4,7 @@ import test_tabs { BrowserTab, css, open_tab, role, wait }
 import ./fruit { Fruit, Level, blend }
 import ./line { Weights }
 import ./players { play }
-import ./visits { open_with, sort, turn_shown }
+import ./game_steps { open_with, sort, turn_shown }
 
 with test_tabs
 
@@ -164,7 +164,7 @@ test "a chat gives all of its friends, and says how many are new and how many li
 
 test "a friend whose line is the player's has an empty crate" {
   tab = open_finished()
-  own = players.line_of(visits.saved_game(tab))
+  own = players.line_of(game_steps.saved_game(tab))
   _ = copy_link(tab, "Ada")
   tab.visit("/#line={link.encode(Sorter { name: "", line: own })}")
   expect tab.texts(css("h1")) == ["Somebody and you have nothing to dispute"]

@@ -3,8 +3,8 @@ import ./cast { Cast, link_of, some_lines }
 import ./group_code
 import ./link { Sorter }
 import ./players
-import ./tables { open_with_group, paste, toggle, who_is_seated }
-import ./visits { sort, turn_shown }
+import ./compare_steps { open_with_group, paste, toggle, who_is_seated }
+import ./game_steps { sort, turn_shown }
 
 with test_tabs
 
@@ -92,7 +92,7 @@ test "someone in the middle of a game is told who's waiting, and sees nothing of
   for seed in [1, 2] {
     lines = some_lines(seed, 2)
     sent = [Sorter { name: "Ann", line: lines[0] }, Sorter { name: "", line: lines[1] }]
-    tab = visits.open_with(players.play_up_to(3))
+    tab = game_steps.open_with(players.play_up_to(3))
     tab.store(:local, "lemon-melon.friends", "\{}")
     tab.visit("/#line={group_code.encode(sent)}")
     expect tab.has_text(css(".toasts"), "Ann and Somebody are waiting.")
@@ -117,7 +117,7 @@ test "a new player who opens a link of twelve takes a seat, so the last in it si
   set_time_limit(120s)
   lines = some_lines(1, 12)
   sent = List.filled_by(12, i => Sorter { name: link.tidy_name("G{i + 1}"), line: lines[i] })
-  tab = tables.open_to_compare()
+  tab = compare_steps.open_to_compare()
   tab.visit("/#line={group_code.encode(sent)}")
   expect who_is_seated(tab) == List.filled_by(11, i => "G{i + 1}") + ["You"]
   expect not tab.is_checked("Seat G12")

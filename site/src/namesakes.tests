@@ -5,7 +5,7 @@ import ./book { Book }
 import ./cast { Cast, link_of }
 import ./friend { Friend }
 import ./regulars { regulars }
-import ./tables { heading, open_to_compare, paste, toggle }
+import ./compare_steps { heading, open_to_compare, paste, toggle }
 
 with test_tabs
 
@@ -122,7 +122,7 @@ fn everyone_named(tab: BrowserTab) -> List<Text> {
 
 test "friends who take every name on the page are still shown apart from everyone" {
   set_time_limit(120s)
-  tab = tables.open_with_group([:ann, :bo])
+  tab = compare_steps.open_with_group([:ann, :bo])
   taken = everyone_named(tab)
   expect taken.has("You") and taken.has("Everyone") and taken.has("The juggler")
   paste(tab, taken.map(name => link_of(name, Cast.cy.line())).join(" "))

@@ -7,8 +7,8 @@ import ./cast { Cast, links }
 import ./game { Game }
 import ./link { Sorter }
 import ./players { line_of, play }
-import ./tables { open_to_compare, paste }
-import ./visits { save_game, save_unheard, saved_game, sort }
+import ./compare_steps { open_to_compare, paste }
+import ./game_steps { save_game, save_unheard, saved_game, sort }
 
 with test_tabs
 
@@ -126,7 +126,7 @@ test "a tab that hasn't heard of a change sends only the line and the name of wh
   set_time_limit(120s)
   button = each(copy_buttons)
   for game in [play(3, (fruit, _) => fruit.rind > 50), game_of(1), players.play_up_to(5)] {
-    tab = tables.open_with_group([:ann, :bo])
+    tab = compare_steps.open_with_group([:ann, :bo])
     newer = Book { ..saved_book(tab), name: "Sam" }
     tab.store(:local, "lemon-melon.friends", json.encode(newer), is_heard: false)
     save_unheard(tab, game)
@@ -142,7 +142,7 @@ test "a tab that hasn't heard of a change sends only the line and the name of wh
 }
 
 test "a name and a game that the browser couldn't save are still the ones that are sent" {
-  tab = visits.open_with(players.play_up_to(39))
+  tab = game_steps.open_with(players.play_up_to(39))
   tab.visit("/#line={Cast.ann.code}#line={Cast.bo.code}")
   tab.set_storage_full(true)
   for button in ["Lemon", "Show my fruit", "Open the group’s crate"] { tab.click(button) }

@@ -1,6 +1,6 @@
 import test_tabs { BrowserTab, css, open_tab, role, wait }
 import ./cast { Cast, link_of, links }
-import ./tables {
+import ./compare_steps {
   expect_to_fit, heading, open_to_compare, open_with_group, paste, reopen_everyone, toggle,
   who_is_seated,
 }

@@ -5,7 +5,7 @@ import ./link
 import ./players { play }
 import ./regulars { regulars }
 import ./specimens
-import ./visits { open_with, shows, sort, start_sorting }
+import ./game_steps { open_with, shows, sort, start_sorting }
 
 with test_tabs
 

@@ -1,6 +1,6 @@
 import test_tabs { BrowserTab }
 import ./players { play_up_to }
-import ./visits { open_with, save_unheard, saved_game }
+import ./game_steps { open_with, save_unheard, saved_game }
 
 with test_tabs
 
@@ -59,7 +59,7 @@ test "a game that the browser couldn't save isn't taken for another tab's" {
   tab.set_storage_full(true)
   tab.click("Lemon")
   for _ in 0..2 { tab.click("Take that back") }
-  expect visits.turn_shown(tab) == "Fruit 12 of 40"
+  expect game_steps.turn_shown(tab) == "Fruit 12 of 40"
   tab.click("Start over")
   tab.click("Clear my calls")
   expect tab.is_visible("Start sorting")

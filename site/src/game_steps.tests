@@ -1,4 +1,4 @@
-// Steps that the page tests share.
+// Steps that the page tests share, for opening, playing and saving a game.
 import json { Json }
 import test_tabs { BrowserTab, css, open_tab, wait }
 import ./fruit { Fruit }

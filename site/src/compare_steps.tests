@@ -1,8 +1,8 @@
-// Steps that the page tests of groups share.
+// Steps that the page tests share, for Compare with a friend: links, friends, seats and the book.
 import test_tabs { BrowserTab, css }
 import ./cast { Cast, links }
 import ./players { play }
-import ./visits { open_with }
+import ./game_steps { open_with }
 
 pub fn open_to_compare() -> BrowserTab {
   tab = open_with(play(3, (fruit, _) => fruit.rind > 50))

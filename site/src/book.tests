@@ -1,10 +1,5 @@
 import json
-import ./fruit { Level, blend }
-import ./line { Weights }
-
-fn by_rind(from: Level) -> Line {
-  Line { weights: Weights { shape: 0, size: 0, color: 0, rind: 100 }, pivot: blend(from) }
-}
+import ./cast { by_rind }
 
 test "a link is the player's own only while they have its line, and the device" {
   sent = Sorter { name: "Pa", line: by_rind(30) }

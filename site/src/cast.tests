@@ -1,10 +1,10 @@
-// The people in the tests of groups, with the codes of their links.
+// The friends in the tests, with their lines and their links.
 import random
-import ./fruit { Fruit, Level }
+import ./fruit { Fruit, Level, blend }
 import ./line { Line, Weights }
 import ./link
 
-const page = "https://fruit.test/"
+pub const page = "https://fruit.test/"
 
 pub table Cast | code: Str {
   ann          | "ZGTIZDIyKDIDQW5u"  // A melon is a fruit whose color is over 40,
@@ -16,6 +16,10 @@ pub table Cast | code: Str {
 }
 
 pub fn Cast.line(self) -> Line { (link.decode(@code) else panic("the code isn't whole")).line }
+
+pub fn by_rind(from: Level) -> Line {
+  Line { weights: Weights { shape: 0, size: 0, color: 0, rind: 100 }, pivot: blend(from) }
+}
 
 // Lines of any tilt. They're in tens, so that they run right through much of the stock.
 pub fn some_lines(seed: Int, count: Size) -> List<Line> {
@@ -36,4 +40,13 @@ pub fn links(people: [Cast]) -> Text { people.map(it => "{page}#line={it.code}")
 
 pub fn link_of(name: Str, line: Line) -> Text {
   "{page}#line={link.encode(link.Sorter { name: link.tidy_name(name), line })}"
+}
+
+// A link can be pasted as it is, but a tab visits just this part of it.
+pub fn path_in(address: Str) -> Text { "/#line={code_in(address)}" }
+
+pub fn path_of(name: Str, line: Line) -> Text { path_in(link_of(name, line)) }
+
+pub fn code_in(address: Str) -> Text {
+  address.cut_text("#line=").1 else panic("the link has no code")
 }

@@ -1,4 +1,6 @@
 import test_tabs { BrowserTab, css }
+import ./cast { path_of }
+import ./compare_steps { open_to_compare }
 import ./fruit { Fruit }
 import ./game { Game }
 import ./players { play }
@@ -14,8 +16,7 @@ fn pictures_in(tab: BrowserTab, side: Str) -> List<Text> {
 }
 
 test "someone who goes by color disputes the huge yellow fruit and the tiny green with the porter" {
-  tab = open_with(play(3, (fruit, _) => fruit.color > 50))
-  tab.click("Compare with a friend")
+  tab = open_to_compare(going_by: :color)
   tab.click("The porter")
   expect tab.texts(css(".my-lemons .tag")) == ["You: lemon", "The porter: melon"]
   expect tab.texts(css(".my-melons .tag")) == ["You: melon", "The porter: lemon"]
@@ -73,7 +74,7 @@ test "disputes are counted whichever way round they go" {
 
 fn crate_with(played: Game, theirs: Line) -> BrowserTab {
   tab = open_with(played)
-  tab.visit("/#line={link.encode(link.Sorter { name: "Cy", line: theirs })}")
+  tab.visit(path_of("Cy", theirs))
   tab
 }
 

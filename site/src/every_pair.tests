@@ -2,7 +2,7 @@ import test_tabs { BrowserTab, css, open_tab }
 import ./cast { Cast, link_of, links, some_lines }
 import ./crate
 import ./compare_steps {
-  expect_to_fit, heading, open_to_compare, open_with_group, paste, toggle, who_is_seated,
+  expect_to_fit, heading, open_to_compare, open_with_group, pass_on, paste, toggle, who_is_seated,
 }
 import ./game_steps { shows, sort }
 
@@ -89,7 +89,8 @@ test "a pair closes if another tab sits one of them out, and doesn't spring open
 test "the next player on my device is seated with us, and their pair with me is their crate with me" {
   set_time_limit(120s)
   tab = open_with_group([:ann, :bo])
-  for button in ["Pass this device", "Pass it on", "Start sorting"] { tab.click(button) }
+  pass_on(tab)
+  tab.click("Start sorting")
   sort(tab, 40, fruit => fruit.size > 50)
   for button in ["Show my fruit", "Open your crate with Pat"] { tab.click(button) }
   (crate_with_pat, share) = (tab.texts(css(".dispute, .part")), heading(tab).words().list()[5])

@@ -7,23 +7,21 @@ import ./group
 import ./line
 import ./players
 import ./compare_steps {
-  heading, open_to_compare, open_with_group, paste, reopen_everyone, toggle, who_is_seated,
+  copy_link, friends_listed, heading, news_shown, open_to_compare, open_with_group, paste,
+  reopen_everyone, toggle, who_is_seated,
 }
 import ./game_steps { shows }
 
 with test_tabs
 
-fn friend_count(tab: BrowserTab) -> Int { tab.count(css("[aria-label=Friends] button")) }
-
 test "a chat opens Everyone with its three friends, and skips the link that I copied with no name" {
   tab = open_to_compare()
-  tab.click("Copy my link")
+  mine = copy_link(tab, :own)
   tab.type("Your name", "Pat")
-  mine = tab.copied() else panic("nothing was copied")
   cut = "https://fruit.test/#line=ZGTIZDIyKDIEWm_"
   paste(tab, "me: {mine} {links([:ann])} _{links([:bo])}_ {links([:cy, :ann])} {cut}")
-  expect tab.texts(css(".news")) == ["3 new friends. 1 link was cut short, so ask for it again."]
-  expect who_is_seated(tab) == ["Ann", "Bo", "Cy", "You"] and friend_count(tab) == 3
+  expect news_shown(tab) == ["3 new friends. 1 link was cut short, so ask for it again."]
+  expect who_is_seated(tab) == ["Ann", "Bo", "Cy", "You"] and friends_listed(tab).size == 3
   expect tab.texts(css(".person[aria-pressed=true]")) == ["Everyone"]
   expect not tab.screen().contains("Somebody")
 }
@@ -113,7 +111,7 @@ test "the first eleven of thirteen are seated, and another can sit once one is f
   tab = open_to_compare()
   paste_crowd(tab, 13)
   first_eleven = List.filled_by(11, i => "G{i + 1}")
-  expect friend_count(tab) == 13 and who_is_seated(tab) == first_eleven + ["You"]
+  expect friends_listed(tab).size == 13 and who_is_seated(tab) == first_eleven + ["You"]
   toggle(tab, ["G13"])
   expect tab.has_text(css(".toasts"), "The seats are full")
   expect who_is_seated(tab) == first_eleven + ["You"]
@@ -125,17 +123,17 @@ test "the first eleven of thirteen are seated, and another can sit once one is f
 
   // The seat has gone by the time that they're brought back.
   for button in ["Undo", "Everyone"] { tab.click(button) }
-  expect friend_count(tab) == 13 and who_is_seated(tab) == first_eleven[1..] + ["G13", "You"]
+  expect friends_listed(tab).size == 13 and who_is_seated(tab) == first_eleven[1..] + ["G13", "You"]
 }
 
 test "a friend stays in or out when their link comes again, or they're forgotten and brought back" {
   tab = open_with_group([:ann, :bo])
   toggle(tab, ["Ann"])
   paste(tab, links([:ann, :bo]))
-  expect who_is_seated(tab) == ["Bo", "You"] and tab.texts(css(".news")) == ["No new friends."]
+  expect who_is_seated(tab) == ["Bo", "You"] and news_shown(tab) == ["No new friends."]
   for title in ["Ann", "Bo"] {
     for button in [title, "Forget {title}", "Undo", "Everyone"] { tab.click(button) }
-    expect who_is_seated(tab) == ["Bo", "You"] and friend_count(tab) == 2
+    expect who_is_seated(tab) == ["Bo", "You"] and friends_listed(tab).size == 2
   }
 }
 
@@ -165,7 +163,7 @@ test "of thirteen friends who were saved before there were seats, the latest ele
   expect who_is_seated(tab) == latest + ["You"]
   toggle(tab, ["You"])
   reopen_everyone(tab)
-  expect who_is_seated(tab) == latest and friend_count(tab) == 13
+  expect who_is_seated(tab) == latest and friends_listed(tab).size == 13
 }
 
 test "nobody in a group is called wrong or the odd one out, even if they stand alone" {

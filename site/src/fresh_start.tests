@@ -1,5 +1,6 @@
 import json
 import test_tabs { BrowserTab, css, open_tab }
+import ./compare_steps { pass_on }
 import ./friend { Friend }
 import ./players { play }
 import ./game_steps { open_with, saved_game, sort, start_sorting, turn_shown }
@@ -27,8 +28,7 @@ test "two friends take turns on one device, and the second sees their crate" {
   tab = open_with(play(3, (fruit, _) => fruit.color > 50))
   tab.click("Start an argument")
   tab.type("Your name", "Ada")
-  tab.click("Pass this device")
-  tab.click("Pass it on")
+  pass_on(tab)
   expect tab.has_text(css(".invitation"), "Ada has drawn a line")
 
   tab.click("Start sorting")
@@ -51,8 +51,7 @@ test "passing the device on keeps exactly the player's line, and declining chang
   tab.press("escape")
   expect saved_game(tab) == played and tab.count(css("[aria-label=Friends]")) == 0
 
-  tab.click("Pass this device")
-  tab.click("Pass it on")
+  pass_on(tab)
   kept = json.encode(Friend { name: "Ada", line: players.line_of(played) })
   expect tab.stored(:local, "lemon-melon.friends")
     == some("\{\"name\":\"\",\"is_seated\":true,\"friends\":[{kept}],\"sent\":[]}")
@@ -70,10 +69,9 @@ test "a yes that comes after another tab has passed the device on leaves the fri
   first.click("Pass this device")
 
   second = open_tab("/")
-  for button in ["Start an argument", "Pass this device", "Pass it on", "Start sorting"] {
-    second.click(button)
-  }
-
+  second.click("Start an argument")
+  pass_on(second)
+  second.click("Start sorting")
   sort(second, 5, _ => true)
   friends_game = saved_game(second)
   first.click("Pass it on")
@@ -92,7 +90,8 @@ fn fill_storage(tab: BrowserTab, room: Int) {
 }
 
 fn pass_on_and_reload(tab: BrowserTab) {
-  for button in ["Start an argument", "Pass this device", "Pass it on"] { tab.click(button) }
+  tab.click("Start an argument")
+  pass_on(tab)
   tab.reload()
 }
 

@@ -1,6 +1,8 @@
 import json
 import random
 import test_tabs { BrowserTab, css, open_tab, role, wait }
+import ./cast { by_rind, page, path_in, path_of }
+import ./compare_steps { copy_link, friends_listed, news_shown, open_to_compare, paste }
 import ./fruit { Fruit, Level, blend }
 import ./line { Weights }
 import ./players { play }
@@ -8,26 +10,10 @@ import ./game_steps { open_with, sort, turn_shown }
 
 with test_tabs
 
-fn by_rind(name: Str, from: Level) -> Text {
-  line = Line { weights: Weights { shape: 0, size: 0, color: 0, rind: 100 }, pivot: blend(from) }
-  "/#line={link.encode(Sorter { name: link.tidy_name(name), line })}"
+fn copy_link_as(tab: BrowserTab, given: Str) -> Text {
+  tab.type("Your name", given)
+  copy_link(tab, :own)
 }
-
-fn open_finished() -> BrowserTab {
-  tab = open_with(play(3, (fruit, _) => fruit.color > 50))
-  tab.click(role(:tab, "Compare with a friend"))
-  tab
-}
-
-// The path and the fragment of the link that the page copies.
-fn copy_link(tab: BrowserTab, name: Str) -> Text {
-  tab.type("Your name", name)
-  tab.click("Copy my link")
-  (_, code) = (tab.copied() else "").cut('#')
-  "/#{code else panic("the link has no code")}"
-}
-
-fn friends_listed(tab: BrowserTab) -> List<Text> { tab.texts(css("[aria-label=Friends] button")) }
 
 fn crate_in(tab: BrowserTab, side: Str) -> List<Text?> {
   List.filled_by(6, i => tab.attribute(css("{side} li:nth-child({i + 1}) .skin"), "d"))
@@ -35,8 +21,8 @@ fn crate_in(tab: BrowserTab, side: Str) -> List<Text?> {
 
 test "two friends swap links, and each sees the same crate from their own side" {
   set_time_limit(120s)
-  ada = open_finished()
-  ben = open_tab(copy_link(ada, " Ada "), browser: "phone")
+  ada = open_to_compare(going_by: :color)
+  ben = open_tab(path_in(copy_link_as(ada, " Ada ")), browser: "phone")
   expect ben.has_text(css(".invitation"), "Ada has drawn a line")
     and not ben.address().contains("line=")
   ben.click("Start sorting")
@@ -44,8 +30,7 @@ test "two friends swap links, and each sees the same crate from their own side" 
   ben.click("Show my fruit")
   ben.click("Open your crate with Ada")
 
-  ada.type("A friend’s link", "here you go https://fruit.test{copy_link(ben, "Ben")} !")
-  ada.click("Compare")
+  paste(ada, "here you go {copy_link_as(ben, "Ben")} !")
   expect ada.texts(css(".my-lemons .tag")) == ["You: lemon", "Ben: melon"]
   expect ben.texts(css("h1")) == ada.texts(css("h1")).map(it => it.replace("Ben", "Ada"))
   expect crate_in(ada, ".my-lemons") == crate_in(ben, ".my-melons")
@@ -53,10 +38,10 @@ test "two friends swap links, and each sees the same crate from their own side" 
 }
 
 test "a link that's opened after finishing goes straight to the crate, and is kept once" {
-  tab = open_finished()
-  for address in [by_rind("Cy", 30), by_rind("Di", 30), by_rind("Cy", 30), by_rind("Cy", 70)] {
+  tab = open_to_compare(going_by: :color)
+  for (given, from) in [("Cy", 30), ("Di", 30), ("Cy", 30), ("Cy", 70)] {
     tab.click("Your fruit")
-    tab.visit(address)
+    tab.visit(path_of(given, by_rind(Level(from))))
     expect tab.count(css(".crate")) == 1
   }
 
@@ -70,7 +55,7 @@ test "a link that's opened in the middle of a game waits for its end" {
   tab = open_tab("/")
   tab.click("Start sorting")
   sort(tab, 3, _ => true)
-  tab.visit(by_rind("Cy", 30))
+  tab.visit(path_of("Cy", by_rind(30)))
   expect turn_shown(tab) == "Fruit 4 of 40"
   sort(tab, 37, fruit => fruit.size > 50)
   tab.click("Show my fruit")
@@ -78,22 +63,14 @@ test "a link that's opened in the middle of a game waits for its end" {
 }
 
 test "a damaged link, or the player's own, is explained and adds nobody" {
-  tab = open_finished()
-  for (text, reply) in [("hello", "no line in it"), (copy_link(tab, "Ada"), "your own link")] {
-    tab.type("A friend’s link", text)
-    tab.click("Compare")
+  tab = open_to_compare(going_by: :color)
+  for (text, reply) in [("hello", "no line in it"), (copy_link_as(tab, "Ada"), "your own link")] {
+    paste(tab, text)
     expect tab.has_text(css(".invite [role=alert]"), reply)
   }
 
-  tab.visit(by_rind("Cy", 30).first_bytes(15))
+  tab.visit(path_of("Cy", by_rind(30)).first_bytes(15))
   expect tab.has_text(css(".toasts"), "cut short") and friends_listed(tab).is_empty()
-}
-
-const page = "https://fruit.test/"
-
-fn paste_link(tab: BrowserTab, text: Str) {
-  tab.type("A friend’s link", text)
-  tab.click("Compare")
 }
 
 // The links that are written out here have the line of someone who goes by color alone, from 40.
@@ -110,15 +87,15 @@ fn expect_only_friend(tab: BrowserTab, given: Str) {
 
 test "a link in italics, or with a dash after it, gives the same crate as the bare link" {
   set_time_limit(120s)
-  tab = open_finished()
-  paste_link(tab, "{page}#line=ZGTIZDIyKDIDQW5u")
+  tab = open_to_compare(going_by: :color)
+  paste(tab, "{page}#line=ZGTIZDIyKDIDQW5u")
   bare = (tab.texts(css(".dispute")), crate_in(tab, ".my-lemons"))
   expect tab.has_text(css("h1"), "Ann and you would dispute")
   for way in 0..3 {
     tab.click("The porter")
     match way {
-      0 => paste_link(tab, "_{page}#line=ZGTIZDIyKDIDQW5u_")
-      1 => paste_link(tab, "{page}#line=ZGTIZDIyKDIDQW5u--see you")
+      0 => paste(tab, "_{page}#line=ZGTIZDIyKDIDQW5u_")
+      1 => paste(tab, "{page}#line=ZGTIZDIyKDIDQW5u--see you")
       else => tab.visit("/#line=ZGTIZDIyKDIDQW5u_")
     }
 
@@ -128,79 +105,83 @@ test "a link in italics, or with a dash after it, gives the same crate as the ba
 }
 
 test "a link that itself ends in an underscore is taken, with or without another after it" {
-  tab = open_finished()
+  tab = open_to_compare(going_by: :color)
   for text in ["{page}#line=ZGTIZDIyKDIDSm8_", "_{page}#line=ZGTIZDIyKDIDSm8__"] {
-    paste_link(tab, text)
+    paste(tab, text)
     expect_only_friend(tab, "Jo?")
   }
 }
 
 test "a link that's cut short at an underscore of its own is refused, and the whole one isn't" {
-  tab = open_finished()
-  paste_link(tab, "{page}#line=ZGTIZDIyKDIEWm_")
+  tab = open_to_compare(going_by: :color)
+  paste(tab, "{page}#line=ZGTIZDIyKDIEWm_")
   expect tab.has_text(css(".invite [role=alert]"), "cut short") and friends_listed(tab).is_empty()
-  paste_link(tab, "{page}#line=ZGTIZDIyKDIEWm_Dqw-")
+  paste(tab, "{page}#line=ZGTIZDIyKDIEWm_Dqw-")
   expect_only_friend(tab, "Zoë")
 }
 
 test "a chat gives all of its friends, and says how many are new and how many links were cut" {
-  tab = open_finished()
-  tab.visit(by_rind("Cy", 30))
-  expect tab.texts(css(".news")) == ["1 new friend."]
+  tab = open_to_compare(going_by: :color)
+  tab.visit(path_of("Cy", by_rind(30)))
+  expect news_shown(tab) == ["1 new friend."]
 
   // The Cy who's known comes after a namesake, and is still the one without a number.
-  cut = by_rind("Ed", 30).first_bytes(15)
-  links = [by_rind("Cy", 70), cut, by_rind("Di", 30), "deadline=Friday", by_rind("Cy", 30), cut]
+  cut = path_of("Ed", by_rind(30)).first_bytes(15)
+  links = [
+    path_of("Cy", by_rind(70)),
+    cut,
+    path_of("Di", by_rind(30)),
+    "deadline=Friday",
+    path_of("Cy", by_rind(30)),
+    cut,
+  ]
   tab.paste("A friend’s link", links.join("\n"))
   tab.click("Compare")
-  expect tab.texts(css(".news"))
-    == ["2 new friends. 2 links were cut short, so ask for them again."]
+  expect news_shown(tab) == ["2 new friends. 2 links were cut short, so ask for them again."]
   expect friends_listed(tab) == ["Cy", "Di", "Cy 2"]
   tab.click("Cy")
   expect rind_of_chosen(tab) == 30 and not tab.has_text(css("main"), "new friend")
-  paste_link(tab, by_rind("Di", 30))
-  expect tab.texts(css(".news")) == ["No new friends."] and tab.has_text(css("h1"), "Di and you")
+  paste(tab, path_of("Di", by_rind(30)))
+  expect news_shown(tab) == ["No new friends."] and tab.has_text(css("h1"), "Di and you")
 }
 
 test "a friend whose line is the player's has an empty crate" {
-  tab = open_finished()
+  tab = open_to_compare(going_by: :color)
   own = players.line_of(game_steps.saved_game(tab))
-  _ = copy_link(tab, "Ada")
-  tab.visit("/#line={link.encode(Sorter { name: "", line: own })}")
+  _ = copy_link_as(tab, "Ada")
+  tab.visit(path_of("", own))
   expect tab.texts(css("h1")) == ["Somebody and you have nothing to dispute"]
   expect tab.count(css(".crate .picture")) == 0
 }
 
 test "the player's own link is skipped under any name that they've copied it with" {
-  tab = open_finished()
-  links = ["", "Pa", "Patricia"].map(given => copy_link(tab, given))
+  tab = open_to_compare(going_by: :color)
+  links = ["", "Pa", "Patricia"].map(given => copy_link_as(tab, given))
   tab.type("Your name", "Pat")
   tab.reload()
   tab.click("Compare with a friend")
   for own in links {
-    paste_link(tab, own)
+    paste(tab, own)
     expect tab.has_text(css(".invite [role=alert]"), "your own link")
-    tab.visit(own)
+    tab.visit(path_in(own))
     expect friends_listed(tab).is_empty()
   }
 }
 
 test "the link has the name on show and the player's line" {
   own = players.line_of(play(3, (fruit, _) => fruit.color > 50))
-  address = "/#line={link.encode(Sorter { name: "Ada", line: own })}"
-  tab = open_finished()
-  expect copy_link(tab, "Ada") == address
+  tab = open_to_compare(going_by: :color)
+  expect path_in(copy_link_as(tab, "Ada")) == path_of("Ada", own)
 
   // Another tab changes the name.
   tab.store(:local, "lemon-melon.friends", `{"name":"Ben"}`)
-  tab.click("Copy my link")
+  expect copy_link(tab, :own).ends_with(path_of("Ben", own))
   expect tab.value("Your name") == "Ben"
-  expect (tab.copied() else "").ends_with("/#line={link.encode(Sorter { name: "Ben", line: own })}")
 }
 
 test "a friend can be forgotten, and brought back" {
-  tab = open_finished()
-  tab.visit(by_rind("Cy", 30))
+  tab = open_to_compare(going_by: :color)
+  tab.visit(path_of("Cy", by_rind(30)))
   tab.click("Forget Cy")
   expect friends_listed(tab).is_empty() and tab.has_text(css("h1"), "The painter")
   tab.click("Undo")
@@ -208,9 +189,9 @@ test "a friend can be forgotten, and brought back" {
 }
 
 test "the longest name fits on a phone" {
-  tab = open_finished()
+  tab = open_to_compare(going_by: :color)
   tab.resize(340, 660)
-  tab.visit(by_rind("W".repeat(24), 30))
+  tab.visit(path_of("W".repeat(24), by_rind(30)))
   for part in ["Your fruit", "Compare with a friend"] {
     tab.click(part)
     for box in tab.bounding_boxes(css("main :is(button, h1, .tag)")) {
@@ -225,15 +206,15 @@ fn rind_of_chosen(tab: BrowserTab) -> Int? {
 }
 
 test "two friends with one name don't trade places when one is forgotten and brought back" {
-  tab = open_finished()
-  for from in [30, 70] { tab.visit(by_rind("Cy", from)) }
+  tab = open_to_compare(going_by: :color)
+  for from in [30, 70] { tab.visit(path_of("Cy", by_rind(from))) }
   for button in ["Cy", "Forget Cy", "Undo", "Cy"] { tab.click(button) }
   expect rind_of_chosen(tab) == 30
 }
 
 test "the button that forgets the second of two namesakes doesn't name the first" {
-  tab = open_finished()
-  for from in [30, 70] { tab.visit(by_rind("Cy", from)) }
+  tab = open_to_compare(going_by: :color)
+  for from in [30, 70] { tab.visit(path_of("Cy", by_rind(from))) }
   tab.click("Cy 2")
   expect tab.texts(css(".forget")) == ["Forget Cy 2"]
 }
@@ -241,7 +222,7 @@ test "the button that forgets the second of two namesakes doesn't name the first
 test "a friend has one name of their own, everywhere, whoever else comes and goes" {
   set_time_limit(180s)
   senders = [("Cy", 20), ("Cy", 40), ("Cy", 60), ("Cy 2", 80)]
-  tab = open_finished()
+  tab = open_to_compare(going_by: :color)
   var rng = random.new(1), known = Map<Int, Text>()
   for _ in 0..24 {
     (given, from) = senders[rng.below(senders.size)]
@@ -252,7 +233,7 @@ test "a friend has one name of their own, everywhere, whoever else comes and goe
       if rng.chance(0.5) { tab.click("Undo") } else { _ = known.swap_remove(from) }
       wait(11s)
     } else {
-      tab.visit(by_rind(given, Level(from)))
+      tab.visit(path_of(given, by_rind(Level(from))))
       _ = known.get_or_insert(from, friends_listed(tab)[0])
     }
 
@@ -267,11 +248,8 @@ test "a friend has one name of their own, everywhere, whoever else comes and goe
 }
 
 test "namesakes who were saved without numbers are numbered from the oldest, and stay so" {
-  tab = open_finished()
-  saved = [70, 50, 30].map(from => {
-    line = Line { weights: Weights { shape: 0, size: 0, color: 0, rind: 100 }, pivot: blend(from) }
-    "\{\"name\":\"Cy\",\"line\":{json.encode(line)}}"
-  })
+  tab = open_to_compare(going_by: :color)
+  saved = [70, 50, 30].map(from => { "\{\"name\":\"Cy\",\"line\":{json.encode(by_rind(from))}}" })
 
   tab.store(:local, "lemon-melon.friends", "\{\"friends\":[{saved.join(",")}]}")
   expect friends_listed(tab) == ["Cy 3", "Cy 2", "Cy"]
@@ -282,16 +260,16 @@ test "namesakes who were saved without numbers are numbered from the oldest, and
 }
 
 test "a double click on Forget forgets one friend" {
-  tab = open_finished()
-  for given in ["Cy", "Di", "Ed"] { tab.visit(by_rind(given, 30)) }
+  tab = open_to_compare(going_by: :color)
+  for given in ["Cy", "Di", "Ed"] { tab.visit(path_of(given, by_rind(30))) }
   tab.double_click("Forget Ed")
   expect friends_listed(tab) == ["Di", "Cy"]
 }
 
 test "no button among the friends changes the book more for a double click than for a single one" {
   set_time_limit(180s)
-  tab = open_finished()
-  for given in ["Cy", "Di"] { tab.visit(by_rind(given, 30)) }
+  tab = open_to_compare(going_by: :color)
+  for given in ["Cy", "Di"] { tab.visit(path_of(given, by_rind(30))) }
   before = tab.stored(:local, "lemon-melon.friends") else panic("no book is saved")
   buttons = tab.texts(css(".compare button:not(:disabled)"))
   expect buttons.has("Forget Di")

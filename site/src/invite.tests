@@ -1,9 +1,9 @@
 import test_tabs { BrowserTab, css, open_tab }
-import ./cast { Cast, link_of, some_lines }
+import ./cast { Cast, code_in, link_of, path_in, some_lines }
 import ./group_code
 import ./link { Sorter }
 import ./players
-import ./compare_steps { open_with_group, paste, toggle, who_is_seated }
+import ./compare_steps { copy_link, news_shown, open_with_group, paste, toggle, who_is_seated }
 import ./game_steps { sort, turn_shown }
 
 with test_tabs
@@ -13,11 +13,6 @@ fn open_four() -> BrowserTab {
   tab = open_with_group([:ann, :bo, :di, :cy])
   toggle(tab, ["Di"])
   tab
-}
-
-fn copy_code(tab: BrowserTab) -> Text {
-  tab.click("Copy the group’s link")
-  (tab.copied() else "").cut_text("#line=").1 else panic("the link has no code")
 }
 
 fn pictures(tab: BrowserTab) -> List<(Text?, Text?)> {
@@ -34,7 +29,7 @@ fn figures(tab: BrowserTab) -> List<Text> {
 test "a new player who opens the group's link learns who's waiting, and later has our crate" {
   set_time_limit(120s)
   pat = open_four()
-  newcomer = open_tab("/#line={copy_code(pat)}_", browser: "phone")
+  newcomer = open_tab("{path_in(copy_link(pat, :group))}_", browser: "phone")
   expect newcomer.texts(css(".invitation b")) == ["Ann, Bo, Cy and Pat are waiting."]
   expect newcomer.count(css(".crate, .chart")) == 0 and not newcomer.screen().contains("%")
   expect not newcomer.address().contains("line=")
@@ -53,7 +48,7 @@ test "the group's link has just those who are seated, without their numbers" {
   tab.click("Everyone")
   toggle(tab, ["Ann", "You"])
   expect who_is_seated(tab) == ["Bo", "Ann 2"]
-  expect copy_code(tab) == group_code.encode([
+  expect code_in(copy_link(tab, :group)) == group_code.encode([
     Sorter { name: "Bo", line: Cast.bo.line() },
     Sorter { name: "Ann", line: Cast.cy.line() },
   ])
@@ -61,11 +56,11 @@ test "the group's link has just those who are seated, without their numbers" {
 
 test "the group's link adds nobody on my own device, even once I've changed my name" {
   tab = open_four()
-  code = copy_code(tab)
+  code = code_in(copy_link(tab, :group))
   for given in ["Pat", "Patricia"] {
     tab.type("Your name", given)
     paste(tab, "https://fruit.test/#line={code}")
-    expect tab.texts(css(".news")) == ["No new friends."]
+    expect news_shown(tab) == ["No new friends."]
     expect tab.texts(css(".seats label")) == ["Di", "Ann", "Bo", "Cy", "You"]
     expect who_is_seated(tab) == ["Ann", "Bo", "Cy", "You"]
   }
@@ -74,7 +69,7 @@ test "the group's link adds nobody on my own device, even once I've changed my n
 test "the group's link is refused wherever it's cut, and adds nobody" {
   set_time_limit(120s)
   tab = open_four()
-  code = copy_code(tab)
+  code = code_in(copy_link(tab, :group))
   tab.store(:local, "lemon-melon.friends", "\{}")
   for size in 0..code.size {
     paste(tab, "https://fruit.test/#line={code.first_bytes(size)}")
@@ -84,7 +79,7 @@ test "the group's link is refused wherever it's cut, and adds nobody" {
 
   expect tab.stored(:local, "lemon-melon.friends") == some("\{}")
   paste(tab, "https://fruit.test/#line={code}")
-  expect tab.texts(css(".news")) == ["4 new friends."]
+  expect news_shown(tab) == ["4 new friends."]
 }
 
 test "someone in the middle of a game is told who's waiting, and sees nothing of their lines" {

@@ -2,10 +2,12 @@
 import json
 import test_tabs { BrowserTab, css }
 import ./book { Book }
-import ./cast { Cast, link_of }
+import ./cast { Cast, code_in, link_of }
 import ./friend { Friend }
 import ./regulars { regulars }
-import ./compare_steps { heading, open_to_compare, paste, toggle }
+import ./compare_steps {
+  copy_link, friends_listed, heading, news_shown, rename_to, open_to_compare, paste, toggle,
+}
 
 with test_tabs
 
@@ -13,15 +15,8 @@ fn paste_codes(tab: BrowserTab, codes: [Str]) {
   for code in codes { paste(tab, "https://fruit.test/#line={code}") }
 }
 
-fn listed(tab: BrowserTab) -> List<Text> { tab.texts(css("[aria-label=Friends] button")) }
-
-// The friend's place is in the list, from 1.
-fn rename(tab: BrowserTab, place: Int, typed: Str) {
-  tab.click(css("[aria-label=Friends] button:nth-of-type({place})"))
-  tab.click("Rename")
-  tab.type("Their name", typed)
-  tab.click("Save")
-}
+// The button at this place in the list, from 1, for a title that's hard to spell.
+fn friend_at(place: Int) -> Text { css("[aria-label=Friends] button:nth-of-type({place})") }
 
 const ann_lee = "ZMhkZDI3MjIHQW5uIExlZQ"
 const with_two_spaces = "yGRkZC0yMjIIQW5uICBMZWU"
@@ -34,13 +29,12 @@ test "two Ann Lees who differ by a space are numbered, and their link has what t
   toggle(tab, ["You"])
   expect tab.texts(css(".seats label")) == ["Ann Lee", "Ann Lee 2", "You"]
   expect tab.has_text(css(".dispute"), "opposite labels to 7,381 of the 14,641 fruit")
-  tab.click("Copy the group’s link")
-  expect (tab.copied() else "").ends_with("#line=zb{ann_lee}-{with_two_spaces}-z")
+  expect code_in(copy_link(tab, :group)) == "zb{ann_lee}-{with_two_spaces}-z"
 
   for (code, title) in [(ann_lee, "Ann Lee"), (with_two_spaces, "Ann Lee 2")] {
     paste_codes(tab, [code])
-    expect tab.texts(css(".news")) == ["No new friends."]
-    expect listed(tab).size == 2 and listed(tab)[0] == title
+    expect news_shown(tab) == ["No new friends."]
+    expect friends_listed(tab).size == 2 and friends_listed(tab)[0] == title
   }
 }
 
@@ -52,7 +46,7 @@ test "two Ann Lees who were saved with no number get one" {
   ]
 
   tab.store(:local, "lemon-melon.friends", json.encode(Book { friends }))
-  expect listed(tab) == ["Ann Lee 2", "Ann Lee"]
+  expect friends_listed(tab) == ["Ann Lee 2", "Ann Lee"]
 }
 
 test "a saved friend who needs a number doesn't take one that another is known by" {
@@ -64,31 +58,31 @@ test "a saved friend who needs a number doesn't take one that another is known b
   ]
 
   tab.store(:local, "lemon-melon.friends", json.encode(Book { friends }))
-  expect listed(tab) == ["Ann Lee 2", "Ann Lee 3", "Ann Lee"]
+  expect friends_listed(tab) == ["Ann Lee 2", "Ann Lee 3", "Ann Lee"]
 }
 
 test "a new name gets a number if it only looks like another, and none if it looks different" {
   set_time_limit(120s)
   tab = open_to_compare()
   paste_codes(tab, ["ZMhkZDI3MjIA", "yGRkZC0yMjIA"])
-  rename(tab, 2, "Zo\u{eb}")
-  rename(tab, 1, "Zoe\u{308}")
-  expect listed(tab) == ["Zoe\u{308} 2", "Zo\u{eb}"]
-  rename(tab, 1, "Zoe")
-  expect listed(tab) == ["Zoe", "Zo\u{eb}"]
+  rename_to(tab, friend_at(2), "Zo\u{eb}")
+  rename_to(tab, friend_at(1), "Zoe\u{308}")
+  expect friends_listed(tab) == ["Zoe\u{308} 2", "Zo\u{eb}"]
+  rename_to(tab, friend_at(1), "Zoe")
+  expect friends_listed(tab) == ["Zoe", "Zo\u{eb}"]
 
-  rename(tab, 2, "Kim")
-  rename(tab, 1, "Kim\u{200b}")
-  expect listed(tab).map(it => it.replace("\u{200b}", "")) == ["Kim 2", "Kim"]
-  rename(tab, 1, "kim")
-  expect listed(tab) == ["kim", "Kim"]
+  rename_to(tab, friend_at(2), "Kim")
+  rename_to(tab, friend_at(1), "Kim\u{200b}")
+  expect friends_listed(tab).map(it => it.replace("\u{200b}", "")) == ["Kim 2", "Kim"]
+  rename_to(tab, friend_at(1), "kim")
+  expect friends_listed(tab) == ["kim", "Kim"]
 }
 
 test "friends who are called You and The painter get a number, and the regular doesn't" {
   set_time_limit(120s)
   tab = open_to_compare()
   paste_codes(tab, ["ZMhkZDI3MjIDWW91", "ZGTIZDIyKDILVGhlIHBhaW50ZXI"])
-  expect listed(tab) == ["The painter 2", "You 2"]
+  expect friends_listed(tab) == ["The painter 2", "You 2"]
   expect tab.texts(css("[aria-label='Made-up regulars'] button"))[0] == "The painter"
   tab.click("Everyone")
   expect tab.texts(css(".seats label")) == ["You 2", "The painter 2", "You"]
@@ -99,8 +93,8 @@ test "friends who are called You and The painter get a number, and the regular d
   for (typed, title) in [
     ("you", "you 2"), ("Everyone", "Everyone 2"), ("Young", "Young"), ("", "You 2"),
   ] {
-    rename(tab, 2, typed)
-    expect listed(tab) == ["The painter 2", title]
+    rename_to(tab, friend_at(2), typed)
+    expect friends_listed(tab) == ["The painter 2", title]
     expect heading(tab).starts_with("{title} and you would dispute")
   }
 }

@@ -3,24 +3,16 @@ import json
 import random
 import test_tabs { BrowserTab, css, open_tab }
 import ./book { Book }
-import ./cast { Cast, links }
+import ./cast { Cast, links, path_in }
 import ./game { Game }
 import ./link { Sorter }
 import ./players { line_of, play }
-import ./compare_steps { open_to_compare, paste }
+import ./compare_steps {
+  Whose, copy_link, open_to_compare, pass_on, paste, start_over, try_copy_link,
+}
 import ./game_steps { save_game, save_unheard, saved_game, sort }
 
 with test_tabs
-
-fn copy_by(tab: BrowserTab, button: Str) -> Text {
-  tab.set_clipboard("")
-  tab.click(button)
-  tab.copied() else ""
-}
-
-fn pass_on(tab: BrowserTab) {
-  for button in ["Pass this device", "Pass it on"] { tab.click(button) }
-}
 
 test "once the device is passed on in another tab, the first has the next player's name and link" {
   set_time_limit(180s)
@@ -35,12 +27,11 @@ test "once the device is passed on in another tab, the first has the next player
   sort(second, 40, fruit => fruit.size > 30)
   for button in ["Show my fruit", "Compare with a friend"] { second.click(button) }
   second.type("Your name", "Sam")
-  address = copy_by(second, "Copy my link")
+  address = copy_link(second, :own)
 
-  expect first.value("Your name") == "Sam" and copy_by(first, "Copy my link") == address
+  expect first.value("Your name") == "Sam" and copy_link(first, :own) == address
   first.click("Everyone")
-  code = copy_by(first, "Copy the group’s link").cut('#').1 else panic("the link has no code")
-  expect open_tab("/#{code}", browser: "phone").texts(css(".invitation b"))
+  expect open_tab(path_in(copy_link(first, :group)), browser: "phone").texts(css(".invitation b"))
     == ["Ann, Pat and Sam are waiting."]
 }
 
@@ -49,7 +40,7 @@ test "a name that's given in another tab shows here, goes in my link, and is pas
   second = open_tab("/#line={Cast.ann.code}")
   second.type("Your name", "Pat")
   expect first.value("Your name") == "Pat"
-  expect link.find_in(copy_by(first, "Copy my link")).sorters
+  expect link.find_in(copy_link(first, :own)).sorters
     == [Sorter { name: "Pat", line: line_of(saved_game(first)) }]
 
   pass_on(second)
@@ -71,11 +62,9 @@ fn saved_book(tab: BrowserTab) -> Book {
 }
 
 // The player is the last in a group's link, and the only one in their own.
-fn sender(tab: BrowserTab, button: Str) -> Sorter? {
-  link.find_in(copy_by(tab, button)).sorters.last()
+fn sender(tab: BrowserTab, whose: Whose) -> Sorter? {
+  link.find_in(try try_copy_link(tab, whose)).sorters.last()
 }
-
-const copy_buttons: List<Text> = ["Copy my link", "Copy the group’s link"]
 
 fn game_of(player: Int) -> Game {
   play(u32(player), (fruit, _) => fruit.size > 20 + 2 * player)
@@ -99,11 +88,11 @@ test "whatever two tabs do, both show, send and save the name that was last type
         tab.type("Your name", given)
         expect tab.value("Your name") == given
       }
-      :copy_link => for button in copy_buttons { expect sender(tab, button) == own }
+      :copy_link => for whose in Whose.all { expect sender(tab, whose) == own }
       :reload => tab.reload()
       :paste_link => paste(tab, links([:cy]))
       :start_over => {
-        for button in ["Your fruit", "Start over", "Clear my calls"] { tab.click(button) }
+        start_over(tab)
         save_game(tab, game_of(turn))
       }
       :pass_on => {
@@ -124,7 +113,7 @@ test "whatever two tabs do, both show, send and save the name that was last type
 
 test "a tab that hasn't heard of a change sends only the line and the name of whoever has the device" {
   set_time_limit(120s)
-  button = each(copy_buttons)
+  whose = each(Whose.all)
   for game in [play(3, (fruit, _) => fruit.rind > 50), game_of(1), players.play_up_to(5)] {
     tab = compare_steps.open_with_group([:ann, :bo])
     newer = Book { ..saved_book(tab), name: "Sam" }
@@ -133,7 +122,7 @@ test "a tab that hasn't heard of a change sends only the line and the name of wh
 
     // Someone who's still sorting has no line to send.
     own = game.own_line().map(line => Sorter { name: "Sam", line })
-    expect sender(tab, button) == own
+    expect sender(tab, whose) == own
     expect saved_book(tab).name == "Sam" and saved_book(tab).sent.last() == own
     if own is not none { expect tab.value("Your name") == "Sam" }
     tab.store(:local, "lemon-melon.friends", none)
@@ -147,6 +136,6 @@ test "a name and a game that the browser couldn't save are still the ones that a
   tab.set_storage_full(true)
   for button in ["Lemon", "Show my fruit", "Open the group’s crate"] { tab.click(button) }
   tab.type("Your name", "Pat")
-  for button in copy_buttons { expect sender(tab, button)?.name == "Pat" }
+  for whose in Whose.all { expect sender(tab, whose)?.name == "Pat" }
   expect tab.value("Your name") == "Pat"
 }

@@ -1,6 +1,7 @@
 import test_tabs { BrowserTab, css, open_tab, role, wait }
 import ./cast { Cast, link_of, links }
 import ./compare_steps {
+  begin_renaming, copy_link, friends_listed, news_shown, pass_on, rename_to, start_over,
   expect_to_fit, heading, open_to_compare, open_with_group, paste, reopen_everyone, toggle,
   who_is_seated,
 }
@@ -11,19 +12,7 @@ with test_tabs
 const by_size = "https://fruit.test/#line=ZMhkZDI3MjIA"
 const by_shape = "https://fruit.test/#line=yGRkZC0yMjIA"
 
-fn listed(tab: BrowserTab) -> List<Text> { tab.texts(css("[aria-label=Friends] button")) }
-
 fn saved_book(tab: BrowserTab) -> Text? { tab.stored(:local, "lemon-melon.friends") }
-
-fn begin(tab: BrowserTab, title: Str, typed: Str) {
-  for button in [title, "Rename"] { tab.click(button) }
-  tab.type("Their name", typed)
-}
-
-fn save_as(tab: BrowserTab, title: Str, typed: Str) {
-  begin(tab, title, typed)
-  tab.click("Save")
-}
 
 // Ann, Somebody and Somebody 2 are seated, and Pat sits out.
 fn open_three() -> BrowserTab {
@@ -49,7 +38,7 @@ fn our_fruit(tab: BrowserTab) -> List<(Text?, Text?)> {
 test "the keys alone rename a friend, whose crate and map change only in name" {
   set_time_limit(120s)
   tab = open_three()
-  expect listed(tab) == ["Somebody 2", "Somebody", "Ann"]
+  expect friends_listed(tab) == ["Somebody 2", "Somebody", "Ann"]
   tab.press_in("Somebody 2", "enter")
   (words, fruit) = (tab.texts(css(".dispute, .part")), our_fruit(tab))
 
@@ -66,10 +55,10 @@ test "the keys alone rename a friend, whose crate and map change only in name" {
   expect tab.texts(css(".verdicts .tag"))[1].starts_with("Kim: ")
   expect tab.texts(css(".forget")) == ["Forget Kim"]
 
-  save_as(tab, "Somebody", "Lee")
+  rename_to(tab, "Somebody", "Lee")
   tab.reload()
   tab.click("Open your crate with Kim")
-  expect listed(tab) == ["Kim", "Lee", "Ann"]
+  expect friends_listed(tab) == ["Kim", "Lee", "Ann"]
 }
 
 test "Escape and Cancel change nothing, and a blank goes back to the name that they sent" {
@@ -77,7 +66,7 @@ test "Escape and Cancel change nothing, and a blank goes back to the name that t
   tab = open_three()
   before = saved_book(tab)
   for is_by_key in [true, false] {
-    begin(tab, "Ann", "Annie")
+    begin_renaming(tab, "Ann", "Annie")
     if is_by_key { tab.press("escape") } else { tab.click("Cancel") }
     expect saved_book(tab) == before and heading(tab).starts_with("Ann and you")
     expect tab.is_focused("Rename") and tab.count(css("dialog")) == 0
@@ -87,10 +76,10 @@ test "Escape and Cancel change nothing, and a blank goes back to the name that t
   expect tab.value("Their name") == "Ann"
   tab.press("escape")
   for blank in ["   ", "", "\u{a0}\u{3000}"] {
-    save_as(tab, "Ann", "Annie")
-    expect listed(tab) == ["Somebody 2", "Somebody", "Annie"]
-    save_as(tab, "Annie", blank)
-    expect listed(tab) == ["Somebody 2", "Somebody", "Ann"]
+    rename_to(tab, "Ann", "Annie")
+    expect friends_listed(tab) == ["Somebody 2", "Somebody", "Annie"]
+    rename_to(tab, "Annie", blank)
+    expect friends_listed(tab) == ["Somebody 2", "Somebody", "Ann"]
   }
 }
 
@@ -108,9 +97,10 @@ test "the field takes just what Your name does" {
   typed = each("Zoë <b>&", "x".repeat(25), "瓜".repeat(25), "🍋".repeat(12), " a  b ")
   tab = open_with_group([:ann])
   tab.type("Your name", typed)
-  save_as(tab, "Ann", typed)
-  renamed = listed(tab)
-  for button in ["Forget {renamed[0]}", "Pass this device", "Pass it on"] { tab.click(button) }
+  rename_to(tab, "Ann", typed)
+  renamed = friends_listed(tab)
+  tab.click("Forget {renamed[0]}")
+  pass_on(tab)
   expect tab.texts(css(".invitation b")) == ["{renamed[0]} has drawn a line."]
 }
 
@@ -128,7 +118,7 @@ test "a double click opens the field once, and one on Save presses nothing behin
   tab.double_click("Rename")
   tab.type("Their name", "Annie")
   tab.double_click("Save")
-  expect listed(tab) == ["Annie"] and tab.count(css("dialog, .toast")) == 0
+  expect friends_listed(tab) == ["Annie"] and tab.count(css("dialog, .toast")) == 0
 }
 
 test "a name that's being typed goes only to that friend, whatever another tab does meanwhile" {
@@ -136,35 +126,38 @@ test "a name that's being typed goes only to that friend, whatever another tab d
   tab.click("Rename")
   tab.type("Their name", "Annie")
   other = open_tab("/#line={Cast.bo.code}")
-  save_as(other, "Bo", "Bob")
+  rename_to(other, "Bo", "Bob")
   tab.click("Save")
-  expect listed(tab) == ["Bob", "Annie"] and listed(other) == listed(tab)
+  expect friends_listed(tab) == ["Bob", "Annie"] and friends_listed(other) == friends_listed(tab)
 
-  begin(tab, "Annie", "Anna")
+  begin_renaming(tab, "Annie", "Anna")
   for button in ["Annie", "Forget Annie"] { other.click(button) }
-  expect listed(tab) == ["Bob"] and tab.count(css("dialog")) == 0
+  expect friends_listed(tab) == ["Bob"] and tab.count(css("dialog")) == 0
 }
 
 test "a tab that's out of date saves what's in its field, and keeps the rest of the newer book" {
   tab = open_with_group([:ann, :bo])
-  for (title, typed) in [("Ann", "Annie"), ("Bo", "Bob")] { save_as(tab, title, typed) }
+  for (title, typed) in [("Ann", "Annie"), ("Bo", "Bob")] { rename_to(tab, title, typed) }
   newer = saved_book(tab)
-  for title in ["Annie", "Bob"] { save_as(tab, title, "") }
+  for title in ["Annie", "Bob"] { rename_to(tab, title, "") }
   tab.store(:local, "lemon-melon.friends", newer, is_heard: false)
-  save_as(tab, "Ann", "Ann")
-  expect listed(tab) == ["Bob", "Ann"]
+  rename_to(tab, "Ann", "Ann")
+  expect friends_listed(tab) == ["Bob", "Ann"]
 }
 
 fn open_renamed() -> BrowserTab {
   tab = open_three()
-  for (title, typed) in [("Somebody 2", "Kim"), ("Somebody", "Lee")] { save_as(tab, title, typed) }
+  for (title, typed) in [("Somebody 2", "Kim"), ("Somebody", "Lee")] {
+    rename_to(tab, title, typed)
+  }
+
   tab
 }
 
 test "a renamed friend's link adds nobody, and opens our crate under my name for them" {
   tab = open_renamed()
   paste(tab, by_shape)
-  expect tab.texts(css(".news")) == ["No new friends."] and listed(tab) == ["Kim", "Lee", "Ann"]
+  expect news_shown(tab) == ["No new friends."] and friends_listed(tab) == ["Kim", "Lee", "Ann"]
   expect heading(tab).starts_with("Kim and you would dispute")
 }
 
@@ -172,15 +165,15 @@ test "a friend's new name is forgotten with them, comes back by Undo, and is pas
   set_time_limit(120s)
   tab = open_renamed()
   for button in ["Kim", "Forget Kim"] { tab.click(button) }
-  expect tab.is_visible("Kim is forgotten.") and listed(tab) == ["Lee", "Ann"]
+  expect tab.is_visible("Kim is forgotten.") and friends_listed(tab) == ["Lee", "Ann"]
   for button in ["Undo", "Everyone"] { tab.click(button) }
   expect who_is_seated(tab) == ["Ann", "Lee", "Kim"]
 
   for button in ["Lee", "Forget Lee"] { tab.click(button) }
   paste(tab, by_size)
-  expect tab.texts(css(".news")) == ["1 new friend."] and listed(tab) == ["Somebody", "Kim", "Ann"]
+  expect news_shown(tab) == ["1 new friend."] and friends_listed(tab) == ["Somebody", "Kim", "Ann"]
 
-  for button in ["Pass this device", "Pass it on"] { tab.click(button) }
+  pass_on(tab)
   expect tab.texts(css(".invitation b")) == ["Ann, Kim, Somebody and Pat are waiting."]
 }
 
@@ -188,9 +181,9 @@ test "Undo brings back my name for a friend even if their link has come again me
   tab = open_renamed()
   tab.click("Forget Lee")
   paste(tab, by_size)
-  expect listed(tab) == ["Somebody", "Kim", "Ann"]
+  expect friends_listed(tab) == ["Somebody", "Kim", "Ann"]
   tab.click("Undo")
-  expect listed(tab) == ["Lee", "Kim", "Ann"]
+  expect friends_listed(tab) == ["Lee", "Kim", "Ann"]
 }
 
 test "Undo leaves a friend whose link has come again in or out as they are now" {
@@ -205,35 +198,30 @@ test "Undo leaves a friend whose link has come again in or out as they are now" 
 test "a friend whose name was taken while they were forgotten comes back with a number" {
   tab = open_renamed()
   tab.click("Forget Lee")
-  save_as(tab, "Ann", "Lee")
+  rename_to(tab, "Ann", "Lee")
   tab.click("Undo")
-  expect listed(tab) == ["Lee 2", "Kim", "Lee"] and heading(tab).starts_with("Lee 2 and you")
-}
-
-fn copy_group_link(tab: BrowserTab) -> Text {
-  tab.set_clipboard("")
-  tab.click("Copy the group’s link")
-  tab.copied() else panic("nothing was copied")
+  expect friends_listed(tab) == ["Lee 2", "Kim", "Lee"]
+    and heading(tab).starts_with("Lee 2 and you")
 }
 
 test "a group has its friends' new names, and the figures, the fruit and the link that it had" {
   set_time_limit(120s)
   tab = open_three()
-  (address, fruit) = (copy_group_link(tab), pictures(tab, ".camps"))
+  (address, fruit) = (copy_link(tab, :group), pictures(tab, ".camps"))
   camps = tab.texts(css(".camps"))
 
   // This tab's Everyone is open all along.
   other = open_tab("/")
   other.click("Compare with a friend")
   for (title, typed) in [("Somebody 2", "Kim"), ("Somebody", "Lee")] {
-    save_as(other, title, typed)
+    rename_to(other, title, typed)
   }
 
   for _ in 0..2 {
     expect who_is_seated(tab) == ["Ann", "Lee", "Kim"] and not tab.screen().contains("Somebody")
     expect heading(tab) == "The group would dispute 73% of the stock"
     expect tab.has_text(css(".dispute"), "opposite labels to 10,681 of the 14,641 fruit")
-    expect pictures(tab, ".camps") == fruit and copy_group_link(tab) == address
+    expect pictures(tab, ".camps") == fruit and copy_link(tab, :group) == address
     expect tab.texts(css(".camps"))
       == camps.map(it => it.replace("Somebody 2", "Kim").replace("Somebody", "Lee"))
     expect tab.texts(css(".pairs tbody tr"))
@@ -253,14 +241,15 @@ test "a group has its friends' new names, and the figures, the fruit and the lin
 test "renaming moves nobody in the list, or in or out of their seat" {
   tab = open_with_group([:ann, :bo, :cy])
   toggle(tab, ["Bo"])
-  for (title, typed) in [("Bo", "Zed"), ("Ann", "Cy")] { save_as(tab, title, typed) }
+  for (title, typed) in [("Bo", "Zed"), ("Ann", "Cy")] { rename_to(tab, title, typed) }
   tab.click("Everyone")
-  expect listed(tab) == ["Cy", "Zed", "Cy 2"] and who_is_seated(tab) == ["Cy 2", "Cy", "You"]
+  expect friends_listed(tab) == ["Cy", "Zed", "Cy 2"]
+    and who_is_seated(tab) == ["Cy 2", "Cy", "You"]
 }
 
 test "after Start over, friends are waiting under their new names" {
   tab = open_renamed()
-  for button in ["Your fruit", "Start over", "Clear my calls"] { tab.click(button) }
+  start_over(tab)
   expect tab.texts(css(".invitation b")) == ["Ann, Lee and Kim are waiting."]
   tab.click("Start sorting")
   tab.visit("/#line=ZMhkZDI3MjIA#line=yGRkZC0yMjIA")
@@ -281,7 +270,7 @@ test "the longest new name fits on a phone, while it's typed and in a group of t
 
   // The second time, the dialog has it in its heading too.
   for title in ["Bo", longest] {
-    begin(tab, title, longest)
+    begin_renaming(tab, title, longest)
     expect not tab.overflows_horizontally(css("html, dialog"))
     for box in tab.bounding_boxes(css("dialog, dialog :is(h2, input, button)")) {
       expect box.x >= 0.0 and box.x + box.width <= 390.0

@@ -1,5 +1,7 @@
 // Steps that the page tests share, for Compare with a friend: links, friends, seats and the book.
+import json
 import test_tabs { BrowserTab, css }
+import ./book { Book }
 import ./cast { Cast, links }
 import ./fruit { Feature }
 import ./players { play }
@@ -79,6 +81,21 @@ pub fn who_is_seated(tab: BrowserTab) -> List<Text> {
 pub fn reopen_everyone(tab: BrowserTab) {
   tab.reload()
   for button in ["Compare with a friend", "Everyone"] { tab.click(button) }
+}
+
+// Friends that people have already saved are under this exact key.
+const book_key = "lemon-melon.friends"
+
+pub fn book_text(tab: BrowserTab) -> Text? { tab.stored(:local, book_key) }
+
+pub fn book_in(tab: BrowserTab) -> Book {
+  text = book_text(tab) else panic("no book is saved")
+  json.try_decode<Book>(text) else panic("the saved book can't be read")
+}
+
+// Saves a book as another tab would. A tab that's frozen doesn't hear of it.
+pub fn store_book(tab: BrowserTab, text: Str?, is_heard: Bool = true) {
+  tab.store(:local, book_key, text, is_heard: is_heard)
 }
 
 pub fn heading(tab: BrowserTab) -> Text { tab.texts(css("h1")).join("|") }

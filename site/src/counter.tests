@@ -1,7 +1,7 @@
 import test_tabs { BrowserTab, css, open_tab, wait }
 import ./players
 import ./sketch
-import ./game_steps { saved_game, sort, start_sorting, turn_shown }
+import ./game_steps { game_key, saved_game, sort, start_sorting, turn_shown }
 import ./words
 
 with test_tabs
@@ -136,7 +136,7 @@ test "the game goes on when the browser can't save it" {
 
 test "a saved game that has been damaged gives a fresh start" {
   tab = open_tab("/")
-  tab.store(:local, "lemon-melon.game", `{"game":{"seed":1,"calls":[],"waiting":null}}`)
+  tab.store(:local, game_key, `{"game":{"seed":1,"calls":[],"waiting":null}}`)
   tab.reload()
   tab.click("Start sorting")
   expect turn_shown(tab) == "Fruit 1 of 40"

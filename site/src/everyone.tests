@@ -7,8 +7,8 @@ import ./group
 import ./line
 import ./players
 import ./compare_steps {
-  copy_link, friends_listed, heading, news_shown, open_to_compare, open_with_group, paste,
-  reopen_everyone, toggle, who_is_seated,
+  book_text, copy_link, friends_listed, heading, news_shown, open_to_compare, open_with_group,
+  paste, reopen_everyone, store_book, toggle, who_is_seated,
 }
 import ./game_steps { shows }
 
@@ -142,9 +142,9 @@ test "two tabs can't both take the last seat" {
   tab = open_to_compare()
   paste_crowd(tab, 13)
   toggle(tab, ["G1", "G12"])
-  full = tab.stored(:local, "lemon-melon.friends") else panic("no book is saved")
+  full = book_text(tab) else panic("no book is saved")
   toggle(tab, ["G12"])
-  tab.store(:local, "lemon-melon.friends", full, is_heard: false)
+  store_book(tab, full, is_heard: false)
   toggle(tab, ["G13"])
   expect tab.has_text(css(".toasts"), "The seats are full")
   expect tab.is_checked("Seat G12") and not tab.is_checked("Seat G13")
@@ -157,7 +157,7 @@ test "of thirteen friends who were saved before there were seats, the latest ele
     "\{\"name\":\"G{13 - i}\",\"line\":{json.encode(Cast.ann.line())},\"number\":1}"
   })
 
-  tab.store(:local, "lemon-melon.friends", "\{\"name\":\"Pat\",\"friends\":[{saved.join(",")}]}")
+  store_book(tab, "\{\"name\":\"Pat\",\"friends\":[{saved.join(",")}]}")
   tab.click("Everyone")
   latest = List.filled_by(11, i => "G{i + 3}")
   expect who_is_seated(tab) == latest + ["You"]

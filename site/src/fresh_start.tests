@@ -1,9 +1,9 @@
 import json
 import test_tabs { BrowserTab, css, open_tab }
-import ./compare_steps { pass_on }
+import ./compare_steps { book_text, pass_on }
 import ./friend { Friend }
 import ./players { play }
-import ./game_steps { open_with, saved_game, sort, start_sorting, turn_shown }
+import ./game_steps { game_key, open_with, saved_game, sort, start_sorting, turn_shown }
 
 with test_tabs
 
@@ -53,7 +53,7 @@ test "passing the device on keeps exactly the player's line, and declining chang
 
   pass_on(tab)
   kept = json.encode(Friend { name: "Ada", line: players.line_of(played) })
-  expect tab.stored(:local, "lemon-melon.friends")
+  expect book_text(tab)
     == some("\{\"name\":\"\",\"is_seated\":true,\"friends\":[{kept}],\"sent\":[]}")
 }
 
@@ -84,7 +84,7 @@ const usable_storage = 5 * 1024 * 1024 - 160
 
 // Takes all but this much of the room, as another page on the same site might.
 fn fill_storage(tab: BrowserTab, room: Int) {
-  keys = ["lemon-melon.game", "filler"]
+  keys = [game_key, "filler"]
   used = keys.sum(key => key.size + (tab.stored(:local, key) else "").size)
   tab.store(:local, "filler", "x".repeat(usable_storage - used - room))
 }
@@ -110,6 +110,6 @@ test "however little can be saved, a player who passes the device on keeps their
   tab = open_with(played)
   if room is some(size) { fill_storage(tab, size) } else { tab.set_storage_full(true) }
   pass_on_and_reload(tab)
-  book = tab.stored(:local, "lemon-melon.friends") else ""
+  book = book_text(tab) else ""
   expect book.contains(json.encode(players.line_of(played))) or saved_game(tab) == played
 }

@@ -2,7 +2,9 @@ import json
 import random
 import test_tabs { BrowserTab, css, open_tab, role, wait }
 import ./cast { by_rind, page, path_in, path_of }
-import ./compare_steps { copy_link, friends_listed, news_shown, open_to_compare, paste }
+import ./compare_steps {
+  book_in, book_text, copy_link, friends_listed, news_shown, open_to_compare, paste, store_book,
+}
 import ./fruit { Fruit, Level, blend }
 import ./line { Weights }
 import ./players { play }
@@ -81,8 +83,7 @@ fn expect_only_friend(tab: BrowserTab, given: Str) {
     pivot: Fruit { ..blend(50), color: 40 },
   }
 
-  kept = json.try_decode<Book>(tab.stored(:local, "lemon-melon.friends") else "")
-  expect kept?.friends == some([Friend { name: link.tidy_name(given), line }].list())
+  expect book_in(tab).friends == [Friend { name: link.tidy_name(given), line }]
 }
 
 test "a link in italics, or with a dash after it, gives the same crate as the bare link" {
@@ -174,7 +175,7 @@ test "the link has the name on show and the player's line" {
   expect path_in(copy_link_as(tab, "Ada")) == path_of("Ada", own)
 
   // Another tab changes the name.
-  tab.store(:local, "lemon-melon.friends", `{"name":"Ben"}`)
+  store_book(tab, `{"name":"Ben"}`)
   expect copy_link(tab, :own).ends_with(path_of("Ben", own))
   expect tab.value("Your name") == "Ben"
 }
@@ -251,7 +252,7 @@ test "namesakes who were saved without numbers are numbered from the oldest, and
   tab = open_to_compare(going_by: :color)
   saved = [70, 50, 30].map(from => { "\{\"name\":\"Cy\",\"line\":{json.encode(by_rind(from))}}" })
 
-  tab.store(:local, "lemon-melon.friends", "\{\"friends\":[{saved.join(",")}]}")
+  store_book(tab, "\{\"friends\":[{saved.join(",")}]}")
   expect friends_listed(tab) == ["Cy 3", "Cy 2", "Cy"]
   for button in ["Cy", "Forget Cy", "Cy 2"] { tab.click(button) }
   tab.reload()
@@ -270,16 +271,16 @@ test "no button among the friends changes the book more for a double click than 
   set_time_limit(180s)
   tab = open_to_compare(going_by: :color)
   for given in ["Cy", "Di"] { tab.visit(path_of(given, by_rind(30))) }
-  before = tab.stored(:local, "lemon-melon.friends") else panic("no book is saved")
+  before = book_text(tab) else panic("no book is saved")
   buttons = tab.texts(css(".compare button:not(:disabled)"))
   expect buttons.has("Forget Di")
   for button in buttons {
     var after = Set<Text?>()
     for is_double in [false, true] {
       if is_double { tab.double_click(button) } else { tab.click(button) }
-      after.add(tab.stored(:local, "lemon-melon.friends"))
+      after.add(book_text(tab))
       tab.press("escape")
-      tab.store(:local, "lemon-melon.friends", before)
+      store_book(tab, before)
       wait(1s)
       tab.click("Di")
     }

@@ -6,11 +6,14 @@ import ./game { Game }
 import ./sketch
 import ./words
 
+// Games that people have already saved are under this exact key.
+pub const game_key = "lemon-melon.game"
+
 data Saved { game: Game }
 Saved is Json
 
 pub fn saved_game(tab: BrowserTab) -> Game {
-  text = tab.stored(:local, "lemon-melon.game") else panic("no game is saved")
+  text = tab.stored(:local, game_key) else panic("no game is saved")
   (json.try_decode<Saved>(text) else panic("the saved game can't be read")).game
 }
 
@@ -34,12 +37,12 @@ pub fn sort(tab: BrowserTab, count: Int, is_melon: fn(Fruit) -> Bool) {
 
 // Saves a game as another tab would.
 pub fn save_game(tab: BrowserTab, game: Game) {
-  tab.store(:local, "lemon-melon.game", json.encode(Saved { game }))
+  tab.store(:local, game_key, json.encode(Saved { game }))
 }
 
 // Saves a game as another tab would, while this one is frozen and doesn't hear of it.
 pub fn save_unheard(tab: BrowserTab, game: Game) {
-  tab.store(:local, "lemon-melon.game", json.encode(Saved { game }), is_heard: false)
+  tab.store(:local, game_key, json.encode(Saved { game }), is_heard: false)
 }
 
 // Opens the page on a game that's been played already.

@@ -3,7 +3,9 @@ import ./cast { Cast, code_in, link_of, path_in, some_lines }
 import ./group_code
 import ./link { Sorter }
 import ./players
-import ./compare_steps { copy_link, news_shown, open_with_group, paste, toggle, who_is_seated }
+import ./compare_steps {
+  book_text, copy_link, news_shown, open_with_group, paste, store_book, toggle, who_is_seated,
+}
 import ./game_steps { sort, turn_shown }
 
 with test_tabs
@@ -70,14 +72,14 @@ test "the group's link is refused wherever it's cut, and adds nobody" {
   set_time_limit(120s)
   tab = open_four()
   code = code_in(copy_link(tab, :group))
-  tab.store(:local, "lemon-melon.friends", "\{}")
+  store_book(tab, "\{}")
   for size in 0..code.size {
     paste(tab, "https://fruit.test/#line={code.first_bytes(size)}")
     expect tab.texts(css(".invite [role=alert]"))
       == ["No new friends. 1 link was cut short, so ask for it again."]
   }
 
-  expect tab.stored(:local, "lemon-melon.friends") == some("\{}")
+  expect book_text(tab) == some("\{}")
   paste(tab, "https://fruit.test/#line={code}")
   expect news_shown(tab) == ["4 new friends."]
 }
@@ -88,7 +90,7 @@ test "someone in the middle of a game is told who's waiting, and sees nothing of
     lines = some_lines(seed, 2)
     sent = [Sorter { name: "Ann", line: lines[0] }, Sorter { name: "", line: lines[1] }]
     tab = game_steps.open_with(players.play_up_to(3))
-    tab.store(:local, "lemon-melon.friends", "\{}")
+    store_book(tab, "\{}")
     tab.visit("/#line={group_code.encode(sent)}")
     expect tab.has_text(css(".toasts"), "Ann and Somebody are waiting.")
     expect turn_shown(tab) == "Fruit 4 of 40"

@@ -6,7 +6,8 @@ import ./cast { Cast, code_in, link_of }
 import ./friend { Friend }
 import ./regulars { regulars }
 import ./compare_steps {
-  copy_link, friends_listed, heading, news_shown, rename_to, open_to_compare, paste, toggle,
+  copy_link, friends_listed, heading, news_shown, open_to_compare, paste, rename_to, store_book,
+  toggle,
 }
 
 with test_tabs
@@ -45,7 +46,7 @@ test "two Ann Lees who were saved with no number get one" {
     Friend { name: "Ann Lee", line: Cast.bo.line() },
   ]
 
-  tab.store(:local, "lemon-melon.friends", json.encode(Book { friends }))
+  store_book(tab, json.encode(Book { friends }))
   expect friends_listed(tab) == ["Ann Lee 2", "Ann Lee"]
 }
 
@@ -57,7 +58,7 @@ test "a saved friend who needs a number doesn't take one that another is known b
     Friend { name: "Ann Lee", line: Cast.bo.line() },
   ]
 
-  tab.store(:local, "lemon-melon.friends", json.encode(Book { friends }))
+  store_book(tab, json.encode(Book { friends }))
   expect friends_listed(tab) == ["Ann Lee 2", "Ann Lee 3", "Ann Lee"]
 }
 

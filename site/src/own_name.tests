@@ -8,7 +8,7 @@ import ./game { Game }
 import ./link { Sorter }
 import ./players { line_of, play }
 import ./compare_steps {
-  Whose, copy_link, open_to_compare, pass_on, paste, start_over, try_copy_link,
+  Whose, book_in, copy_link, open_to_compare, pass_on, paste, start_over, store_book, try_copy_link,
 }
 import ./game_steps { save_game, save_unheard, saved_game, sort }
 
@@ -57,10 +57,6 @@ test "copying my link in a tab whose field I've left blank doesn't erase my name
   expect second.texts(css(".invitation b")) == ["Ann and Pat are waiting."]
 }
 
-fn saved_book(tab: BrowserTab) -> Book {
-  json.try_decode<Book>(tab.stored(:local, "lemon-melon.friends") else "") else panic("no book")
-}
-
 // The player is the last in a group's link, and the only one in their own.
 fn sender(tab: BrowserTab, whose: Whose) -> Sorter? {
   link.find_in(try try_copy_link(tab, whose)).sorters.last()
@@ -97,13 +93,13 @@ test "whatever two tabs do, both show, send and save the name that was last type
       }
       :pass_on => {
         pass_on(tab)
-        expect saved_book(tab).friends[0].sorter() == own
+        expect book_in(tab).friends[0].sorter() == own
         given = ""
         save_game(tab, game_of(turn))
       }
     }
 
-    expect (deed, saved_book(tab).name) == (deed, given.trim())
+    expect (deed, book_in(tab).name) == (deed, given.trim())
     for either in tabs {
       either.click("Compare with a friend")
       expect (deed, either.value("Your name").trim()) == (deed, given.trim())
@@ -116,16 +112,16 @@ test "a tab that hasn't heard of a change sends only the line and the name of wh
   whose = each(Whose.all)
   for game in [play(3, (fruit, _) => fruit.rind > 50), game_of(1), players.play_up_to(5)] {
     tab = compare_steps.open_with_group([:ann, :bo])
-    newer = Book { ..saved_book(tab), name: "Sam" }
-    tab.store(:local, "lemon-melon.friends", json.encode(newer), is_heard: false)
+    newer = Book { ..book_in(tab), name: "Sam" }
+    store_book(tab, json.encode(newer), is_heard: false)
     save_unheard(tab, game)
 
     // Someone who's still sorting has no line to send.
     own = game.own_line().map(line => Sorter { name: "Sam", line })
     expect sender(tab, whose) == own
-    expect saved_book(tab).name == "Sam" and saved_book(tab).sent.last() == own
+    expect book_in(tab).name == "Sam" and book_in(tab).sent.last() == own
     if own is not none { expect tab.value("Your name") == "Sam" }
-    tab.store(:local, "lemon-melon.friends", none)
+    store_book(tab, none)
     tab.close()
   }
 }

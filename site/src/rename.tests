@@ -1,9 +1,9 @@
 import test_tabs { BrowserTab, css, open_tab, role, wait }
 import ./cast { Cast, link_of, links }
 import ./compare_steps {
-  begin_renaming, copy_link, friends_listed, news_shown, pass_on, rename_to, start_over,
-  expect_to_fit, heading, open_to_compare, open_with_group, paste, reopen_everyone, toggle,
-  who_is_seated,
+  begin_renaming, book_text, copy_link, expect_to_fit, friends_listed, heading, news_shown,
+  open_to_compare, open_with_group, pass_on, paste, rename_to, reopen_everyone, start_over,
+  store_book, toggle, who_is_seated,
 }
 
 with test_tabs
@@ -11,8 +11,6 @@ with test_tabs
 // These came with no name, and have Bo's line and Cy's.
 const by_size = "https://fruit.test/#line=ZMhkZDI3MjIA"
 const by_shape = "https://fruit.test/#line=yGRkZC0yMjIA"
-
-fn saved_book(tab: BrowserTab) -> Text? { tab.stored(:local, "lemon-melon.friends") }
 
 // Ann, Somebody and Somebody 2 are seated, and Pat sits out.
 fn open_three() -> BrowserTab {
@@ -64,11 +62,11 @@ test "the keys alone rename a friend, whose crate and map change only in name" {
 test "Escape and Cancel change nothing, and a blank goes back to the name that they sent" {
   set_time_limit(120s)
   tab = open_three()
-  before = saved_book(tab)
+  before = book_text(tab)
   for is_by_key in [true, false] {
     begin_renaming(tab, "Ann", "Annie")
     if is_by_key { tab.press("escape") } else { tab.click("Cancel") }
-    expect saved_book(tab) == before and heading(tab).starts_with("Ann and you")
+    expect book_text(tab) == before and heading(tab).starts_with("Ann and you")
     expect tab.is_focused("Rename") and tab.count(css("dialog")) == 0
   }
 
@@ -108,9 +106,9 @@ test "saving the field as it opened changes nothing, even if that's more than it
   given = "W".repeat(each(3, 24, 71))
   tab = open_to_compare()
   paste(tab, "{link_of(given, Cast.ann.line())} {link_of(given, Cast.bo.line())}")
-  before = saved_book(tab)
+  before = book_text(tab)
   for button in ["{given} 2", "Rename", "Save"] { tab.click(button) }
-  expect saved_book(tab) == before and tab.count(css("dialog")) == 0
+  expect book_text(tab) == before and tab.count(css("dialog")) == 0
 }
 
 test "a double click opens the field once, and one on Save presses nothing behind it" {
@@ -138,9 +136,9 @@ test "a name that's being typed goes only to that friend, whatever another tab d
 test "a tab that's out of date saves what's in its field, and keeps the rest of the newer book" {
   tab = open_with_group([:ann, :bo])
   for (title, typed) in [("Ann", "Annie"), ("Bo", "Bob")] { rename_to(tab, title, typed) }
-  newer = saved_book(tab)
+  newer = book_text(tab)
   for title in ["Annie", "Bob"] { rename_to(tab, title, "") }
-  tab.store(:local, "lemon-melon.friends", newer, is_heard: false)
+  store_book(tab, newer, is_heard: false)
   rename_to(tab, "Ann", "Ann")
   expect friends_listed(tab) == ["Bob", "Ann"]
 }

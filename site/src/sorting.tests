@@ -1,4 +1,5 @@
 import test_tabs { BrowserTab }
+import ./compare_steps { book_text }
 import ./players { play_up_to }
 import ./game_steps { open_with, save_unheard, saved_game }
 
@@ -21,7 +22,7 @@ fn games_other_than(shown: Game) -> List<Game> {
 }
 
 fn expect_untouched(tab: BrowserTab, game: Game) {
-  expect saved_game(tab) == game and tab.stored(:local, "lemon-melon.friends") is none
+  expect saved_game(tab) == game and book_text(tab) is none
 }
 
 test "nothing that's done in a tab that's out of date touches a game that it hasn't shown" {

@@ -5,6 +5,7 @@ import ./cast { links }
 import ./players { play }
 import ./compare_steps { paste }
 import ./game_steps { open_with }
+import ./screen_steps { resize_to_phone }
 
 with test_tabs
 
@@ -22,7 +23,7 @@ fn open_map(place: Place) -> BrowserTab {
   tab.click("Compare with a friend")
   paste(tab, links([:ann, :bo]))
   tab.click(css("button:not(.extremes *)", text: place.button))
-  tab.resize(390, 800)
+  resize_to_phone(tab)
   for (axis, feature) in [("Across", "Size"), ("Up", "Color")] { tab.type(axis, feature) }
   tab
 }

@@ -97,14 +97,3 @@ pub fn book_in(tab: BrowserTab) -> Book {
 pub fn store_book(tab: BrowserTab, text: Str?, is_heard: Bool = true) {
   tab.store(:local, book_key, text, is_heard: is_heard)
 }
-
-pub fn heading(tab: BrowserTab) -> Text { tab.texts(css("h1")).join("|") }
-
-pub fn expect_to_fit(tab: BrowserTab) {
-  expect not tab.overflows_horizontally(css("html, .pairs, .camps, .seats"))
-
-  // The page clips what's too wide for it, so each thing has to be measured.
-  for box in tab.bounding_boxes(css("main :is(button, label, h1, p, dt, dd, td, .tag)")) {
-    expect box.x >= 0.0 and box.x + box.width <= 390.0
-  }
-}

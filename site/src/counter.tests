@@ -1,5 +1,6 @@
 import test_tabs { BrowserTab, css, open_tab, wait }
 import ./players
+import ./screen_steps { shows }
 import ./sketch
 import ./game_steps { game_key, saved_game, sort, start_sorting, turn_shown }
 import ./words
@@ -33,7 +34,7 @@ test "a double click labels only one fruit" {
 test "no call is taken for 0.3 seconds after another, while that fruit is on its way" {
   tab = game_steps.open_with(players.play_up_to(3))
   tab.click("Melon")
-  expect game_steps.shows(tab, ".leaving.to-melon", saved_game(tab).calls[3].question.fruit)
+  expect shows(tab, ".leaving.to-melon", saved_game(tab).calls[3].question.fruit)
   wait(250ms)
   tab.press("left")
   expect turn_shown(tab) == "Fruit 5 of 40"
@@ -102,7 +103,7 @@ test "a tab that's out of date labels no fruit that it hasn't shown, and then ca
     game_steps.save_unheard(tab, newer)
     tab.click("Lemon")
     expect saved_game(tab) == newer
-    expect game_steps.shows(tab, ".specimen", newer.next_fruit() else panic("the game is over"))
+    expect shows(tab, ".specimen", newer.next_fruit() else panic("the game is over"))
     tab.close()
   }
 }
@@ -249,7 +250,7 @@ test "the scale draws and weighs the fruit that's waiting" {
   played = players.play_up_to(17)
   tab = game_steps.open_with(played)
   fruit = played.next_fruit() else panic("the game is over")
-  expect game_steps.shows(tab, ".specimen", fruit)
+  expect shows(tab, ".specimen", fruit)
   expect tab.texts(css(".machine text")) == ["{words.grams(fruit).with_commas()} g"]
   expect (tab.attribute(css(".needle"), "style") else "").contains(
     "rotate: {2 * fruit.size - 100}deg"

@@ -6,6 +6,7 @@ import ./game { Game }
 import ./players { play }
 import ./regulars { regulars }
 import ./game_steps { open_with }
+import ./screen_steps { shows }
 
 with test_tabs
 
@@ -41,9 +42,7 @@ test "the crate's pictures are of the fruit that were packed for each side" {
   for (side, lemons, melons) in [(".my-lemons", own, porter), (".my-melons", porter, own)] {
     packed = crate.pack(crate.stock(), lemons, melons).fruits
     expect packed.size == 6 and tab.count(css("{side} li")) == 6
-    for i, fruit in packed {
-      expect game_steps.shows(tab, "{side} li:nth-child({i + 1})", fruit)
-    }
+    for i, fruit in packed { expect shows(tab, "{side} li:nth-child({i + 1})", fruit) }
   }
 }
 

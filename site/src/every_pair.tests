@@ -1,10 +1,9 @@
 import test_tabs { BrowserTab, css, open_tab }
 import ./cast { Cast, link_of, links, some_lines }
 import ./crate
-import ./compare_steps {
-  expect_to_fit, heading, open_to_compare, open_with_group, pass_on, paste, toggle, who_is_seated,
-}
-import ./game_steps { shows, sort }
+import ./compare_steps { open_to_compare, open_with_group, pass_on, paste, toggle, who_is_seated }
+import ./game_steps { sort }
+import ./screen_steps { expect_to_fit, heading, resize_to_phone, shows }
 
 with test_tabs
 
@@ -106,7 +105,7 @@ test "the next player on my device is seated with us, and their pair with me is 
 test "twelve people with the longest names fit on a phone, and so does a pair of them" {
   set_time_limit(300s)
   tab = open_to_compare()
-  tab.resize(390, 800)
+  resize_to_phone(tab)
   given = "W".repeat(each(24, 72))
   paste(tab, some_lines(1, 12).map(line => link_of(given, line)).join(" "))
   toggle(tab, ["You", "{given} 12"])

@@ -7,10 +7,11 @@ import ./group
 import ./line
 import ./players
 import ./compare_steps {
-  book_text, copy_link, friends_listed, heading, news_shown, open_to_compare, open_with_group,
-  paste, reopen_everyone, store_book, toggle, who_is_seated,
+  book_text, copy_link, friends_listed, news_shown, open_to_compare, open_with_group, paste,
+  reopen_everyone, store_book, toggle, who_is_seated,
 }
-import ./game_steps { shows }
+import ./screen_steps { heading, shows }
+import ./game_steps
 
 with test_tabs
 

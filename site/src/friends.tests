@@ -9,16 +9,13 @@ import ./fruit { Fruit, Level, blend }
 import ./line { Weights }
 import ./players { play }
 import ./game_steps { open_with, sort, turn_shown }
+import ./screen_steps { expect_to_fit, pictures }
 
 with test_tabs
 
 fn copy_link_as(tab: BrowserTab, given: Str) -> Text {
   tab.type("Your name", given)
   copy_link(tab, :own)
-}
-
-fn crate_in(tab: BrowserTab, side: Str) -> List<Text?> {
-  List.filled_by(6, i => tab.attribute(css("{side} li:nth-child({i + 1}) .skin"), "d"))
 }
 
 test "two friends swap links, and each sees the same crate from their own side" {
@@ -35,8 +32,8 @@ test "two friends swap links, and each sees the same crate from their own side" 
   paste(ada, "here you go {copy_link_as(ben, "Ben")} !")
   expect ada.texts(css(".my-lemons .tag")) == ["You: lemon", "Ben: melon"]
   expect ben.texts(css("h1")) == ada.texts(css("h1")).map(it => it.replace("Ben", "Ada"))
-  expect crate_in(ada, ".my-lemons") == crate_in(ben, ".my-melons")
-  expect crate_in(ada, ".my-melons") == crate_in(ben, ".my-lemons")
+  expect pictures(ada, ".my-lemons li") == pictures(ben, ".my-melons li")
+  expect pictures(ada, ".my-melons li") == pictures(ben, ".my-lemons li")
 }
 
 test "a link that's opened after finishing goes straight to the crate, and is kept once" {
@@ -90,7 +87,7 @@ test "a link in italics, or with a dash after it, gives the same crate as the ba
   set_time_limit(120s)
   tab = open_to_compare(going_by: :color)
   paste(tab, "{page}#line=ZGTIZDIyKDIDQW5u")
-  bare = (tab.texts(css(".dispute")), crate_in(tab, ".my-lemons"))
+  bare = (tab.texts(css(".dispute")), pictures(tab, ".my-lemons li"))
   expect tab.has_text(css("h1"), "Ann and you would dispute")
   for way in 0..3 {
     tab.click("The porter")
@@ -101,7 +98,7 @@ test "a link in italics, or with a dash after it, gives the same crate as the ba
     }
 
     expect_only_friend(tab, "Ann")
-    expect bare == (tab.texts(css(".dispute")), crate_in(tab, ".my-lemons"))
+    expect bare == (tab.texts(css(".dispute")), pictures(tab, ".my-lemons li"))
   }
 }
 
@@ -195,9 +192,7 @@ test "the longest name fits on a phone" {
   tab.visit(path_of("W".repeat(24), by_rind(30)))
   for part in ["Your fruit", "Compare with a friend"] {
     tab.click(part)
-    for box in tab.bounding_boxes(css("main :is(button, h1, .tag)")) {
-      expect box.x + box.width <= 340.0
-    }
+    expect_to_fit(tab, width: 340)
   }
 }
 

@@ -3,8 +3,6 @@ import json { Json }
 import test_tabs { BrowserTab, css, open_tab, wait }
 import ./fruit { Fruit }
 import ./game { Game }
-import ./sketch
-import ./words
 
 // Games that people have already saved are under this exact key.
 pub const game_key = "lemon-melon.game"
@@ -51,12 +49,4 @@ pub fn open_with(game: Game) -> BrowserTab {
   save_game(tab, game)
   tab.reload()
   tab
-}
-
-// Whether the one picture in an element has this fruit's outline, stripes and description.
-pub fn shows(tab: BrowserTab, within: Str, fruit: Fruit) -> Bool {
-  body = sketch.body_of(fruit)
-  tab.attribute(css("{within} .skin"), "d") == some(body.outline())
-    and tab.attribute(css("{within} .stripes"), "d") == some(body.stripes(fruit.rind))
-    and tab.attribute(css("{within} .picture"), "aria-label") == some(words.describe(fruit))
 }

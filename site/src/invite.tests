@@ -7,6 +7,7 @@ import ./compare_steps {
   book_text, copy_link, news_shown, open_with_group, paste, store_book, toggle, who_is_seated,
 }
 import ./game_steps { sort, turn_shown }
+import ./screen_steps { expect_to_fit, pictures, resize_to_phone }
 
 with test_tabs
 
@@ -15,13 +16,6 @@ fn open_four() -> BrowserTab {
   tab = open_with_group([:ann, :bo, :di, :cy])
   toggle(tab, ["Di"])
   tab
-}
-
-fn pictures(tab: BrowserTab) -> List<(Text?, Text?)> {
-  List.filled_by(6, i => {
-    within = ".camps:nth-child({i + 1})"
-    (tab.attribute(css("{within} .stripes"), "d"), tab.attribute(css("{within} .skin"), "fill"))
-  })
 }
 
 fn figures(tab: BrowserTab) -> List<Text> {
@@ -41,7 +35,8 @@ test "a new player who opens the group's link learns who's waiting, and later ha
   for button in ["Show my fruit", "Open the group’s crate", "Seat You"] { newcomer.click(button) }
   expect newcomer.texts(css(".seats label")) == ["Ann", "Bo", "Cy", "Pat", "You"]
   expect figures(newcomer) == figures(pat).map(it => it.replace("and you", "and Pat"))
-  expect pictures(newcomer) == pictures(pat) and Set.of(pictures(pat)).size > 1
+  expect pictures(newcomer, ".camps") == pictures(pat, ".camps")
+    and Set.of(pictures(pat, ".camps")).size > 1
 }
 
 test "the group's link has just those who are seated, without their numbers" {
@@ -104,10 +99,9 @@ test "someone in the middle of a game is told who's waiting, and sees nothing of
 test "all twelve in a group's link are waiting, and their names fit on a phone" {
   sent = some_lines(1, 12).map(line => Sorter { name: link.tidy_name("W".repeat(24)), line })
   tab = open_tab("/#line={group_code.encode(sent)}")
-  tab.resize(390, 800)
+  resize_to_phone(tab)
   expect tab.has_text(css(".invitation"), "W 11 and {sent[0].name} 12 are waiting.")
-  box = tab.bounding_box(css(".invitation"))
-  expect box.x >= 0.0 and box.x + box.width <= 390.0
+  expect_to_fit(tab)
 }
 
 test "a new player who opens a link of twelve takes a seat, so the last in it sits out" {

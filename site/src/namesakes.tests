@@ -6,9 +6,9 @@ import ./cast { Cast, code_in, link_of }
 import ./friend { Friend }
 import ./regulars { regulars }
 import ./compare_steps {
-  copy_link, friends_listed, heading, news_shown, open_to_compare, paste, rename_to, store_book,
-  toggle,
+  copy_link, friends_listed, news_shown, open_to_compare, paste, rename_to, store_book, toggle,
 }
+import ./screen_steps { heading }
 
 with test_tabs
 

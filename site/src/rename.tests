@@ -1,10 +1,11 @@
 import test_tabs { BrowserTab, css, open_tab, role, wait }
 import ./cast { Cast, link_of, links }
 import ./compare_steps {
-  begin_renaming, book_text, copy_link, expect_to_fit, friends_listed, heading, news_shown,
-  open_to_compare, open_with_group, pass_on, paste, rename_to, reopen_everyone, start_over,
-  store_book, toggle, who_is_seated,
+  begin_renaming, book_text, copy_link, friends_listed, news_shown, open_to_compare,
+  open_with_group, pass_on, paste, rename_to, reopen_everyone, start_over, store_book, toggle,
+  who_is_seated,
 }
+import ./screen_steps { expect_to_fit, heading, pictures, resize_to_phone }
 
 with test_tabs
 
@@ -21,15 +22,7 @@ fn open_three() -> BrowserTab {
   tab
 }
 
-fn pictures(tab: BrowserTab, rows: Str) -> List<(Text?, Text?)> {
-  expect tab.count(css(rows)) == 6
-  List.filled_by(6, i => {
-    within = "{rows}:nth-child({i + 1})"
-    (tab.attribute(css("{within} .stripes"), "d"), tab.attribute(css("{within} .skin"), "fill"))
-  })
-}
-
-fn our_fruit(tab: BrowserTab) -> List<(Text?, Text?)> {
+fn our_fruit(tab: BrowserTab) -> List<(Text?, Text?, Text?)> {
   pictures(tab, ".my-lemons li") + pictures(tab, ".my-melons li")
 }
 
@@ -263,17 +256,13 @@ test "the longest new name fits on a phone, while it's typed and in a group of t
   figure = "opposite labels to 6,776 of the 14,641 fruit"
   expect tab.has_text(css(".dispute"), figure)
 
-  tab.resize(390, 800)
+  resize_to_phone(tab)
   longest = "W".repeat(24)
 
   // The second time, the dialog has it in its heading too.
   for title in ["Bo", longest] {
     begin_renaming(tab, title, longest)
-    expect not tab.overflows_horizontally(css("html, dialog"))
-    for box in tab.bounding_boxes(css("dialog, dialog :is(h2, input, button)")) {
-      expect box.x >= 0.0 and box.x + box.width <= 390.0
-    }
-
+    expect_to_fit(tab)
     tab.click("Save")
     expect heading(tab).starts_with("{longest} and you")
     expect_to_fit(tab)

@@ -4,8 +4,9 @@ import ./fruit { Level }
 import ./link
 import ./players { play }
 import ./regulars { regulars }
+import ./screen_steps { expect_to_fit, resize_to_phone, shows }
 import ./specimens
-import ./game_steps { open_with, shows, sort, start_sorting }
+import ./game_steps { open_with, sort, start_sorting }
 
 with test_tabs
 
@@ -70,7 +71,7 @@ test "a share from 10% to 19% may be chance, and all of those words fit on a pho
     61 * fruit.size + 20 * fruit.color - 10 * fruit.shape + 9 * fruit.rind > 4000
   }))
 
-  tab.resize(390, 800)
+  resize_to_phone(tab)
   expect tab.texts(css(".sway h2")) == ["You go by size"]
   expect tab.texts(css(".sway li")) == [
     "Size {size}% large says melon",
@@ -79,10 +80,7 @@ test "a share from 10% to 19% may be chance, and all of those words fit on a pho
     "Rind 9% hardly matters",
   ]
 
-  expect not tab.overflows_horizontally(css("html, .sway li, .sway small"))
-  for box in tab.bounding_boxes(css(".sway small")) {
-    expect box.x >= 0.0 and box.x + box.width <= 390.0
-  }
+  expect_to_fit(tab)
 }
 
 test "the guesses and the repeats are listed as they went" {

@@ -70,16 +70,6 @@ class Tab:
         self.run(f"document.querySelector({selector!r}).click()")
 
 
-def finished_game(feature):
-    """The saved game of someone who goes by size or by color."""
-    calls = []
-    for turn in range(40):
-        fruit = {"shape": 50, "size": turn * 37 % 101, "color": turn * 61 % 101, "rind": 50}
-        question = {"fruit": fruit, "guess": "lemon" if turn >= 30 else None}
-        calls.append({"question": question, "answer": "melon" if fruit[feature] > 40 else "lemon"})
-    return json.dumps({"game": {"seed": 1, "calls": calls, "waiting": None}})
-
-
 class QuietFiles(http.server.SimpleHTTPRequestHandler):
     def log_message(self, *_):
         pass

@@ -4,22 +4,18 @@
 It's a script because a page test's browser always copies.
 """
 import base64
-import json
 import re
 
 import chromium
+from steps import give_name, open_finished
 
 NOTICES = "[...document.querySelectorAll('.toast')].map(toast => toast.innerText)"
 
 
 def arrive(tab, address):
-    """Opens the page as someone who has finished that game, and has no name or friends yet."""
-    tab.run(f"""localStorage.clear()
-      localStorage['lemon-melon.game'] = {json.dumps(chromium.finished_game("color"))}
-      history.replaceState(null, '', {json.dumps(address)})
-      window.isOld = true""")
-    tab.send("Page.reload")
-    tab.wait_for(".ending")
+    """Opens the page as someone who has gone by color, and has no name or friends yet."""
+    tab.run("localStorage.clear()")
+    open_finished(tab, "color", address)
 
 
 def deny_permission(tab):
@@ -44,9 +40,7 @@ def ask_for_link(tab, refuse):
     refuse(tab)
     tab.run("document.execCommand = () => false")  # The page tries this older way too.
     tab.click(".prize .primary")
-    tab.wait_for("[aria-label='Your name']")
-    tab.run("""document.querySelector("[aria-label='Your name']").focus()""")
-    tab.send("Input.insertText", text="Pat")
+    give_name(tab, "Pat")
     tab.click(".invite .primary")
     tab.wait_for(".toast")
 

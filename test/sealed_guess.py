@@ -12,6 +12,7 @@ import sys
 import time
 
 import chromium
+from steps import GAME, open_game
 
 OTHER = {"lemon": "melon", "melon": "lemon"}
 
@@ -42,13 +43,10 @@ class Page(chromium.Tab):
         self.send("Page.addScriptToEvaluateOnNewDocument", source="{" + RECORDER + "}")
 
     def saved(self):
-        text = self.run("localStorage['lemon-melon.game']")
-        return json.loads(text)["game"]
+        return json.loads(self.run(GAME))["game"]
 
     def open(self, game):
-        text = json.dumps(json.dumps({"game": game}))
-        self.run(f"localStorage['lemon-melon.game'] = {text}; window.isOld = true")
-        self.send("Page.reload")
+        open_game(self, game, self.address)
         self.wait_for(".specimen")
 
     def call(self, label):

@@ -3,26 +3,10 @@
 
 It's a script because a page test can neither freeze a tab nor keep one in the back/forward cache.
 """
-import json
-
 import chromium
+from steps import NAME, give_name, open_finished
 
-NAME = "[aria-label='Your name']"
 ANN = "#line=ZGTIZDIyKDIDQW5u"
-
-
-def finish_game(tab, feature, address):
-    """Opens Compare with a friend, as someone who has gone by one feature."""
-    tab.run(f"""localStorage['lemon-melon.game'] = {json.dumps(chromium.finished_game(feature))}
-      history.replaceState(null, '', {json.dumps(address)})
-      window.isOld = true""")
-    tab.send("Page.reload")
-    tab.wait_for(NAME)
-
-
-def give_name(tab, name):
-    tab.run(f"document.querySelector({NAME!r}).focus()")
-    tab.send("Input.insertText", text=name)
 
 
 def copy_link(tab):
@@ -59,7 +43,7 @@ def thaw(tab):
 
 
 def check(tab, put_to_sleep, wake):
-    finish_game(tab, "color", tab.address + ANN)
+    open_finished(tab, "color", tab.address + ANN)
     give_name(tab, "Pat")
     put_to_sleep(tab)
     first = tab.session
@@ -71,7 +55,7 @@ def check(tab, put_to_sleep, wake):
     tab.run("[...document.querySelectorAll('dialog button')]"
             ".find(button => button.innerText == 'Pass it on').click()")
     tab.wait_for(".welcome")
-    finish_game(tab, "size", tab.address + ANN)
+    open_finished(tab, "size", tab.address + ANN)
     give_name(tab, "Sam")
     link = copy_link(tab)
 

@@ -3,7 +3,7 @@ import random
 import test_tabs { BrowserTab, css }
 import ./cast { links }
 import ./players { play }
-import ./compare_steps { paste }
+import ./compare_steps { open_to_compare, paste }
 import ./game_steps { open_with }
 import ./screen_steps { resize_to_phone }
 
@@ -129,4 +129,17 @@ test "the fruit follows the mouse at once, in any direction" {
   }
 
   tab.pointer_up()
+}
+
+test "a click moves the fruit, and one with the right button doesn't" {
+  tab = open_to_compare()
+  tab.click("Your fruit")
+  for (axis, feature) in [("Across", "Size"), ("Up", "Color")] { tab.type(axis, feature) }
+  tab.point_at(map(), 20.0, 30.0)
+  tab.pointer_down()
+  tab.pointer_up()
+  expect spot(tab) == "20, 70"
+  tab.point_at(map(), 80.0, 70.0)
+  tab.right_click(map())
+  expect spot(tab) == "20, 70"
 }

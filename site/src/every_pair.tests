@@ -115,3 +115,20 @@ test "twelve people with the longest names fit on a phone, and so does a pair of
   expect tab.has_text(css("h1"), "{given} 11 and {given} 12 would")
   expect_to_fit(tab)
 }
+
+test "a pair that I'm in is spoken to, and any other is spoken of" {
+  tab = open_to_compare()
+  paste(tab, links([:ann, :bo]))
+  open_row(tab, "Ann and you")
+  expect tab.has_text(css(".dispute"), "Going by your two lines, you’d give")
+  expect tab.texts(css(".part h2")) == ["Where your lines part"]
+  expect tab.has_text(css(".part"), "Yours is solid and theirs is dashed.")
+
+  tab.click("Back to everyone")
+  open_row(tab, "Ann and Bo")
+  expect tab.has_text(css(".dispute"), "Going by their two lines, they’d give")
+  expect tab.texts(css(".part h2")) == ["Where their lines part"]
+  expect tab.has_text(css(".part"), "Ann’s is solid and Bo’s is dashed.")
+  expect ["Shape", "Size", "Color", "Rind"].map(it => tab.value(it)) == ["50", "50", "40", "50"]
+  expect tab.texts(css(".verdicts .tag")) == ["Ann: on the line", "Bo: lemon"]
+}

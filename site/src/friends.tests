@@ -1,15 +1,16 @@
 import json
 import random
 import test_tabs { BrowserTab, css, open_tab, role, wait }
-import ./cast { by_rind, page, path_in, path_of }
+import ./cast { by_rind, links, page, path_in, path_of }
 import ./compare_steps {
-  book_in, book_text, copy_link, friends_listed, news_shown, open_to_compare, paste, store_book,
+  book_in, book_text, copy_link, friends_listed, news_shown, open_to_compare, paste, start_over,
+  store_book, toggle,
 }
 import ./fruit { Fruit, Level, blend }
 import ./line { Weights }
 import ./players { play }
 import ./game_steps { open_with, sort, turn_shown }
-import ./screen_steps { expect_to_fit, pictures }
+import ./screen_steps { expect_to_fit, heading, pictures }
 
 with test_tabs
 
@@ -125,7 +126,7 @@ test "a chat gives all of its friends, and says how many are new and how many li
 
   // The Cy who's known comes after a namesake, and is still the one without a number.
   cut = path_of("Ed", by_rind(30)).first_bytes(15)
-  links = [
+  sent = [
     path_of("Cy", by_rind(70)),
     cut,
     path_of("Di", by_rind(30)),
@@ -133,7 +134,7 @@ test "a chat gives all of its friends, and says how many are new and how many li
     path_of("Cy", by_rind(30)),
     cut,
   ]
-  tab.paste("A friend’s link", links.join("\n"))
+  tab.paste("A friend’s link", sent.join("\n"))
   tab.click("Compare")
   expect news_shown(tab) == ["2 new friends. 2 links were cut short, so ask for them again."]
   expect friends_listed(tab) == ["Cy", "Di", "Cy 2"]
@@ -154,11 +155,11 @@ test "a friend whose line is the player's has an empty crate" {
 
 test "the player's own link is skipped under any name that they've copied it with" {
   tab = open_to_compare(going_by: :color)
-  links = ["", "Pa", "Patricia"].map(given => copy_link_as(tab, given))
+  sent = ["", "Pa", "Patricia"].map(given => copy_link_as(tab, given))
   tab.type("Your name", "Pat")
   tab.reload()
   tab.click("Compare with a friend")
-  for own in links {
+  for own in sent {
     paste(tab, own)
     expect tab.has_text(css(".invite [role=alert]"), "your own link")
     tab.visit(path_in(own))
@@ -282,4 +283,33 @@ test "no button among the friends changes the book more for a double click than 
 
     expect (button, after.size) == (button, 1)
   }
+}
+
+test "the news lasts until I open something, and each way back to a crate opens the one that it says" {
+  tab = open_to_compare()
+  paste(tab, links([:ann, :bo, :cy]))
+  toggle(tab, ["You"])
+  expect news_shown(tab) == ["3 new friends."]
+  tab.click(css(".pairs button", text: "Bo and Cy"))
+  expect heading(tab).starts_with("Bo and Cy") and not tab.screen().contains("new friends")
+
+  for button in ["Your fruit", "Open the group’s crate"] { tab.click(button) }
+  expect heading(tab) == "The group would dispute 73% of the stock"
+  for button in ["The porter", "Your fruit", "Compare with a friend"] { tab.click(button) }
+  expect heading(tab).starts_with("The porter and you would dispute")
+  for button in ["Your fruit", "Open your crate with Cy"] { tab.click(button) }
+  expect heading(tab).starts_with("Cy and you would dispute")
+}
+
+test "after I start over, the link to my earlier line is a friend's, and my name is still mine" {
+  set_time_limit(120s)
+  tab = open_to_compare()
+  earlier = copy_link_as(tab, "Pat")
+  start_over(tab)
+  tab.click("Start sorting")
+  sort(tab, 40, fruit => fruit.size > 50)
+  for button in ["Show my fruit", "Compare with a friend"] { tab.click(button) }
+  paste(tab, earlier)
+  expect news_shown(tab) == ["1 new friend."] and tab.value("Your name") == "Pat"
+  expect heading(tab).starts_with("Pat and you would dispute")
 }

@@ -1,10 +1,11 @@
 import test_tabs { BrowserTab, css, open_tab }
-import ./cast { Cast, code_in, link_of, path_in, some_lines }
+import ./cast { Cast, code_in, link_of, links, path_in, some_lines }
 import ./group_code
 import ./link { Sorter }
 import ./players
 import ./compare_steps {
-  book_text, copy_link, news_shown, open_with_group, paste, store_book, toggle, who_is_seated,
+  book_text, copy_link, friends_listed, news_shown, open_to_compare, open_with_group, paste,
+  store_book, toggle, who_is_seated,
 }
 import ./game_steps { sort, turn_shown }
 import ./screen_steps { expect_to_fit, pictures, resize_to_phone }
@@ -108,8 +109,57 @@ test "a new player who opens a link of twelve takes a seat, so the last in it si
   set_time_limit(120s)
   lines = some_lines(1, 12)
   sent = List.filled_by(12, i => Sorter { name: link.tidy_name("G{i + 1}"), line: lines[i] })
-  tab = compare_steps.open_to_compare()
+  tab = open_to_compare()
   tab.visit("/#line={group_code.encode(sent)}")
   expect who_is_seated(tab) == List.filled_by(11, i => "G{i + 1}") + ["You"]
   expect not tab.is_checked("Seat G12")
+}
+
+fn is_asked_for_name(tab: BrowserTab) -> Bool {
+  tab.has_text(css(".send-group"), "Give your name below, or you’ll go without one.")
+}
+
+test "the group's link asks for my name just while I'm seated and have none that shows" {
+  tab = open_to_compare()
+  paste(tab, links([:ann, :bo]))
+  expect is_asked_for_name(tab)
+  toggle(tab, ["You"])
+  expect tab.is_visible("Copy the group’s link") and not is_asked_for_name(tab)
+  toggle(tab, ["You"])
+  expect is_asked_for_name(tab)
+  tab.type("Your name", "\u{200b}")
+  expect is_asked_for_name(tab)
+  tab.type("Your name", "Pat")
+  expect tab.is_visible("Copy the group’s link") and not is_asked_for_name(tab)
+}
+
+test "the field for a link keeps a text that's refused, and is emptied by one that's taken" {
+  tab = open_to_compare()
+  expect tab.is_disabled("Compare")
+  tab.type("A friend’s link", "   ")
+  expect tab.is_disabled("Compare")
+
+  paste(tab, "hello")
+  problem = css(".invite [role=alert]")
+  expect tab.has_text(problem, "That link has no line in it")
+  expect tab.value("A friend’s link") == "hello"
+  tab.type("A friend’s link", links([:ann]))
+  expect tab.count(problem) == 0
+  tab.click("Compare")
+  expect tab.value("A friend’s link") == "" and friends_listed(tab) == ["Ann"]
+
+  // The first friend moves the field below the crate, which would empty it in any case.
+  paste(tab, links([:bo]))
+  expect tab.value("A friend’s link") == "" and friends_listed(tab) == ["Bo", "Ann"]
+}
+
+test "a group's link of 26 gives them all, and the first eleven are seated with me" {
+  set_time_limit(120s)
+  titles = List.filled_by(26, i => "G{i + 1}")
+  sent = titles.map(title => Sorter { name: link.tidy_name(title), line: Cast.ann.line() })
+  tab = open_to_compare()
+  paste(tab, "https://fruit.test/#line={group_code.encode(sent)}")
+  expect news_shown(tab) == ["26 new friends."]
+  expect tab.texts(css(".seats label")) == titles + ["You"]
+  expect who_is_seated(tab) == titles[..11] + ["You"]
 }

@@ -1,5 +1,6 @@
 // The tab where the player picks someone to compare lines with.
 import icons { Icon }
+import widgets/toasts
 import ./dispute { BothLines, Dispute }
 import ./everyone { Everyone }
 import ./friend { Friend }
@@ -7,6 +8,8 @@ import ./friends
 import ./invite { Invite }
 import ./line { Line }
 import ./link
+import ./news
+import ./on_show
 import ./regulars { regulars }
 import ./rename { Rename }
 
@@ -14,34 +17,46 @@ pub view Compare(own: Line) {
   <div class="compare">
     // Until there's a friend, finding one comes before the crate.
     if friends.all.is_empty() { <Invite/> }
-    <p class="news" role="status">{friends.news}</p>
+    <p class="news" role="status">{news.text}</p>
     <div class="people">
       if not friends.all.is_empty() { <People title="Friends" people={friends.all}/> }
       if friends.has_group {
         <button
           class="person"
-          aria-pressed={friends.is_group_chosen}
-          on.click={friends.choose_group()}
+          aria-pressed={on_show.is_group_chosen}
+          on.click={on_show.choose(:everyone)}
         >
           <Icon name={icons.users}/>"Everyone"
         </button>
       }
       <People title="Made-up regulars" people={regulars}/>
     </div>
-    if friends.is_group_chosen { <Everyone/> } else { <Dispute own={own} rival={friends.rival}/> }
+    if on_show.is_group_chosen { <Everyone/> } else { <Dispute own={own} rival={on_show.rival}/> }
     if not friends.all.is_empty() { <Invite/> }
-    if not friends.is_group_chosen { <BothLines own={own} rival={friends.rival}/> }
-    if not friends.is_group_chosen and friends.all.has(friends.rival) {
+    if not on_show.is_group_chosen { <BothLines own={own} rival={on_show.rival}/> }
+    if not on_show.is_group_chosen and friends.all.has(on_show.rival) {
       // With the key, the next friend gets new buttons, which the rest of a double click can't
       // press, and no name that was being typed for the last one.
-      <div key={link.encode(friends.rival.sorter())} class="friend-actions">
-        <Rename friend={friends.rival}/>
-        <button class="ghost small forget" on.click={friends.forget(friends.rival)}>
-          "Forget {friends.rival.title()}"
+      <div key={link.encode(on_show.rival.sorter())} class="friend-actions">
+        <Rename friend={on_show.rival}/>
+        <button class="ghost small forget" on.click={forget(on_show.rival)}>
+          "Forget {on_show.rival.title()}"
         </button>
       </div>
     }
   </div>
+}
+
+// This is outside the view, so that Undo still works once the player has left this tab.
+action forget(friend: Friend) {
+  overlap if running
+
+  news.clear()
+  forgotten = friends.remove(friend) else friend
+  if await toasts.show_with_button("{friend.title()} is forgotten.", "Undo") {
+    friends.bring_back(forgotten)
+    on_show.turn_to(:latest)
+  }
 }
 
 view People(title: Str, people: List<Friend>) {
@@ -50,8 +65,8 @@ view People(title: Str, people: List<Friend>) {
     for i, person in people key i {
       <button
         class="person"
-        aria-pressed={person == friends.rival and not friends.is_group_chosen}
-        on.click={friends.choose(person)}
+        aria-pressed={person == on_show.rival and not on_show.is_group_chosen}
+        on.click={on_show.choose_rival(person)}
       >
         {person.title()}
       </button>

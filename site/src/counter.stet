@@ -3,9 +3,9 @@ import icons { Icon }
 import ./bin { Bin }
 import ./envelopes { Envelopes }
 import ./fresh_start
-import ./friends
 import ./fruit { Label }
 import ./game { Game }
+import ./on_show
 import ./scale { Scale }
 import ./schedule { Round, round_of, turn_count }
 import ./sorting
@@ -114,7 +114,7 @@ view Onward(children: view()) {
     autofocus
     on.click={
       sorting.carry_on()
-      friends.set_comparing(false)
+      on_show.set_comparing(false)
       Window.focus("main")
     }
   >

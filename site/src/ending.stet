@@ -5,6 +5,7 @@ import ./fresh_start
 import ./friends
 import ./game { Game }
 import ./line { Line }
+import ./on_show
 import ./results { Results }
 
 table Part | title: Str {
@@ -13,7 +14,7 @@ table Part | title: Str {
 }
 
 pub view Ending(played: Game, own: Line) {
-  live part = if friends.is_comparing { Part.friends } else { Part.own }
+  live part = if on_show.is_comparing { Part.friends } else { Part.own }
 
   <div class="ending">
     <header>
@@ -23,7 +24,7 @@ pub view Ending(played: Game, own: Line) {
         aria-label="Results"
         items={Part.all}
         selected={@part}
-        on.select={friends.set_comparing(value == :friends)}
+        on.select={on_show.set_comparing(value == :friends)}
       >
         view label(item) { {item.title} }
       </tabs.Tabs>
@@ -44,18 +45,18 @@ view ToCrate() {
   <button
     class="primary large"
     on.click={
-      if friends.is_group_chosen {
-        friends.choose_group()
+      if on_show.is_group_chosen {
+        on_show.choose(:everyone)
       } else if friends.all.first() is some(friend) {
-        friends.choose(friend)
+        on_show.choose_rival(friend)
       }
 
-      friends.set_comparing(true)
+      on_show.set_comparing(true)
       Window.focus("main")
       Window.scroll_to("shop")
     }
   >
-    if friends.is_group_chosen {
+    if on_show.is_group_chosen {
       "Open the group’s crate"
     } else if friends.all.first() is some(friend) {
       "Open your crate with {friend.title()}"

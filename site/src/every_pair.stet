@@ -3,7 +3,7 @@ import fields
 import extra/data_table { Query }
 import ./crate
 import ./friend { Person, both }
-import ./friends
+import ./on_show
 import ./pairs { Pair }
 
 table End  | title: Str {
@@ -36,7 +36,7 @@ pub view EveryPair(people: List<Person>, on.open: Text) {
   )
 
   fn open(row: Row, id: Text) {
-    friends.choose_pair(people[row.first], people[row.second])
+    on_show.choose(:pair(people[row.first].who(), people[row.second].who()))
     on.open(id)
   }
 

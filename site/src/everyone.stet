@@ -1,5 +1,6 @@
 // The group: who has a seat, and what they'd dispute.
 import icons { Icon }
+import widgets/toasts
 import ./book { seat_count }
 import ./dispute { BothLines, Dispute, GroupDispute }
 import ./every_pair { EveryPair }
@@ -7,17 +8,18 @@ import ./friend { Friend, Person }
 import ./friends
 import ./invite { SendGroup }
 import ./link { Sorter }
+import ./on_show
 
 pub view Everyone() {
   // The id of the button that opened a pair, which gets the focus back.
   var opener = ""
 
-  if friends.open_pair is some((first, second)) {
+  if on_show.open_pair is some((first, second)) {
     <button
       id="back"
       class="ghost back"
       on.click={
-        friends.choose_group()
+        on_show.choose(:everyone)
         Window.focus(@opener)
       }
     >
@@ -72,12 +74,20 @@ view Seats() {
 }
 
 view Seat(who: Sorter?, title: Str, is_seated: Bool) {
+  fn set_seated(is_in: Bool) {
+    // A pair that closed when another tab sat one of them out mustn't open again.
+    on_show.turn_to(:everyone)
+    if not friends.set_seated(who, is_in) {
+      toasts.show("The seats are full. Sit someone else out first.")
+    }
+  }
+
   <label>
     <input
       type="checkbox"
       aria-label="Seat {title}"
       checked={is_seated}
-      on.change={friends.set_seated(who, checked)}
+      on.change={set_seated(checked)}
     />
     <span>{title}</span>
   </label>

@@ -3,6 +3,7 @@ import widgets/dialog
 import widgets/toasts
 import ./friends
 import ./game { Game }
+import ./on_show
 import ./sorting
 
 pub action start_over() {
@@ -29,7 +30,10 @@ pub action hand_over() {
   detail = "Your line is kept for the crate, and the rest of your results are cleared."
   if await dialog.confirm("Pass this device to a friend?", detail: detail, accept: "Pass it on") {
     // The game goes first, which makes room for its line if the browser's storage is full.
-    if put_away(shown) { friends.step_aside(own) }
+    if put_away(shown) {
+      friends.step_aside(own)
+      on_show.turn_to(:latest)
+    }
   }
 }
 
@@ -40,7 +44,7 @@ fn put_away(shown: Game) -> ignorable Bool {
     return false
   }
 
-  friends.set_comparing(false)
+  on_show.set_comparing(false)
   Window.scroll_to("shop")
   true
 }

@@ -4,6 +4,7 @@ import widgets/dialog
 import ./friend { Friend }
 import ./friends
 import ./link
+import ./on_show
 
 pub view Rename(friend: Friend) {
   var is_open = false
@@ -12,7 +13,7 @@ pub view Rename(friend: Friend) {
     class="ghost small"
     on.click={
       // Their crate stays open now, even if another friend's link arrives in another tab.
-      friends.choose(friend)
+      on_show.choose_rival(friend)
       @is_open = true
     }
   >

@@ -1,0 +1,48 @@
+// What's on show in the last screen: which tab, and which friend, regular, group or pair.
+import ./friend { Friend, Person }
+import ./friends
+import ./link { Sorter }
+import ./news
+import ./regulars { regulars }
+
+pub var is_comparing = false
+
+pub fn set_comparing(is_on: Bool) {
+  @is_comparing = is_on
+  news.clear()
+}
+
+// A friend's link may have a regular's very name and line, so those don't say which was chosen.
+pub type Choice = latest | one(Sorter) | regular(Sorter) | everyone | pair(Sorter?, Sorter?)
+var chosen = Choice.latest
+
+// This is for when the page turns to something by itself, and so any news stays.
+pub fn turn_to(choice: Choice) { @chosen = choice }
+
+// This is for when the player opens something, and so has moved on from the news.
+pub fn choose(choice: Choice) {
+  turn_to(choice)
+  news.clear()
+}
+
+pub fn choose_rival(friend: Friend) {
+  choose(if regulars.has(friend) { :regular(friend.sorter()) } else { :one(friend.sorter()) })
+}
+
+// Whoever was chosen, unless they've been forgotten since, perhaps in another tab.
+pub live rival = friends.all.first_where(it => @chosen == :one(it.sorter()))
+  else regulars.first_where(it => @chosen == :regular(it.sorter()))
+  else friends.all.first()
+  else regulars[0]
+
+pub live is_group_chosen = friends.has_group and @chosen is :everyone | :pair(_, _)
+
+// The pair in the group that's open, for as long as both are seated.
+pub live open_pair = find_pair(@chosen, friends.seated)
+
+fn find_pair(choice: Choice, people: [Person]) -> (Friend, Person)? {
+  :pair(first, second) = choice else return none
+  one = try people.first_where(person => person.who() == first)
+  other = try people.first_where(person => person.who() == second)
+  (try one.friend, other)
+}

@@ -4,7 +4,6 @@ import widgets/toasts
 import ./dispute { BothLines, Dispute }
 import ./everyone { Everyone }
 import ./friend { Friend }
-import ./friends
 import ./invite { Invite }
 import ./line { Line }
 import ./link
@@ -12,15 +11,16 @@ import ./news
 import ./on_show
 import ./regulars { regulars }
 import ./rename { Rename }
+import ./saved_book
 
 pub view Compare(own: Line) {
   <div class="compare">
     // Until there's a friend, finding one comes before the crate.
-    if friends.all.is_empty() { <Invite/> }
+    if saved_book.friends.is_empty() { <Invite/> }
     <p class="news" role="status">{news.text}</p>
     <div class="people">
-      if not friends.all.is_empty() { <People title="Friends" people={friends.all}/> }
-      if friends.has_group {
+      if not saved_book.friends.is_empty() { <People title="Friends" people={saved_book.friends}/> }
+      if saved_book.has_group {
         <button
           class="person"
           aria-pressed={on_show.is_group_chosen}
@@ -32,9 +32,9 @@ pub view Compare(own: Line) {
       <People title="Made-up regulars" people={regulars}/>
     </div>
     if on_show.is_group_chosen { <Everyone/> } else { <Dispute own={own} rival={on_show.rival}/> }
-    if not friends.all.is_empty() { <Invite/> }
+    if not saved_book.friends.is_empty() { <Invite/> }
     if not on_show.is_group_chosen { <BothLines own={own} rival={on_show.rival}/> }
-    if not on_show.is_group_chosen and friends.all.has(on_show.rival) {
+    if not on_show.is_group_chosen and saved_book.friends.has(on_show.rival) {
       // With the key, the next friend gets new buttons, which the rest of a double click can't
       // press, and no name that was being typed for the last one.
       <div key={link.encode(on_show.rival.sorter())} class="friend-actions">
@@ -52,9 +52,9 @@ action forget(friend: Friend) {
   overlap if running
 
   news.clear()
-  forgotten = friends.remove(friend) else friend
+  forgotten = saved_book.remove(friend) else friend
   if await toasts.show_with_button("{friend.title()} is forgotten.", "Undo") {
-    friends.bring_back(forgotten)
+    saved_book.bring_back(forgotten)
     on_show.turn_to(:latest)
   }
 }

@@ -36,6 +36,11 @@ pub fn copy_link(tab: BrowserTab, whose: Whose) -> Text {
   try_copy_link(tab, whose) else panic("nothing was copied")
 }
 
+pub fn copy_link_as(tab: BrowserTab, given: Str) -> Text {
+  tab.type("Your name", given)
+  copy_link(tab, :own)
+}
+
 // Pat is seated with these friends.
 pub fn open_with_group(people: [Cast]) -> BrowserTab {
   tab = open_to_compare()
@@ -50,6 +55,11 @@ pub fn friends_listed(tab: BrowserTab) -> List<Text> {
 }
 
 pub fn news_shown(tab: BrowserTab) -> List<Text> { tab.texts(css(".news")) }
+
+// Where the chosen friend's line is on the map, for one who goes by rind.
+pub fn rind_of_chosen(tab: BrowserTab) -> Int? {
+  (try tab.attribute(css("polyline.other"), "points")).cut('.').0.to_int()
+}
 
 // `friend` is their title, or another target for their button.
 pub fn begin_renaming(tab: BrowserTab, friend: Str, typed: Str) {

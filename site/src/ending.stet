@@ -2,11 +2,11 @@
 import widgets/tabs
 import ./compare { Compare }
 import ./fresh_start
-import ./friends
 import ./game { Game }
 import ./line { Line }
 import ./on_show
 import ./results { Results }
+import ./saved_book
 
 table Part | title: Str {
   own      | "Your fruit"
@@ -47,7 +47,7 @@ view ToCrate() {
     on.click={
       if on_show.is_group_chosen {
         on_show.choose(:everyone)
-      } else if friends.all.first() is some(friend) {
+      } else if saved_book.friends.first() is some(friend) {
         on_show.choose_rival(friend)
       }
 
@@ -58,7 +58,7 @@ view ToCrate() {
   >
     if on_show.is_group_chosen {
       "Open the group’s crate"
-    } else if friends.all.first() is some(friend) {
+    } else if saved_book.friends.first() is some(friend) {
       "Open your crate with {friend.title()}"
     } else {
       "Start an argument"

@@ -5,10 +5,10 @@ import ./book { seat_count }
 import ./dispute { BothLines, Dispute, GroupDispute }
 import ./every_pair { EveryPair }
 import ./friend { Friend, Person }
-import ./friends
 import ./invite { SendGroup }
 import ./link { Sorter }
 import ./on_show
+import ./saved_book
 
 pub view Everyone() {
   // The id of the button that opened a pair, which gets the focus back.
@@ -30,19 +30,19 @@ pub view Everyone() {
   }
 
   <Seats/>
-  if friends.seated.size < 2 {
+  if saved_book.seated.size < 2 {
     <h1>
-      if friends.seated.is_empty() {
+      if saved_book.seated.is_empty() {
         "Seat two people or more, to see what they’d dispute"
       } else {
         "Seat someone else, to see what they’d dispute"
       }
     </h1>
   } else {
-    <GroupDispute people={friends.seated}/>
+    <GroupDispute people={saved_book.seated}/>
     <SendGroup/>
     <EveryPair
-      people={friends.seated}
+      people={saved_book.seated}
       on.open={
         @opener = value
         Window.focus("back")
@@ -65,11 +65,11 @@ view OnePair(first: Friend, second: Person) {
 
 view Seats() {
   <fieldset class="seats">
-    <legend>"{friends.seated.size} of {seat_count} seats taken"</legend>
-    for friend in friends.all.reversed() key friend.title() {
+    <legend>"{saved_book.seated.size} of {seat_count} seats taken"</legend>
+    for friend in saved_book.friends.reversed() key friend.title() {
       <Seat who={friend.sorter()} title={friend.title()} is_seated={friend.is_seated}/>
     }
-    <Seat who={none} title="You" is_seated={friends.is_seated}/>
+    <Seat who={none} title="You" is_seated={saved_book.is_seated}/>
   </fieldset>
 }
 
@@ -77,7 +77,7 @@ view Seat(who: Sorter?, title: Str, is_seated: Bool) {
   fn set_seated(is_in: Bool) {
     // A pair that closed when another tab sat one of them out mustn't open again.
     on_show.turn_to(:everyone)
-    if not friends.set_seated(who, is_in) {
+    if not saved_book.set_seated(who, is_in) {
       toasts.show("The seats are full. Sit someone else out first.")
     }
   }

@@ -1,9 +1,9 @@
 // The two ways to put a game away. Neither can be undone, so each asks first.
 import widgets/dialog
 import widgets/toasts
-import ./friends
 import ./game { Game }
 import ./on_show
+import ./saved_book
 import ./sorting
 
 pub action start_over() {
@@ -31,7 +31,7 @@ pub action hand_over() {
   if await dialog.confirm("Pass this device to a friend?", detail: detail, accept: "Pass it on") {
     // The game goes first, which makes room for its line if the browser's storage is full.
     if put_away(shown) {
-      friends.step_aside(own)
+      saved_book.step_aside(own)
       on_show.turn_to(:latest)
     }
   }

@@ -2,9 +2,11 @@
 import icons { Icon }
 import widgets/toasts
 import ./fresh_start
-import ./friends
 import ./link
 import ./names
+import ./receiving
+import ./saved_book
+import ./sending
 
 pub view Invite() {
   <section class="invite">
@@ -24,12 +26,12 @@ view Send() {
   var typed = ""
 
   // The saved name has no spaces at its ends, but the field has to keep one that was just typed.
-  live shown = if link.tidy_name(@typed) == friends.name { @typed } else { friends.name }
+  live shown = if link.tidy_name(@typed) == saved_book.name { @typed } else { saved_book.name }
 
   action copy_link() {
     skip if running
 
-    address = friends.make_link() else return
+    address = sending.make_link() else return
     if await Clipboard.write(address) {
       toasts.show("Your link is copied.", kind: :success)
     } else {
@@ -54,7 +56,7 @@ view Send() {
         value={@shown}
         on.input={
           @typed = value
-          friends.set_name(value)
+          saved_book.set_name(value)
         }
       />
       <button class="primary"><Icon name={icons.link}/>"Copy my link"</button>
@@ -69,7 +71,7 @@ pub view SendGroup() {
   action copy_link() {
     skip if running
 
-    address = friends.make_group_link() else return
+    address = sending.make_group_link() else return
     is_copied = await Clipboard.write(address)
     @uncopied = if is_copied { none } else { address }
     if is_copied { toasts.show("The group’s link is copied.", kind: :success) }
@@ -77,7 +79,7 @@ pub view SendGroup() {
 
   // It would be the link of a group that's no longer the one on show.
   task drop_stale_link {
-    restart on friends.seated, friends.name
+    restart on saved_book.seated, saved_book.name
 
     @uncopied = none
   }
@@ -86,7 +88,7 @@ pub view SendGroup() {
     <button on.click={copy_link()}><Icon name={icons.link}/>"Copy the group’s link"</button>
     <p class="muted">
       "It holds just the names and lines of those seated."
-      if friends.is_seated and names.shows_nothing(friends.name) {
+      if saved_book.is_seated and names.shows_nothing(saved_book.name) {
         " Give your name below, or you’ll go without one."
       }
     </p>
@@ -102,7 +104,7 @@ view Paste() {
   var problem: Text? = none
 
   fn open() {
-    @problem = friends.receive(@pasted)
+    @problem = receiving.receive(@pasted)
     if @problem is none {
       @pasted = ""
       Window.scroll_to("shop")

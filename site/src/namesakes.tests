@@ -1,12 +1,15 @@
-// Friends whose names look like someone else's.
+// Friends who have someone else's name, or one that looks like it.
 import json
-import test_tabs { BrowserTab, css }
+import random
+import test_tabs { BrowserTab, css, wait }
 import ./book { Book }
-import ./cast { Cast, code_in, link_of }
+import ./cast { Cast, by_rind, code_in, link_of, path_of }
 import ./friend { Friend }
+import ./fruit { Level }
 import ./regulars { regulars }
 import ./compare_steps {
-  copy_link, friends_listed, news_shown, open_to_compare, paste, rename_to, store_book, toggle,
+  copy_link, friends_listed, news_shown, open_to_compare, paste, rename_to, rind_of_chosen,
+  store_book, toggle,
 }
 import ./screen_steps { heading }
 
@@ -122,4 +125,58 @@ test "friends who take every name on the page are still shown apart from everyon
   expect taken.has("You") and taken.has("Everyone") and taken.has("The juggler")
   paste(tab, taken.map(name => link_of(name, Cast.cy.line())).join(" "))
   expect everyone_named(tab).sorted() == (taken + taken.map(name => "{name} 2")).sorted()
+}
+
+test "two friends with one name don't trade places when one is forgotten and brought back" {
+  tab = open_to_compare(going_by: :color)
+  for from in [30, 70] { tab.visit(path_of("Cy", by_rind(from))) }
+  for button in ["Cy", "Forget Cy", "Undo", "Cy"] { tab.click(button) }
+  expect rind_of_chosen(tab) == 30
+}
+
+test "the button that forgets the second of two namesakes doesn't name the first" {
+  tab = open_to_compare(going_by: :color)
+  for from in [30, 70] { tab.visit(path_of("Cy", by_rind(from))) }
+  tab.click("Cy 2")
+  expect tab.texts(css(".forget")) == ["Forget Cy 2"]
+}
+
+test "a friend has one name of their own, everywhere, whoever else comes and goes" {
+  set_time_limit(180s)
+  senders = [("Cy", 20), ("Cy", 40), ("Cy", 60), ("Cy 2", 80)]
+  tab = open_to_compare(going_by: :color)
+  var rng = random.new(1), known = Map<Int, Text>()
+  for _ in 0..24 {
+    (given, from) = senders[rng.below(senders.size)]
+    if known.get(from) is some(title) and rng.chance(0.6) {
+      tab.click(title)
+      tab.click("Forget {title}")
+      expect tab.is_visible("{title} is forgotten.")
+      if rng.chance(0.5) { tab.click("Undo") } else { _ = known.swap_remove(from) }
+      wait(11s)
+    } else {
+      tab.visit(path_of(given, by_rind(Level(from))))
+      _ = known.get_or_insert(from, friends_listed(tab)[0])
+    }
+
+    expect friends_listed(tab).sorted() == known.values().sorted()
+    for rind, title in known {
+      tab.click(title)
+      expect rind_of_chosen(tab) == rind and tab.has_text(css("h1"), "{title} and you")
+      expect tab.texts(css(".my-lemons .tag")) == ["You: lemon", "{title}: melon"]
+      expect tab.has_text(css(".verdicts"), "{title}: ")
+    }
+  }
+}
+
+test "namesakes who were saved without numbers are numbered from the oldest, and stay so" {
+  tab = open_to_compare(going_by: :color)
+  saved = [70, 50, 30].map(from => { "\{\"name\":\"Cy\",\"line\":{json.encode(by_rind(from))}}" })
+
+  store_book(tab, "\{\"friends\":[{saved.join(",")}]}")
+  expect friends_listed(tab) == ["Cy 3", "Cy 2", "Cy"]
+  for button in ["Cy", "Forget Cy", "Cy 2"] { tab.click(button) }
+  tab.reload()
+  for button in ["Compare with a friend", "Cy 2"] { tab.click(button) }
+  expect friends_listed(tab) == ["Cy 3", "Cy 2"] and rind_of_chosen(tab) == 50
 }

@@ -1,9 +1,9 @@
 // What's on show in the last screen: which tab, and which friend, regular, group or pair.
 import ./friend { Friend, Person }
-import ./friends
 import ./link { Sorter }
 import ./news
 import ./regulars { regulars }
+import ./saved_book
 
 pub var is_comparing = false
 
@@ -30,15 +30,15 @@ pub fn choose_rival(friend: Friend) {
 }
 
 // Whoever was chosen, unless they've been forgotten since, perhaps in another tab.
-pub live rival = friends.all.first_where(it => @chosen == :one(it.sorter()))
+pub live rival = saved_book.friends.first_where(it => @chosen == :one(it.sorter()))
   else regulars.first_where(it => @chosen == :regular(it.sorter()))
-  else friends.all.first()
+  else saved_book.friends.first()
   else regulars[0]
 
-pub live is_group_chosen = friends.has_group and @chosen is :everyone | :pair(_, _)
+pub live is_group_chosen = saved_book.has_group and @chosen is :everyone | :pair(_, _)
 
 // The pair in the group that's open, for as long as both are seated.
-pub live open_pair = find_pair(@chosen, friends.seated)
+pub live open_pair = find_pair(@chosen, saved_book.seated)
 
 fn find_pair(choice: Choice, people: [Person]) -> (Friend, Person)? {
   :pair(first, second) = choice else return none

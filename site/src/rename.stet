@@ -2,9 +2,9 @@
 import browser
 import widgets/dialog
 import ./friend { Friend }
-import ./friends
 import ./link
 import ./on_show
+import ./saved_book
 
 pub view Rename(friend: Friend) {
   var is_open = false
@@ -28,7 +28,7 @@ view NameDialog(friend: Friend, on.close) {
   var typed = friend.title()
 
   fn save() {
-    friends.rename(friend, @typed)
+    saved_book.rename(friend, @typed)
     on.close()
   }
 

@@ -1,4 +1,4 @@
-import test_tabs { BrowserTab, css, open_tab, role, wait }
+import test_tabs { BrowserTab, css, open_tab }
 import ./cast { Cast, link_of, links }
 import ./compare_steps {
   begin_renaming, book_text, copy_link, friends_listed, news_shown, open_to_compare,

@@ -1,8 +1,8 @@
 // The first screen: a shelf of fruit that won't stay one thing.
 import ./friend { who_is_waiting }
-import ./friends
 import ./fruit { Fruit, Level, blend }
 import ./picture { Picture }
+import ./saved_book
 import ./sorting
 
 pub view Welcome() {
@@ -12,12 +12,12 @@ pub view Welcome() {
       "The grocer’s lemons have begun turning into melons, and somebody still has to label them."
     </p>
     <Shelf/>
-    if friends.has_group {
+    if saved_book.has_group {
       <p class="invitation">
-        <b>{who_is_waiting(friends.all.reversed())}</b>
+        <b>{who_is_waiting(saved_book.friends.reversed())}</b>
         " Each has drawn a line. Find yours, and see a crate of the fruit that you’d all dispute."
       </p>
-    } else if friends.all.first() is some(friend) {
+    } else if saved_book.friends.first() is some(friend) {
       <p class="invitation">
         <b>"{friend.title()} has drawn a line."</b>
         " Find yours, and see a crate of the fruit that you two would dispute."

@@ -1,9 +1,10 @@
 // What's kept about the player and their friends, and which of them have a seat in the group.
 import json { Json }
-import ./friend { Friend, Person, are_told_apart, numbered, seen_titles, told_apart }
+import ./friend { Friend, are_told_apart, numbered, seen_titles, told_apart }
 import ./line { Line }
 import ./link { Name, Sorter }
 import ./names
+import ./person { Person }
 
 pub const seat_count = 12
 
@@ -29,8 +30,8 @@ pub fn Book.seated(self, own: Line) -> List<Person> {
   claim result.size == @seats_taken()
 
   seated = @friends.filter(friend => friend.is_seated).reversed()
-  var people = seated.map(friend => Person { friend, line: friend.line })
-  if @is_seated { people.push(Person { friend: none, line: own }) }
+  var people = seated.map(Person.from_friend)
+  if @is_seated { people.push(Person.player(own)) }
   people
 }
 

@@ -10,11 +10,11 @@ const sample_levels: [Level; 6] = [8, 25, 42, 58, 75, 92]
 // How far a finger or a pen has gone, and the fruit as it found it.
 data Touch { dx: F64 = 0.0, dy: F64 = 0.0, found: Fruit }
 
-pub view Chart(slice: Slice, own: Line, other: Line?, on.pick: Fruit) {
+pub view Chart(slice: Slice, solid: Line, dashed: Line?, on.pick: Fruit) {
   var is_dragging = false
   var fingers = gestures.Pointers()
   var touch: Touch? = none
-  live second = other else own
+  live second = dashed else solid
 
   // This leaves out the two features that vary, so the tray isn't redrawn while the ring moves.
   live tray = Slice { ..slice, through: slice.fruit_at(0, 0) }
@@ -69,19 +69,19 @@ pub view Chart(slice: Slice, own: Line, other: Line?, on.pick: Fruit) {
       on.pointerup={lift(event)}
       on.pointercancel={cancel(event)}
     >
-      for mine in Label.all {
-        for theirs in Label.all if other is not none or theirs == mine {
+      for solid_says in Label.all {
+        for dashed_says in Label.all if dashed is not none or dashed_says == solid_says {
           <polygon
-            class={if mine == theirs { mine.name } else { "disputed" }}
-            points={plotted(@tray.area(own, mine, @second, theirs))}
+            class={if solid_says == dashed_says { solid_says.name } else { "disputed" }}
+            points={plotted(@tray.area(solid, solid_says, @second, dashed_says))}
           />
         }
       }
       <Tray slice={@tray}/>
-      if other is some(line) {
+      if dashed is some(line) {
         <polyline class="other" points={plotted(@tray.boundary(line))}/>
       }
-      <polyline class="own" points={plotted(@tray.boundary(own))}/>
+      <polyline class="own" points={plotted(@tray.boundary(solid))}/>
       <circle
         class="ring"
         cx={slice.through.level(slice.across)}

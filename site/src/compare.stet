@@ -7,13 +7,17 @@ import ./friend { Friend }
 import ./invite { Invite }
 import ./line { Line }
 import ./link
+import ./names { group_title }
 import ./news
 import ./on_show
+import ./person { Duo, Person }
 import ./regulars { regulars }
 import ./rename { Rename }
 import ./saved_book
 
 pub view Compare(own: Line) {
+  live duo = Duo { first: Person.from_friend(on_show.rival), second: Person.player(own) }
+
   <div class="compare">
     // Until there's a friend, finding one comes before the crate.
     if saved_book.friends.is_empty() { <Invite/> }
@@ -26,14 +30,14 @@ pub view Compare(own: Line) {
           aria-pressed={on_show.is_group_chosen}
           on.click={on_show.choose(:everyone)}
         >
-          <Icon name={icons.users}/>"Everyone"
+          <Icon name={icons.users}/>{group_title}
         </button>
       }
       <People title="Made-up regulars" people={regulars}/>
     </div>
-    if on_show.is_group_chosen { <Everyone/> } else { <Dispute own={own} rival={on_show.rival}/> }
+    if on_show.is_group_chosen { <Everyone/> } else { <Dispute duo={@duo}/> }
     if not saved_book.friends.is_empty() { <Invite/> }
-    if not on_show.is_group_chosen { <BothLines own={own} rival={on_show.rival}/> }
+    if not on_show.is_group_chosen { <BothLines duo={@duo}/> }
     if not on_show.is_group_chosen and saved_book.friends.has(on_show.rival) {
       // With the key, the next friend gets new buttons, which the rest of a double click can't
       // press, and no name that was being typed for the last one.

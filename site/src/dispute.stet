@@ -1,38 +1,30 @@
 // What two people, or a whole group, would disagree about.
 import ./crate { Compartment }
 import ./explorer { Explorer }
-import ./friend { Friend, Person, both }
 import ./fruit { Fruit, Label }
 import ./group
-import ./line { Line }
-import ./link
+import ./person { Duo, Person }
 import ./picture { Picture }
 
-// `owner` is the friend whose line `own` is, if it isn't the player's.
-pub view Dispute(own: Line, rival: Friend, owner: Friend? = none) {
-  live pair = if owner is some(first) {
-    both(first.title(), rival)
-  } else {
-    both(rival.title(), none)
-  }
-
-  live names = (owner?.title() else "You", rival.title())
+pub view Dispute(duo: Duo) {
+  live lead_line = duo.lead().line
+  live other_line = duo.other().line
   live stock = crate.stock()
-  live my_lemons = crate.pack(@stock, own, rival.line)
-  live my_melons = crate.pack(@stock, rival.line, own)
-  live count = @my_lemons.count + @my_melons.count
+  live lead_lemons = crate.pack(@stock, @lead_line, @other_line)
+  live lead_melons = crate.pack(@stock, @other_line, @lead_line)
+  live count = @lead_lemons.count + @lead_melons.count
 
   <section class="dispute">
     <h1>
       // Two lines that agree on the whole stock can still part over a fruit that isn't in it.
-      if own == rival.line {
-        "{@pair} have nothing to dispute"
+      if @lead_line == @other_line {
+        "{duo.title()} have nothing to dispute"
       } else {
-        "{@pair} would dispute {crate.share(@count, @stock.size)} of the stock"
+        "{duo.title()} would dispute {crate.share(@count, @stock.size)} of the stock"
       }
     </h1>
     <p class="muted">
-      if owner is none {
+      if duo.has_player() {
         "Going by your two lines, you’d"
       } else {
         "Going by their two lines, they’d"
@@ -40,17 +32,17 @@ pub view Dispute(own: Line, rival: Friend, owner: Friend? = none) {
       " give opposite labels to {@count.with_commas()} of the {@stock.size.with_commas()} fruit in the shop. The grocer takes no side."
     </p>
     <div class="crate">
-      <Side packed={@my_lemons} mine={:lemon} theirs={:melon} names={@names}/>
-      <Side packed={@my_melons} mine={:melon} theirs={:lemon} names={@names}/>
+      <Side packed={@lead_lemons} duo={duo} lead_says={:lemon} other_says={:melon}/>
+      <Side packed={@lead_melons} duo={duo} lead_says={:melon} other_says={:lemon}/>
     </div>
   </section>
 }
 
-view Side(packed: Compartment, mine: Label, theirs: Label, names: (Text, Text)) {
-  <div class="compartment my-{mine.name}s">
+view Side(packed: Compartment, duo: Duo, lead_says: Label, other_says: Label) {
+  <div class="compartment my-{lead_says.name}s">
     <p class="labels">
-      <span class="tag {mine.name}">"{names.0}: {mine.name}"</span>
-      <span class="tag {theirs.name}">"{names.1}: {theirs.name}"</span>
+      <span class="tag {lead_says.name}">"{duo.lead().title()}: {lead_says.name}"</span>
+      <span class="tag {other_says.name}">"{duo.other().title()}: {other_says.name}"</span>
     </p>
     if packed.fruits.is_empty() {
       <p class="straw">"Nothing but straw on this side."</p>
@@ -105,25 +97,22 @@ view Camps(fruit: Fruit, people: List<Person>) {
   </li>
 }
 
-pub view BothLines(own: Line, rival: Friend, owner: Friend? = none) {
+pub view BothLines(duo: Duo) {
+  live lead = duo.lead()
+  live other = duo.other()
+
   <section class="part">
     <h2>
-      if owner is none { "Where your lines part" } else { "Where their lines part" }
+      if duo.has_player() { "Where your lines part" } else { "Where their lines part" }
     </h2>
     <p class="muted">
-      if owner is some(first) {
-        "{first.title()}’s is solid and {rival.title()}’s is dashed."
-      } else {
+      if duo.has_player() {
         "Yours is solid and theirs is dashed."
+      } else {
+        "{@lead.title()}’s is solid and {@other.title()}’s is dashed."
       }
       " Any fruit in the purple is in dispute."
     </p>
-    <Explorer
-      key={link.encode(rival.sorter())}
-      own={own}
-      own_title={owner?.title() else "You"}
-      rival={rival}
-      start={own.most_ambiguous()}
-    />
+    <Explorer key={@other.who()} lead={@lead} other={@other} start={@lead.line.most_ambiguous()}/>
   </section>
 }

@@ -1,12 +1,13 @@
 import test_tabs { BrowserTab, css }
-import ./cast { path_of }
-import ./compare_steps { open_to_compare }
+import ./cast { Cast, links, path_of }
+import ./compare_steps { open_to_compare, paste, rename_to }
 import ./fruit { Fruit }
 import ./game { Game }
 import ./players { play }
 import ./regulars { regulars }
 import ./game_steps { open_with }
 import ./screen_steps { shows }
+import ./line { Line }
 
 with test_tabs
 
@@ -97,4 +98,14 @@ test "nobody is told that there's nothing to dispute while some fruit is in disp
   between = Fruit { ..own.pivot, size: own.pivot.size + inward }
   expect own.lean(between) * theirs.lean(between) < 0
   expect crate_with(played, theirs).has_text(css("h1"), "of the stock")
+}
+
+test "the fruit that I've turned stays while its friend is renamed, and goes back for another" {
+  tab = open_to_compare()
+  for friend in [Cast.bo, Cast.ann] { paste(tab, links([friend])) }
+  tab.type("Rind", "90")
+  rename_to(tab, "Ann", "Annie")
+  expect tab.value("Rind") == "90"
+  tab.click("Bo")
+  expect tab.is_disabled("Put it back") and tab.value("Rind") != "90"
 }

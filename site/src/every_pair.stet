@@ -2,9 +2,9 @@
 import fields
 import extra/data_table { Query }
 import ./crate
-import ./friend { Person, both }
 import ./on_show
 import ./pairs { Pair }
+import ./person { Duo, Person }
 
 table End  | title: Str {
   closest  | "Closest"
@@ -71,7 +71,7 @@ pub view EveryPair(people: List<Person>, on.open: Text) {
 }
 
 fn row_of(pair: Pair, people: [Person]) -> Row {
-  title = both(people[pair.first].title(), people[pair.second].friend)
+  title = Duo { first: people[pair.first], second: people[pair.second] }.title()
   Row { title, count: pair.count, first: pair.first, second: pair.second }
 }
 

@@ -4,9 +4,9 @@ import widgets/toasts
 import ./book { seat_count }
 import ./dispute { BothLines, Dispute, GroupDispute }
 import ./every_pair { EveryPair }
-import ./friend { Friend, Person }
 import ./invite { SendGroup }
 import ./link { Sorter }
+import ./names { player_title }
 import ./on_show
 import ./saved_book
 
@@ -14,7 +14,7 @@ pub view Everyone() {
   // The id of the button that opened a pair, which gets the focus back.
   var opener = ""
 
-  if on_show.open_pair is some((first, second)) {
+  if on_show.open_pair is some(duo) {
     <button
       id="back"
       class="ghost back"
@@ -25,7 +25,8 @@ pub view Everyone() {
     >
       <Icon name={icons.arrow_left}/>"Back to everyone"
     </button>
-    <OnePair first={first} second={second}/>
+    <Dispute duo={duo}/>
+    <BothLines duo={duo}/>
     return
   }
 
@@ -52,24 +53,13 @@ pub view Everyone() {
   }
 }
 
-// A pair that the player is in looks just as their own crate with that friend does.
-view OnePair(first: Friend, second: Person) {
-  if second.friend is some(rival) {
-    <Dispute own={first.line} owner={first} rival={rival}/>
-    <BothLines own={first.line} owner={first} rival={rival}/>
-  } else {
-    <Dispute own={second.line} rival={first}/>
-    <BothLines own={second.line} rival={first}/>
-  }
-}
-
 view Seats() {
   <fieldset class="seats">
     <legend>"{saved_book.seated.size} of {seat_count} seats taken"</legend>
     for friend in saved_book.friends.reversed() key friend.title() {
       <Seat who={friend.sorter()} title={friend.title()} is_seated={friend.is_seated}/>
     }
-    <Seat who={none} title="You" is_seated={saved_book.is_seated}/>
+    <Seat who={none} title={player_title} is_seated={saved_book.is_seated}/>
   </fieldset>
 }
 

@@ -1,16 +1,16 @@
 // A fruit to turn by hand, beside a map of where it lies.
 import ./chart { Chart }
-import ./friend { Friend }
-import ./fruit { Feature, Fruit, Label, Level }
+import ./fruit { Feature, Fruit, Level }
 import ./line { Line }
+import ./person { Person }
 import ./picture { Picture }
 import ./slice { Slice }
 import ./words
 
-pub view Explorer(own: Line, rival: Friend?, start: Fruit, own_title: Str = "You") {
+pub view Explorer(lead: Person, other: Person?, start: Fruit) {
   var fruit = start
-  var across = telling_features(own, rival?.line else own)[0]
-  var up = telling_features(own, rival?.line else own)[1]
+  var across = telling_features(lead.line, other?.line else lead.line)[0]
+  var up = telling_features(lead.line, other?.line else lead.line)[1]
 
   // Choosing the feature that the other axis has swaps the two.
   fn set_axes(new_across: Feature, new_up: Feature) {
@@ -21,8 +21,8 @@ pub view Explorer(own: Line, rival: Friend?, start: Fruit, own_title: Str = "You
     <div class="stack">
       <Chart
         slice={Slice { through: @fruit, across: @across, up: @up }}
-        own={own}
-        other={rival?.line}
+        solid={lead.line}
+        dashed={other?.line}
         on.pick={@fruit = value}
       />
       <div class="axes">
@@ -33,10 +33,8 @@ pub view Explorer(own: Line, rival: Friend?, start: Fruit, own_title: Str = "You
     <div class="bench">
       <Picture fruit={@fruit}/>
       <div class="verdicts" role="status">
-        <Verdict who={own_title} label={own.label(@fruit)}/>
-        if rival is some(other) {
-          <Verdict who={other.title()} label={other.line.label(@fruit)}/>
-        }
+        <Verdict person={lead} fruit={@fruit}/>
+        if other is some(person) { <Verdict person={person} fruit={@fruit}/> }
       </div>
       for feature in Feature.all {
         <Slider
@@ -87,10 +85,10 @@ view Slider(feature: Feature, level: Level, on.slide: Level) {
   </div>
 }
 
-view Verdict(who: Str, label: Label?) {
-  if label is some(said) {
-    <span class="tag {said.name}">"{who}: {said.name}"</span>
+view Verdict(person: Person, fruit: Fruit) {
+  if person.line.label(fruit) is some(said) {
+    <span class="tag {said.name}">"{person.title()}: {said.name}"</span>
   } else {
-    <span class="tag">"{who}: on the line"</span>
+    <span class="tag">"{person.title()}: on the line"</span>
   }
 }

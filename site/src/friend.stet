@@ -33,16 +33,6 @@ pub fn Friend.title(self) -> Text {
 
 pub fn Friend.seen_title(self) -> Text { names.as_seen(@title()) }
 
-// Someone in the group: a friend, or the player if `friend` is none.
-pub data Person { friend: Friend?, line: Line }
-
-pub fn Person.title(self) -> Text { @friend?.title() else "You" }
-
-pub fn Person.who(self) -> Sorter? { @friend?.sorter() }
-
-// How a pair is named. The player is always the second.
-pub fn both(first: Str, second: Friend?) -> Text { "{first} and {second?.title() else "you"}" }
-
 pub fn who_is_waiting(friends: [Friend]) -> Text {
   require friends.size >= 2
 

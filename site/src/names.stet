@@ -1,6 +1,10 @@
-// When two names count as the same, and which are never a friend's.
+// When two names count as the same, and the page's own names, which are never a friend's.
 import unicode
 import ./regulars { regulars }
+
+// What every screen calls the player, and the group.
+pub const player_title = "You"
+pub const group_title = "Everyone"
 
 // What a reader can make out of a name. Two names are the same if this is.
 pub fn as_seen(name: Str) -> Text {
@@ -21,7 +25,9 @@ pub fn as_seen(name: Str) -> Text {
 
 // Whether the page already calls the player, the group or a regular this, which is a name as seen.
 pub fn is_reserved(seen: Str) -> Bool {
-  seen.equals_no_case_ascii("you") or seen == "Everyone" or regulars.any(it => it.name == seen)
+  seen.equals_no_case_ascii(player_title)
+    or seen == group_title
+    or regulars.any(it => it.name == seen)
 }
 
 pub fn shows_nothing(name: Str) -> Bool { name.chars.all(char => is_gap(char) or is_hidden(char)) }

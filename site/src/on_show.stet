@@ -1,7 +1,8 @@
 // What's on show in the last screen: which tab, and which friend, regular, group or pair.
-import ./friend { Friend, Person }
+import ./friend { Friend }
 import ./link { Sorter }
 import ./news
+import ./person { Duo, Person }
 import ./regulars { regulars }
 import ./saved_book
 
@@ -40,9 +41,10 @@ pub live is_group_chosen = saved_book.has_group and @chosen is :everyone | :pair
 // The pair in the group that's open, for as long as both are seated.
 pub live open_pair = find_pair(@chosen, saved_book.seated)
 
-fn find_pair(choice: Choice, people: [Person]) -> (Friend, Person)? {
+fn find_pair(choice: Choice, people: [Person]) -> Duo? {
   :pair(first, second) = choice else return none
-  one = try people.first_where(person => person.who() == first)
-  other = try people.first_where(person => person.who() == second)
-  (try one.friend, other)
+  Duo {
+    first: try people.first_where(person => person.who() == first),
+    second: try people.first_where(person => person.who() == second),
+  }
 }

@@ -3,6 +3,7 @@ import ./explorer { Explorer }
 import ./fruit { Feature, Fruit, Label }
 import ./game { Call, Game }
 import ./line { Line, Weights }
+import ./person { Person }
 import ./picture { Picture }
 import ./portrait
 import ./schedule { first_guess }
@@ -25,7 +26,7 @@ pub view Results(played: Game, line: Line, children: view()) {
       <p class="muted">
         "The map shows two features at a time. Turn one of the other two, and watch your line move."
       </p>
-      <Explorer own={line} rival={none} start={line.most_ambiguous()}/>
+      <Explorer lead={Person.player(line)} other={none} start={line.most_ambiguous()}/>
     </section>
     <div class="pair">
       <Guesses played={played}/>

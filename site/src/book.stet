@@ -1,6 +1,6 @@
 // What's kept about the player and their friends, and which of them have a seat in the group.
 import json { Json }
-import ./friend { Friend, are_told_apart, numbered, seen_titles, told_apart }
+import ./friend { Friend, are_told_apart, numbered, titles_as_seen, told_apart }
 import ./line { Line }
 import ./link { Name, Sorter }
 import ./names
@@ -52,21 +52,57 @@ pub fn Book.settle(edit self) {
   }
 }
 
+// Someone who's in the book already keeps their number, and stays in or out. Anyone else takes a
+// seat only if one is free. Either way they come first, and nobody else changes.
 pub fn Book.add(edit self, friend: Friend) {
-  var titles = seen_titles(@friends)
-  @admit(friend, edit titles)
+  claim is_fair_arrival(old self, self, friend)
+
+  var seen_titles = titles_as_seen(@friends)
+  @admit(friend, edit seen_titles)
 }
 
-// Someone who's in the book already keeps their number, and stays in or out. `titles` has the
-// friends' titles as seen, which are too slow to work out again for each link in a long paste.
-fn Book.admit(edit self, friend: Friend, edit titles: Set<Text>) {
-  spec is_known = (old @friends).any(other => other.sorter() == friend.sorter())
-  spec has_room = old @seats_taken() < 12
+spec fn is_fair_arrival(before: Book, after: Book, friend: Friend) -> Bool {
+  is_new = not has_friend(before, friend.sorter())
+  takes_seat = is_new and friend.is_seated and before.seats_taken() < 12
+  (every other in before.friends { after.friends.has(other) })
+    and after.friends.size == before.friends.size + (if is_new { 1 } else { 0 })
+    and after.friends[0].sorter() == friend.sorter()
+    and after.is_seated == before.is_seated
+    and after.seats_taken() == before.seats_taken() + (if takes_seat { 1 } else { 0 })
+}
+
+spec fn has_friend(book: Book, sorter: Sorter) -> Bool {
+  book.friends.any(friend => friend.sorter() == sorter)
+}
+
+// Adds each person in a paste, in order, as `add` would. Returns how many of them are new.
+pub fn Book.add_all(edit self, sorters: [Sorter]) -> Int {
   claim every other in old @friends { @friends.has(other) }
-  claim @friends.size == old @friends.size + (if is_known { 0 } else { 1 })
-  claim @friends[0].sorter() == friend.sorter() and @is_seated == old @is_seated
-  claim @seats_taken()
-    == old @seats_taken() + (if not is_known and friend.is_seated and has_room { 1 } else { 0 })
+  claim every sorter in sorters { has_friend(self, sorter) }
+  claim @friends.size == old @friends.size + result and 0 <= result <= sorters.size
+  claim (result == 0) == every sorter in sorters { has_friend(old self, sorter) }
+  claim if sorters.last() is some(last) { @friends[0].sorter() == last }
+  claim @is_seated == old @is_seated
+  claim @seats_taken() == max(old @seats_taken(), min(12, old @seats_taken() + result))
+
+  before = @friends.size
+  var seen_titles = titles_as_seen(@friends)
+  for at, sorter in sorters {
+    invariant if @friends.size == before {
+      (every friend in @friends { has_friend(old self, friend.sorter()) })
+        and (every earlier in sorters[..at] { has_friend(old self, earlier) })
+    }
+
+    @admit(Friend { name: sorter.name, line: sorter.line }, edit seen_titles)
+  }
+
+  @friends.size - before
+}
+
+// The step that `add` and `add_all` share. The caller keeps the friends' titles as seen, since
+// they're too slow to work out again for each link in a long paste.
+fn Book.admit(edit self, friend: Friend, edit seen_titles: Set<Text>) {
+  claim is_fair_arrival(old self, self, friend)
 
   if @remove(friend.sorter()) is some(known) {
     @friends.insert(0, known)
@@ -74,19 +110,8 @@ fn Book.admit(edit self, friend: Friend, edit titles: Set<Text>) {
   }
 
   arrival = Friend { ..friend, is_seated: friend.is_seated and @seats_taken() < seat_count }
-  @friends.insert(0, numbered(arrival, titles))
-  titles.add(@friends[0].seen_title())
-}
-
-// Returns how many of them are new.
-pub fn Book.add_all(edit self, sorters: [Sorter]) -> Int {
-  before = @friends.size
-  var titles = seen_titles(@friends)
-  for sorter in sorters {
-    @admit(Friend { name: sorter.name, line: sorter.line }, edit titles)
-  }
-
-  @friends.size - before
+  @friends.insert(0, numbered(arrival, seen_titles))
+  seen_titles.add(@friends[0].seen_title())
 }
 
 pub fn Book.remove(edit self, sorter: Sorter) -> ignorable Friend? {
@@ -134,7 +159,7 @@ pub fn Book.rename(edit self, sorter: Sorter, typed: Str) {
   // A title with its number can be too long for a name, so one that's left as it was isn't cut.
   if typed == @friends[at].title() { return }
   wanted = Friend { ..@friends.remove(at), nickname: link.tidy_name(typed), number: 1 }
-  @friends.insert(at, numbered(wanted, seen_titles(@friends)))
+  @friends.insert(at, numbered(wanted, titles_as_seen(@friends)))
 }
 
 // So renaming changes none of what a group's figures, its crate and its link are made from.

@@ -64,48 +64,59 @@ pub fn told_apart(friends: [Friend]) -> List<Friend> {
   // Only numbers change, and only for those whose title was taken to begin with.
   claim every i, friend in result { is_renumbered_fairly(friends, i, friend) }
 
-  // A title that someone has further on isn't free either, or it would pass to another person.
-  var in_use = seen_titles(friends)
-  var told = List<Friend>(), titles = Set<Text>()
+  // Both of these hold titles as seen. A friend needs a number if their title is among those who
+  // are done. But the new one has to be clear of those who are still to come too, or a title would
+  // pass from one person to another.
+  var seen_among_done = Set<Text>(), seen_among_all = titles_as_seen(friends)
+  var done = List<Friend>()
   for at, given in reverse friends {
-    invariant every other in told { titles.has(other.seen_title()) }
-    invariant are_told_apart(told)
-    invariant every title in titles { told.any(other => other.seen_title() == title) }
-    invariant every title in titles { in_use.has(title) }
-    invariant if are_told_apart(friends) { told == friends[at..] }
-    invariant told.size == friends.size - at
-    invariant every friend in friends { in_use.has(friend.seen_title()) }
-    invariant every i, friend in told { is_renumbered_fairly(friends, at + i, friend) }
+    // What the two sets hold.
+    invariant every friend in done { seen_among_done.has(friend.seen_title()) }
+    invariant every title in seen_among_done { done.any(friend => friend.seen_title() == title) }
+    invariant every title in seen_among_done { seen_among_all.has(title) }
+    invariant every friend in friends { seen_among_all.has(friend.seen_title()) }
+
+    // The claims hold of those who are done.
+    invariant done.size == friends.size - at and are_told_apart(done)
+    invariant if are_told_apart(friends) { done == friends[at..] }
+    invariant every i, friend in done { is_renumbered_fairly(friends, at + i, friend) }
+
+    // No number that's been given out has taken the title of someone who's still to come.
     invariant every j in 0..at {
-      if titles.has(friends[j].seen_title()) {
+      if seen_among_done.has(friends[j].seen_title()) {
         any k in at..friends.size { friends[k].seen_title() == friends[j].seen_title() }
       }
     }
 
-    friend = if given.is_distinct(titles) { given } else { numbered(given, in_use) }
+    needs_number = given.is_taken_or_reserved(seen_among_done)
+    friend = if needs_number { numbered(given, seen_among_all) } else { given }
     title = friend.seen_title()
-    titles.add(title)
-    in_use.add(title)
-    told.insert(0, friend)
+    seen_among_done.add(title)
+    seen_among_all.add(title)
+    done.insert(0, friend)
   }
 
-  told
+  done
 }
 
-pub fn seen_titles(friends: [Friend]) -> Set<Text> {
+pub fn titles_as_seen(friends: [Friend]) -> Set<Text> {
   Set.of(friends.map(friend => friend.seen_title()))
 }
 
-pub fn numbered(given: Friend, taken: Set<Text>) -> Friend {
-  claim result.is_distinct(taken) and result == Friend { ..given, number: result.number }
-  claim if given.is_distinct(taken) { result == given }
+// Raises a friend's number, if need be, until their title is neither reserved nor one of these.
+pub fn numbered(given: Friend, seen_titles: Set<Text>) -> Friend {
+  claim not seen_titles.has(result.seen_title()) and not names.is_reserved(result.seen_title())
+  claim result == Friend { ..given, number: result.number }
+  claim result == given
+    or seen_titles.has(given.seen_title())
+    or names.is_reserved(given.seen_title())
 
   var friend = given
-  while not friend.is_distinct(taken) { friend.number += 1 }
+  while friend.is_taken_or_reserved(seen_titles) { friend.number += 1 }
   friend
 }
 
-fn Friend.is_distinct(self, taken: Set<Text>) -> Bool {
+fn Friend.is_taken_or_reserved(self, seen_titles: Set<Text>) -> Bool {
   title = @seen_title()
-  not taken.has(title) and not names.is_reserved(title)
+  seen_titles.has(title) or names.is_reserved(title)
 }

@@ -1,12 +1,16 @@
 // What's kept about the player and their friends, and which of them have a seat in the group.
 import json { Json }
 import ./friend { Friend, are_told_apart, numbered, titles_as_seen, told_apart }
+import ./group_code
 import ./line { Line }
 import ./link { Name, Sorter }
 import ./names
 import ./person { Person }
 
 pub const seat_count = 12
+
+// Everyone who's seated fits in the group's link.
+claim seat_count <= group_code.max_people
 
 pub data Book {
   name: Name = "",

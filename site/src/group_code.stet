@@ -3,18 +3,28 @@
 // of a name that was cut off.
 import ./link { Sorter, runs_on }
 
+// The header gives the count as one letter, from a to z. The page sends only the twelve who can be
+// seated, but it reads as many as a header can say.
+pub const max_people = 26
+claim Int('a') + max_people - 1 == Int('z')
+
+// No one person's code begins with this, since their first byte is at most 200.
+const opening = "z"
+
+// Whether a code is meant for a group, even if it isn't whole.
+pub fn is_at_start(text: Str) -> Bool { text.starts_with(opening) }
+
 pub fn encode(sorters: [Sorter]) -> Text {
-  require 1 <= sorters.size <= 26
+  require 1 <= sorters.size <= max_people
 
   header(sorters.size) + members(sorters)
 }
 
-// No one person's code begins with z.
 fn header(count: Int) -> Text {
-  require 1 <= count <= 26
+  require 1 <= count <= max_people
   claim result.size == 2 and result[0] == 'z' and Int(result[1]) == Int('a') + count - 1
 
-  var text: Text = "z"
+  var text: Text = opening
   text.push('a' + u8(count - 1))
   text
 }
@@ -29,7 +39,7 @@ fn member(sorter: Sorter) -> Text { link.encode(sorter) + "-" }
 pub fn read_at_start(text: Str) -> List<Sorter>? {
   // Whoever is found, the text begins with exactly their code.
   claim if result is some(sorters) {
-    1 <= sorters.size <= 26 and text.starts_with(encode(sorters))
+    1 <= sorters.size <= max_people and text.starts_with(encode(sorters))
   }
 
   letter = try text.bytes.get(1)
@@ -72,7 +82,7 @@ spec fn members_in(text: Str, count: Int) -> [Sorter]? {
 }
 
 proof fn what_is_read_was_there(text: Str, count: Size) {
-  require count <= 26
+  require count <= max_people
   claim if members_in(text, count) is some(sorters) {
     sorters.size == count and text.starts_with(members(sorters))
   }
@@ -107,7 +117,7 @@ proof fn what_is_cut_is_not_read(text: Str, sorters: [Sorter]) {
 }
 
 pub proof fn a_whole_code_gives_everyone(sorters: [Sorter], text: Str) {
-  require 1 <= sorters.size <= 26 and text.starts_with(encode(sorters))
+  require 1 <= sorters.size <= max_people and text.starts_with(encode(sorters))
   require not runs_on(text, encode(sorters).size)
   claim link.read_link(text) is some(found) and found == sorters
 
@@ -115,7 +125,7 @@ pub proof fn a_whole_code_gives_everyone(sorters: [Sorter], text: Str) {
 }
 
 pub proof fn a_cut_code_gives_nobody(sorters: [Sorter], text: Str) {
-  require 1 <= sorters.size <= 26 and encode(sorters).starts_with(text)
+  require 1 <= sorters.size <= max_people and encode(sorters).starts_with(text)
   require text.size < encode(sorters).size
   claim link.read_link(text) is none
 

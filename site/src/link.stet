@@ -20,6 +20,11 @@ pub fn tidy_name(typed: Str) -> Name { unicode.trim(typed).first_bytes(max_name_
 pub data Sorter { name: Name, line: Line }
 pub Sorter is Json
 
+// A code's bytes begin with a header: four weights, four levels, and then the name's size, which
+// shows up a link that's cut short. The name follows.
+const name_size_at = 8
+const header_size = name_size_at + 1
+
 pub fn encode(sorter: Sorter) -> Text { codec.base64_url(to_bytes(sorter)) }
 
 pub fn decode(code: Str) -> Sorter? {
@@ -59,10 +64,12 @@ pub fn read_link(text: Str) -> List<Sorter>? {
   // Whoever is found, the text begins with exactly their code.
   claim if result is some(sorters) {
     (sorters.size == 1 and text.starts_with(encode(sorters[0])))
-      or (1 <= sorters.size <= 26 and text.starts_with(group_code.encode(sorters)))
+      or (1 <= sorters.size <= group_code.max_people
+        and text.starts_with(group_code.encode(sorters)))
   }
 
-  if text.starts_with("z") { group_code.read_at_start(text) } else { [try read_at_start(text)] }
+  if group_code.is_at_start(text) { return group_code.read_at_start(text) }
+  [try read_at_start(text)]
 }
 
 // A code may hold _ and -, and so may the words after it, so only its header says where it ends.
@@ -72,7 +79,7 @@ pub fn read_at_start(text: Str) -> Sorter? {
 
   header =
     try codec.from_base64_exact(text.first_bytes(code_size(header_size)), codec.base64_url_safe)
-  end = code_size(header_size + Int(try header.get(8)))
+  end = code_size(header_size + Int(try header.get(name_size_at)))
 
   if runs_on(text, end) { return none }
   decode(text.first_bytes(end))
@@ -93,10 +100,10 @@ pub proof fn a_dash_or_underscore_spoils_no_code(sorter: Sorter, text: Str) {
   header = codec.base64_encoded(bytes[..header_size], codec.base64_url_safe)
   a_header_is_coded_alone(bytes)
   codec.base64_round_trip(bytes[..header_size], codec.base64_url_safe)
-  prove text.first_bytes(12) == header
+  prove text.first_bytes(code_size(header_size)) == header
 
   // So it's never taken for a group's code.
-  prove header[0] != 'z'
+  prove not group_code.is_at_start(header)
 }
 
 // The header is a whole number of base64's groups, so what follows can't change its characters.
@@ -107,14 +114,11 @@ proof fn a_header_is_coded_alone(bytes: [u8]) {
   spec header = codec.base64_encoded(bytes[..header_size], codec.base64_url_safe)
   claim whole.starts_with(header)
 
-  prove every k in 0..12 { whole[k] == header[k] }
+  prove every k in 0..code_size(header_size) { whole[k] == header[k] }
 }
 
 // Each character of a code holds six bits.
 fn code_size(byte_count: Int) -> Int { (byte_count * 8).ceil_div(6) }
-
-// There are four weights, four levels, and the name's size, which shows up a link that's cut short.
-const header_size = 9
 
 fn to_bytes(sorter: Sorter) -> List<u8> {
   (weights, pivot) = (sorter.line.weights, sorter.line.pivot)
@@ -130,7 +134,10 @@ fn to_bytes(sorter: Sorter) -> List<u8> {
 }
 
 fn from_bytes(bytes: [u8]) -> Sorter? {
-  if bytes.size < header_size or bytes.size != header_size + Int(bytes[8]) { return none }
+  if bytes.size < header_size or bytes.size != header_size + Int(bytes[name_size_at]) {
+    return none
+  }
+
   weights = try weights_from(bytes[..4])
   pivot = Fruit {
     shape: try Level.of(bytes[4]),

@@ -17,9 +17,17 @@ pub fn stock() -> List<Fruit> {
   })
 }
 
-// The fruit that are lemons to one person and melons to the other: how many, and a few to show.
+// Some fruit that are in dispute: how many there are, and a few to show. A pair's crate has two
+// compartments, one for each way round, and a group's whole crate is one.
 pub data Compartment { count: Int, fruits: List<Fruit> }
 
+pub spec fn are_different(fruits: [Fruit]) -> Bool {
+  every later in 0..fruits.size {
+    every earlier in 0..later { fruits[earlier] != fruits[later] }
+  }
+}
+
+// The fruit that are lemons to one person and melons to the other.
 pub fn pack(stock: [Fruit], says_lemon: Line, says_melon: Line) -> Compartment {
   claim every fruit in result.fruits {
     says_lemon.label(fruit) == some(Label.lemon) and says_melon.label(fruit) == some(Label.melon)
@@ -29,9 +37,7 @@ pub fn pack(stock: [Fruit], says_lemon: Line, says_melon: Line) -> Compartment {
     == stock.count(fruit => says_lemon.lean(fruit) < 0 and says_melon.lean(fruit) > 0)
   claim result.fruits.is_empty() == (result.count == 0)
   claim result.fruits.size <= 6 and (every fruit in result.fruits { stock.has(fruit) })
-  claim every later in 0..result.fruits.size {
-    every earlier in 0..later { result.fruits[earlier] != result.fruits[later] }
-  }
+  claim are_different(result.fruits)
 
   disputed = stock.filter(fruit => heat(fruit, says_lemon, says_melon) > 0)
   hottest = disputed.max_by(fruit => heat(fruit, says_lemon, says_melon))

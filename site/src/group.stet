@@ -1,6 +1,6 @@
 // Finds the fruit that a group would label differently. No majority is the standard. It's given
 // lines and no names, and the order of the lines makes no difference.
-import ./crate { Compartment }
+import ./crate { Compartment, are_different }
 import ./fruit { Fruit }
 import ./line { Line, step }
 
@@ -46,12 +46,6 @@ spec fn is_disputed(fruit: Fruit, lines: [Line]) -> Bool {
 
 spec fn smaller_camp(fruit: Fruit, lines: [Line]) -> Int {
   min(lines.count(line => line.lean(fruit) < 0), lines.count(line => line.lean(fruit) > 0))
-}
-
-spec fn are_different(fruits: [Fruit]) -> Bool {
-  every later in 0..fruits.size {
-    every earlier in 0..later { fruits[earlier] != fruits[later] }
-  }
 }
 
 pub proof fn the_order_of_the_lines_makes_no_difference(stock: [Fruit], a: [Line], b: [Line]) {

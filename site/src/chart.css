@@ -10,6 +10,6 @@
 .disputed { fill: var(--disputed); }
 
 polyline { fill: none; stroke-width: 0.8; stroke-linecap: round; }
-.own { stroke: var(--slate); }
-.other { stroke: var(--plum); stroke-dasharray: 2 1.8; }
+.solid { stroke: var(--slate); }
+.dashed { stroke: var(--plum); stroke-dasharray: 2 1.8; }
 .ring { fill: #fff; stroke: var(--slate); stroke-width: 1.1; }

@@ -79,9 +79,9 @@ pub view Chart(slice: Slice, solid: Line, dashed: Line?, on.pick: Fruit) {
       }
       <Tray slice={@tray}/>
       if dashed is some(line) {
-        <polyline class="other" points={plotted(@tray.boundary(line))}/>
+        <polyline class="dashed" points={plotted(@tray.boundary(line))}/>
       }
-      <polyline class="own" points={plotted(@tray.boundary(solid))}/>
+      <polyline class="solid" points={plotted(@tray.boundary(solid))}/>
       <circle
         class="ring"
         cx={slice.through.level(slice.across)}

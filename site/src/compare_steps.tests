@@ -58,7 +58,7 @@ pub fn news_shown(tab: BrowserTab) -> List<Text> { tab.texts(css(".news")) }
 
 // Where the chosen friend's line is on the map, for one who goes by rind.
 pub fn rind_of_chosen(tab: BrowserTab) -> Int? {
-  (try tab.attribute(css("polyline.other"), "points")).cut('.').0.to_int()
+  (try tab.attribute(css("polyline.dashed"), "points")).cut('.').0.to_int()
 }
 
 // `friend` is their title, or another target for their button.

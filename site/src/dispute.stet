@@ -39,7 +39,7 @@ pub view Dispute(duo: Duo) {
 }
 
 view Side(packed: Compartment, duo: Duo, lead_says: Label, other_says: Label) {
-  <div class="compartment my-{lead_says.name}s">
+  <div class="compartment lead-{lead_says.name}s">
     <p class="labels">
       <span class="tag {lead_says.name}">"{duo.lead().title()}: {lead_says.name}"</span>
       <span class="tag {other_says.name}">"{duo.other().title()}: {other_says.name}"</span>

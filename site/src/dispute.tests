@@ -20,10 +20,10 @@ fn pictures_in(tab: BrowserTab, side: Str) -> List<Text> {
 test "someone who goes by color disputes the huge yellow fruit and the tiny green with the porter" {
   tab = open_to_compare(going_by: :color)
   tab.click("The porter")
-  expect tab.texts(css(".my-lemons .tag")) == ["You: lemon", "The porter: melon"]
-  expect tab.texts(css(".my-melons .tag")) == ["You: melon", "The porter: lemon"]
+  expect tab.texts(css(".lead-lemons .tag")) == ["You: lemon", "The porter: melon"]
+  expect tab.texts(css(".lead-melons .tag")) == ["You: melon", "The porter: lemon"]
 
-  (lemons, melons) = (pictures_in(tab, ".my-lemons"), pictures_in(tab, ".my-melons"))
+  (lemons, melons) = (pictures_in(tab, ".lead-lemons"), pictures_in(tab, ".lead-melons"))
   expect lemons.size == 6 and lemons.all(it => it.starts_with("huge") and it.contains("yellow"))
   expect melons.size == 6 and melons.all(it => it.contains(" green and"))
   expect melons.all(it => it.starts_with("tiny") or it.starts_with("smallish"))
@@ -31,7 +31,7 @@ test "someone who goes by color disputes the huge yellow fruit and the tiny gree
   tab.type("Size", "100")
   tab.type("Color", "0")
   expect tab.texts(css(".verdicts .tag")) == ["You: lemon", "The porter: melon"]
-  expect tab.attribute(css("polyline.other"), "points") == some("55.0,100.0 55.0,0.0")
+  expect tab.attribute(css("polyline.dashed"), "points") == some("55.0,100.0 55.0,0.0")
 }
 
 test "the crate's pictures are of the fruit that were packed for each side" {
@@ -40,7 +40,7 @@ test "the crate's pictures are of the fruit that were packed for each side" {
   tab.click("Compare with a friend")
   tab.click("The porter")
   (own, porter) = (players.line_of(played), regulars[1].line)
-  for (side, lemons, melons) in [(".my-lemons", own, porter), (".my-melons", porter, own)] {
+  for (side, lemons, melons) in [(".lead-lemons", own, porter), (".lead-melons", porter, own)] {
     packed = crate.pack(crate.stock(), lemons, melons).fruits
     expect packed.size == 6 and tab.count(css("{side} li")) == 6
     for i, fruit in packed { expect shows(tab, "{side} li:nth-child({i + 1})", fruit) }
@@ -59,7 +59,7 @@ test "the share in dispute is counted over the whole stock" {
   // The player's line just touches the top right corner, and so both of its ends are there.
   expect tab.attribute(css("polygon.disputed[points*=',']"), "points")
     == some("55.0,100.0 100.0,100.0 100.0,0.0 100.0,0.0 55.0,0.0")
-  expect tab.texts(css(".my-melons .straw")) == ["Nothing but straw on this side."]
+  expect tab.texts(css(".lead-melons .straw")) == ["Nothing but straw on this side."]
 }
 
 test "disputes are counted whichever way round they go" {
@@ -69,7 +69,7 @@ test "disputes are counted whichever way round they go" {
 
   // The porter's lemons are six sizes of eleven, less the one fruit that's on this player's line.
   expect tab.has_text(css(".dispute"), "opposite labels to 7,985 of the 14,641 fruit")
-  expect tab.texts(css(".my-lemons .straw")) == ["Nothing but straw on this side."]
+  expect tab.texts(css(".lead-lemons .straw")) == ["Nothing but straw on this side."]
 }
 
 fn crate_with(played: Game, theirs: Line) -> BrowserTab {

@@ -44,10 +44,10 @@ test "a pair that I'm not in opens the crate and the map that they'd see, under 
   tab.click(css(".furthest button"))
   expect heading(tab) == "Bo and Cy would dispute 50% of the stock"
   expect tab.has_text(css(".dispute"), "they’d give opposite labels to 7,381 of the 14,641 fruit")
-  expect tab.texts(css(".my-lemons .tag")) == ["Bo: lemon", "Cy: melon"]
-  expect tab.texts(css(".my-melons .tag")) == ["Bo: melon", "Cy: lemon"]
+  expect tab.texts(css(".lead-lemons .tag")) == ["Bo: lemon", "Cy: melon"]
+  expect tab.texts(css(".lead-melons .tag")) == ["Bo: melon", "Cy: lemon"]
   (bo, cy) = (Cast.bo.line(), Cast.cy.line())
-  for (side, lemons, melons) in [(".my-lemons", bo, cy), (".my-melons", cy, bo)] {
+  for (side, lemons, melons) in [(".lead-lemons", bo, cy), (".lead-melons", cy, bo)] {
     packed = crate.pack(crate.stock(), lemons, melons).fruits
     expect packed.size == 6 and tab.count(css("{side} li")) == 6
     for i, fruit in packed { expect shows(tab, "{side} li:nth-child({i + 1})", fruit) }
@@ -57,7 +57,7 @@ test "a pair that I'm not in opens the crate and the map that they'd see, under 
   tab.type("Shape", "0")
   expect tab.texts(css(".verdicts .tag")) == ["Bo: melon", "Cy: lemon"]
   expect tab.has_text(css(".part"), "Bo’s is solid and Cy’s is dashed. Any")
-  expect tab.attribute(css("polyline.own"), "points") == some("100.0,45.0 0.0,45.0")
+  expect tab.attribute(css("polyline.solid"), "points") == some("100.0,45.0 0.0,45.0")
   expect not tab.texts(css(".dispute, .part")).join(" ").lower_ascii().contains("you")
 
   tab.click("Back to everyone")

@@ -29,7 +29,7 @@ test "the map draws the player's line, with melons on its large side" {
   })
 
   (bottom, top) = ("{size_at[0].to_fixed(1)},100.0", "{size_at[1].to_fixed(1)},0.0")
-  expect tab.attribute(css("polyline.own"), "points") == some("{bottom} {top}")
+  expect tab.attribute(css("polyline.solid"), "points") == some("{bottom} {top}")
   expect (tab.attribute(css("polygon.melon"), "points") else "").contains("100.0,100.0 100.0,0.0")
 }
 
@@ -55,11 +55,11 @@ test "a press on the map moves the fruit there, and the pointer leaves it once i
 test "turning a feature that isn't on the map redraws the map's fruit, and moves the line" {
   tab = open_with(play(3, (fruit, _) => 2 * fruit.size + 2 * fruit.color + fruit.rind > 250))
   tab.type("Rind", "0")
-  dimpled = tab.attribute(css("polyline.own"), "points")
+  dimpled = tab.attribute(css("polyline.solid"), "points")
   expect tab.count(css(".chart .stripes[opacity='0']")) == 36
   tab.type("Rind", "100")
   expect tab.count(css(".chart .stripes[opacity='1']")) == 36
-  expect tab.attribute(css("polyline.own"), "points") != dimpled
+  expect tab.attribute(css("polyline.solid"), "points") != dimpled
 }
 
 test "the map's fruit and its ring are where the axes say" {

@@ -36,8 +36,8 @@ test "two friends take turns on one device, and the second sees their crate" {
   tab.click("Show my fruit")
   tab.click("Open your crate with Ada")
   expect tab.value("Your name") == ""
-  expect tab.texts(css(".my-lemons .tag")) == ["You: lemon", "Ada: melon"]
-  expect (tab.attribute(css(".my-lemons li:first-child svg"), "aria-label") else "").contains(
+  expect tab.texts(css(".lead-lemons .tag")) == ["You: lemon", "Ada: melon"]
+  expect (tab.attribute(css(".lead-lemons li:first-child svg"), "aria-label") else "").contains(
     "deep green"
   )
 }

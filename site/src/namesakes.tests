@@ -163,7 +163,7 @@ test "a friend has one name of their own, everywhere, whoever else comes and goe
     for rind, title in known {
       tab.click(title)
       expect rind_of_chosen(tab) == rind and tab.has_text(css("h1"), "{title} and you")
-      expect tab.texts(css(".my-lemons .tag")) == ["You: lemon", "{title}: melon"]
+      expect tab.texts(css(".lead-lemons .tag")) == ["You: lemon", "{title}: melon"]
       expect tab.has_text(css(".verdicts"), "{title}: ")
     }
   }

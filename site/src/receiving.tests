@@ -23,7 +23,7 @@ test "a link that's opened after finishing goes straight to the crate, and is ke
 
   expect friends_listed(tab) == ["Cy 2", "Cy", "Di"]
   tab.click("Di")
-  expect tab.texts(css(".my-lemons .tag")) == ["You: lemon", "Di: melon"]
+  expect tab.texts(css(".lead-lemons .tag")) == ["You: lemon", "Di: melon"]
 }
 
 test "a link that's opened in the middle of a game waits for its end" {
@@ -64,7 +64,7 @@ test "a link in italics, or with a dash after it, gives the same crate as the ba
   set_time_limit(120s)
   tab = open_to_compare(going_by: :color)
   paste(tab, "{page}#line=ZGTIZDIyKDIDQW5u")
-  bare = (tab.texts(css(".dispute")), pictures(tab, ".my-lemons li"))
+  bare = (tab.texts(css(".dispute")), pictures(tab, ".lead-lemons li"))
   expect tab.has_text(css("h1"), "Ann and you would dispute")
   for way in 0..3 {
     tab.click("The porter")
@@ -75,7 +75,7 @@ test "a link in italics, or with a dash after it, gives the same crate as the ba
     }
 
     expect_only_friend(tab, "Ann")
-    expect bare == (tab.texts(css(".dispute")), pictures(tab, ".my-lemons li"))
+    expect bare == (tab.texts(css(".dispute")), pictures(tab, ".lead-lemons li"))
   }
 }
 

@@ -23,7 +23,7 @@ fn open_three() -> BrowserTab {
 }
 
 fn our_fruit(tab: BrowserTab) -> List<(Text?, Text?, Text?)> {
-  pictures(tab, ".my-lemons li") + pictures(tab, ".my-melons li")
+  pictures(tab, ".lead-lemons li") + pictures(tab, ".lead-melons li")
 }
 
 test "the keys alone rename a friend, whose crate and map change only in name" {
@@ -223,8 +223,8 @@ test "a group has its friends' new names, and the figures, the fruit and the lin
   }
 
   tab.click(css(".furthest button"))
-  expect tab.texts(css(".my-lemons .tag")) == ["Lee: lemon", "Kim: melon"]
-  expect tab.texts(css(".my-melons .tag")) == ["Lee: melon", "Kim: lemon"]
+  expect tab.texts(css(".lead-lemons .tag")) == ["Lee: lemon", "Kim: melon"]
+  expect tab.texts(css(".lead-melons .tag")) == ["Lee: melon", "Kim: lemon"]
   expect tab.has_text(css(".part"), "Lee’s is solid and Kim’s is dashed.")
   expect not tab.screen().contains("Somebody")
 }

@@ -19,10 +19,10 @@ test "two friends swap links, and each sees the same crate from their own side" 
   ben.click("Open your crate with Ada")
 
   paste(ada, "here you go {copy_link_as(ben, "Ben")} !")
-  expect ada.texts(css(".my-lemons .tag")) == ["You: lemon", "Ben: melon"]
+  expect ada.texts(css(".lead-lemons .tag")) == ["You: lemon", "Ben: melon"]
   expect ben.texts(css("h1")) == ada.texts(css("h1")).map(it => it.replace("Ben", "Ada"))
-  expect pictures(ada, ".my-lemons li") == pictures(ben, ".my-melons li")
-  expect pictures(ada, ".my-melons li") == pictures(ben, ".my-lemons li")
+  expect pictures(ada, ".lead-lemons li") == pictures(ben, ".lead-melons li")
+  expect pictures(ada, ".lead-melons li") == pictures(ben, ".lead-lemons li")
 }
 
 test "the link has the name on show and the player's line" {
